@@ -1,0 +1,26 @@
+// Who is calling, and which rows they may reach. The farmer is the only caller, and a statement
+// takes each table from a function here, so a route that lets anyone else in can't reach one.
+
+import keys
+import sql
+import server/auth
+import server/http { Staff }
+import server/tables
+
+pub type Farmer = Staff<Text>
+pub const farmer_role = 1
+
+pub fn sign_in(request: http.SignInRequest, token: keys.Key) -> auth.SignIn<Text> {
+  proof = auth.verify_key("FARMER_TOKEN", request.bearer(), token) catch e {
+    return auth.key_unavailable(e)
+  }
+
+  auth.by_proof(proof, farmer_role)
+}
+
+pub type Pitches {}
+Pitches is tables.Shared { name = "pitch" }
+
+pub fn pitches(farmer: Farmer) -> sql.Writable<Pitches, sql.Everyone> {
+  Pitches.whole().for_staff(farmer)
+}
