@@ -24,3 +24,10 @@ Pitches is tables.Shared { name = "pitch" }
 pub fn pitches(farmer: Farmer) -> sql.Writable<Pitches, sql.Everyone> {
   Pitches.whole().for_staff(farmer)
 }
+
+pub type PriceList {}
+PriceList is tables.Shared { name = "price_list" }
+
+pub fn price_list(farmer: Farmer) -> sql.Writable<PriceList, sql.Everyone> {
+  PriceList.whole().for_staff(farmer)
+}

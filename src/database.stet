@@ -22,5 +22,19 @@ pub Migrations is db.Schema {
           hookups bigint not null)
         """,
     ),
+    db.step(
+      "create_price_list",
+      """
+        create table price_list (
+          is_the_only_row boolean primary key default true check (is_the_only_row),
+          booking_fee numeric(7, 2) not null,
+          pitch numeric(7, 2) not null,
+          adult numeric(7, 2) not null,
+          child numeric(7, 2) not null,
+          vehicle numeric(7, 2) not null,
+          dog numeric(7, 2) not null,
+          hookup numeric(7, 2) not null)
+        """,
+    ),
   ]
 }

@@ -11,10 +11,12 @@ import server/db { Db }
 import server/http
 import ./access
 import ./api/pitches
+import ./api/prices
 import ./database
 
 fn add_routes(edit router: http.Router<Text>) {
   pitches.add_routes(edit router)
+  prices.add_routes(edit router)
   router.health("/healthz", () => true)
 }
 

@@ -31,5 +31,27 @@ test "the farmer describes a pitch, and corrects it" {
     expect farmer().put("/pitches/1", full_room).json_at("room") == full_room
     expect farmer().put("/pitches/1", full_room.replace("6", "-6")).status() == 400
     expect farmer().put("/pitches/101", full_room).status() == 404
+    expect farmer().get("/pitches").body == `[{"number":1,"room":` + full_room + "}]"
+  })
+}
+
+const spring_prices: Str =
+  `{"booking_fee":5,"rates":{"pitch":10,"adult":4,"child":2,"vehicle":1,"dog":1.50,"hookup":3}}`
+
+const summer_prices: Str =
+  `{"booking_fee":7,"rates":{"pitch":20,"adult":6,"child":3,"vehicle":2,"dog":2.50,"hookup":5}}`
+
+fn set_prices(body: Str) { expect farmer().put("/prices", body).status() == 200 }
+
+test "a price list replaces the last one, unless it has a bad price" {
+  with_server(() => {
+    expect farmer().get("/prices").status() == 404
+    set_prices(spring_prices)
+    set_prices(summer_prices)
+    for bad in ["-1", "1.505", "10000.01"] {
+      expect farmer().put("/prices", spring_prices.replace("1.50", bad)).status() == 400
+    }
+
+    expect farmer().get("/prices").json_at("rates.dog") == "2.50"
   })
 }
