@@ -1,9 +1,9 @@
 // A pitch, and what it has room for.
 import json { Json }
 import sql { Row }
+import ./party { Count }
 
 pub type PitchNumber = Int where 1 <= it <= 100
-pub type Count = Int where 0 <= it <= 99
 
 pub data Room is Json, Row { people: Count, vehicles: Count, dogs: Count, hookups: Count }
 pub data Pitch is Json, Row { number: PitchNumber, room: Room }
