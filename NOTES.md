@@ -13,7 +13,7 @@ SPEC.md doesn't settle these. Each has the answer that the service gives today.
 ## Rules that must always hold
 1. A night that I keep stays at the rates that I agreed. Only new nights take current prices.
 2. Nobody else is on my pitch on any of my nights.
-3. My pitch has room for my people, vehicles, dogs and hookups on each night.
+3. My pitch has room for my people, vehicles, dogs and hookups on each night to come.
 4. I change pitch only when my own can't serve my stay.
 5. Joined stays pay one booking fee, and no change adds a fee.
 6. The lines of a price difference add up to exactly the change in what I owe.

@@ -1,9 +1,16 @@
 // A pitch, and what it has room for.
 import json { Json }
 import sql { Row }
-import ./party { Count }
+import ./party { Count, Party }
 
 pub type PitchNumber = Int where 1 <= it <= 100
 
 pub data Room is Json, Row { people: Count, vehicles: Count, dogs: Count, hookups: Count }
 pub data Pitch is Json, Row { number: PitchNumber, room: Room }
+
+pub fn Room.fits(self, party: Party) -> Bool {
+  party.adults + party.children <= @people
+    and party.vehicles <= @vehicles
+    and party.dogs <= @dogs
+    and party.hookups <= @hookups
+}

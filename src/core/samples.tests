@@ -1,7 +1,9 @@
 // Values that the core's tests share.
+import time { DayNumber }
 import ./money { Prices, Rates }
 import ./party { Party }
-import ./pitch { PitchNumber }
+import ./pitch { Pitch, PitchNumber, Room }
+import ./placement { Site }
 import ./stay { Night, Stay }
 
 pub const spring = Prices {
@@ -27,4 +29,15 @@ pub fn stay_on(arrival: Int, pitches: [PitchNumber], prices: Prices = spring) ->
   })
 
   Stay { guest: "Siân", booking_fee: prices.booking_fee, nights }
+}
+
+// Three pitches, of which only the first takes a dog or has a hookup.
+pub fn farm(taken: [(PitchNumber, DayNumber)] = [], today: DayNumber = 0) -> Site {
+  plain = Room { people: 4, vehicles: 1, dogs: 0, hookups: 0 }
+  pitches: List<Pitch> = [
+    Pitch { number: 1, room: Room { people: 6, vehicles: 2, dogs: 2, hookups: 1 } },
+    Pitch { number: 2, room: plain },
+    Pitch { number: 3, room: plain },
+  ]
+  Site { today, pitches, taken: Set.of(taken) }
 }

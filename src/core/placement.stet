@@ -1,0 +1,141 @@
+// Chooses the pitch for each night of a stay.
+import time { DayNumber }
+import ./money { Rates }
+import ./party { Party }
+import ./pitch { Pitch, PitchNumber }
+import ./refusal { Refusal }
+import ./stay { Night }
+
+// The campsite, as the stay that's being placed sees it.
+pub data Site {
+  today: DayNumber,
+  pitches: List<Pitch>,
+  taken: Set<(PitchNumber, DayNumber)>,  // The nights that other stays hold.
+}
+
+// A night that's waiting for its pitch.
+pub data Draft {
+  date: DayNumber,
+  booked_on: PitchNumber?,  // This is none for a new night.
+  party: Party,
+  usual_party: Party,
+  rates: Rates,
+}
+
+pub fn Draft.of(night: Night) -> Draft {
+  Night { date, pitch, party, usual_party, rates } = night
+  Draft { date, booked_on: pitch, party, usual_party, rates }
+}
+
+pub fn Draft.on(self, pitch: PitchNumber) -> Night {
+  Night { date: @date, pitch, party: @party, usual_party: @usual_party, rates: @rates }
+}
+
+pub fn Draft.is_slept(self, today: DayNumber) -> Bool { @booked_on is not none and @date < today }
+
+pub fn Site.has_room(self, number: PitchNumber, party: Party) -> Bool {
+  @pitches.any(pitch => pitch.number == number and pitch.room.fits(party))
+}
+
+// A pitch serves a night if it's free and has room. But a night that has been slept is a record of
+// what happened, so it stays where it was, even if that pitch has since been made smaller.
+pub fn Site.serves(self, number: PitchNumber, draft: Draft) -> Bool {
+  if @taken.has((number, draft.date)) { return false }
+  if not draft.is_slept(@today) { return @has_room(number, draft.party) }
+  draft.booked_on == number and @pitches.any(pitch => pitch.number == number)
+}
+
+// Puts each night on a pitch. `own` is the one that the stay begins on now, if it has one.
+pub fn place(site: Site, drafts: [Draft], own: PitchNumber?) -> List<Night> {
+  claim fails == any draft in drafts {
+    every pitch in site.pitches { not site.serves(pitch.number, draft) }
+  }
+
+  claim if succeeds { result.size == drafts.size }
+  claim if succeeds {
+    every i in 0..drafts.size {
+      result[i] == drafts[i].on(result[i].pitch) and site.serves(result[i].pitch, drafts[i])
+    }
+  }
+
+  // A stay keeps its own pitch if that can serve it.
+  claim if succeeds
+      and own is some(number)
+      and (every draft in drafts { site.serves(number, draft) }) {
+    every night in result { night.pitch == number }
+  }
+
+  // A party only packs up when the pitch that it's on can't serve its next night.
+  claim if succeeds {
+    every i in 1..drafts.size {
+      if site.serves(result[i - 1].pitch, drafts[i]) { result[i].pitch == result[i - 1].pitch }
+    }
+  }
+
+  var nights = List<Night>(), current = first_choice(site, drafts, own)
+  for at, draft in drafts {
+    invariant nights.size == at
+    invariant every i in 0..at {
+      nights[i] == drafts[i].on(nights[i].pitch) and site.serves(nights[i].pitch, drafts[i])
+    }
+
+    invariant every i in 1..at {
+      if site.serves(nights[i - 1].pitch, drafts[i]) { nights[i].pitch == nights[i - 1].pitch }
+    }
+
+    invariant if at > 0 { current == nights[at - 1].pitch }
+    invariant if own is some(kept) and (every each in drafts { site.serves(kept, each) }) {
+      current == own and every night in nights { night.pitch == kept }
+    }
+
+    pitch = if current is some(number) and site.serves(number, draft) {
+      number
+    } else {
+      longest_serving(site, drafts[at..]) else fail Refusal.no_pitch(draft.date)
+    }
+
+    nights.push(draft.on(pitch))
+    current = pitch
+  }
+
+  nights
+}
+
+// The pitch to try first. If a stay's own can't serve all of it and the party has yet to come, one
+// that can saves them a move. A party that's due today may have pitched already.
+fn first_choice(site: Site, drafts: [Draft], own: PitchNumber?) -> PitchNumber? {
+  claim if own is some(number) and (every draft in drafts { site.serves(number, draft) }) {
+    result == own
+  }
+
+  has_begun = drafts.any(draft => draft.booked_on is not none and draft.date <= site.today)
+  if has_begun or serves_all(site, try own, drafts) { return own }
+  if longest_serving(site, drafts) is some(best) and serves_all(site, best, drafts) {
+    best
+  } else {
+    own
+  }
+}
+
+fn serves_all(site: Site, number: PitchNumber, drafts: [Draft]) -> Bool {
+  drafts.all(draft => site.serves(number, draft))
+}
+
+// Of the pitches that can serve the first night, the one that can go on for longest. Ties go to the
+// one that has most of those nights already, and then to the plainest, which leaves hookups and
+// room for dogs to those who need them.
+fn longest_serving(site: Site, drafts: [Draft]) -> PitchNumber? {
+  require drafts.size > 0
+  claim if result is some(number) { site.serves(number, drafts[0]) }
+  claim (result is none) == every pitch in site.pitches { not site.serves(pitch.number, drafts[0]) }
+
+  candidates = site.pitches.filter(pitch => site.serves(pitch.number, drafts[0]))
+  candidates.min_by(pitch => rank(site, pitch, drafts))?.number
+}
+
+fn rank(site: Site, pitch: Pitch, drafts: [Draft]) -> List<Int> {
+  Pitch { number, room } = pitch
+  reach = drafts.find_where(draft => not site.serves(number, draft)) else drafts.size
+  held = drafts[..reach].count(draft => draft.booked_on == number)
+  [-reach, -held, room.hookups, room.dogs, room.people, room.vehicles, number]
+}
