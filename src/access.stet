@@ -5,6 +5,7 @@ import keys
 import sql
 import server/auth
 import server/http { Staff }
+import server/row_ids { Id }
 import server/tables
 
 pub type Farmer = Staff<Text>
@@ -30,4 +31,25 @@ PriceList is tables.Shared { name = "price_list" }
 
 pub fn price_list(farmer: Farmer) -> sql.Writable<PriceList, sql.Everyone> {
   PriceList.whole().for_staff(farmer)
+}
+
+pub type Stays {}
+Stays is tables.Shared { name = "stay" }
+
+pub Stays is row_ids.Table {
+  Key = Int
+  fn column() -> row_ids.Column { Stays.whole().ids_in("id") }
+}
+
+pub type StayId = Id<Stays>
+
+pub fn stays(farmer: Farmer) -> sql.Writable<Stays, sql.Everyone> {
+  Stays.whole().for_staff(farmer)
+}
+
+pub type Nights {}
+Nights is tables.Shared { name = "night" }
+
+pub fn nights(farmer: Farmer) -> sql.Writable<Nights, sql.Everyone> {
+  Nights.whole().for_staff(farmer)
 }

@@ -36,5 +36,20 @@ pub Migrations is db.Schema {
           hookup numeric(7, 2) not null)
         """,
     ),
+    db.step(
+      "create_stay",
+      """
+        create table stay (id bigserial primary key, guest text not null, booking_fee numeric(7, 2));
+        create table night (
+          stay_id bigint not null references stay on delete cascade,
+          date date not null,
+          pitch_number bigint not null references pitch,
+          party jsonb not null,
+          usual_party jsonb not null,
+          rates jsonb not null,
+          primary key (stay_id, date),
+          constraint one_party_per_pitch unique (date, pitch_number))
+        """,
+    ),
   ]
 }

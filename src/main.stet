@@ -12,11 +12,13 @@ import server/http
 import ./access
 import ./api/pitches
 import ./api/prices
+import ./api/stays
 import ./database
 
 fn add_routes(edit router: http.Router<Text>) {
   pitches.add_routes(edit router)
   prices.add_routes(edit router)
+  stays.add_routes(edit router)
   router.health("/healthz", () => true)
 }
 

@@ -1,6 +1,9 @@
 // These tests run the real server beside an empty database, on a simulated network and clock. The
 // clock starts on Monday 2027-03-01.
+import error
+import json
 import keys { FakeKeys }
+import tasks
 import server/db { Schema }
 import server/scenarios { Reply, TestClient, anonymous, as_user }
 import server/test_db
@@ -53,5 +56,93 @@ test "a price list replaces the last one, unless it has a bad price" {
     }
 
     expect farmer().get("/prices").json_at("rates.dog") == "2.50"
+  })
+}
+
+// ## Booking
+
+// Three pitches, of which only the last takes a dog or has a hookup. A couple pays 18 a night.
+fn with_farm(scene: fn()) {
+  with_server(() => {
+    for at, room in [plain_room, plain_room, full_room] {
+      expect farmer().put("/pitches/{at + 1}", room).status() == 200
+    }
+
+    set_prices(spring_prices)
+    scene()
+  })
+}
+
+fn march(day: Int) -> Text { "2027-03-{day.zero_pad(2)}" }
+
+fn booking(guest: Str, arrival: Int, departure: Int, pitch: Int? = none) -> Text {
+  json.object()
+    .put("guest", guest)
+    .put("arrival", march(arrival))
+    .put("departure", march(departure))
+    .object("party", json.object().put("adults", 2))
+    .put("pitch", pitch)
+    .finish()
+}
+
+// Books a couple for some days in March, and returns the stay's path.
+fn book(guest: Str, arrival: Int, departure: Int, pitch: Int? = none) -> Text {
+  reply = farmer().post("/stays", booking(guest, arrival, departure, pitch))
+  "/stays/{reply.int_at("stays.0.id")}"
+}
+
+// One number from each of a stay's nights, as they're stored.
+fn nightly(stay: Str, field: Str) -> List<Int> {
+  reply = farmer().get(stay)
+  List.filled_by(reply.int_at("nights.size"), i => reply.int_at("nights.{i}.{field}"))
+}
+
+fn refusal(reply: Reply) -> Text { "{reply.status()} {reply.text_at("code")}" }
+
+test "a booking is itemized and kept" {
+  with_farm(() => {
+    reply = farmer().post("/stays", booking("Siân", 5, 7))
+    expect reply.status() == 201 and reply.int_at("difference.lines.size") == 4
+    expect reply.json_at("difference.lines.3")
+      == `{"date":"2027-03-06","item":"adult","quantity":2,"rate":4.00,"amount":8.00}`
+    expect reply.json_at("difference.booking_fee") == "5.00"
+    expect reply.json_at("difference.total") == "41.00"
+
+    set_prices(summer_prices)
+    stay = farmer().get("/stays/{reply.int_at("stays.0.id")}")
+    expect stay.body == reply.json_at("stays.0") and stay.json_at("total") == "41.00"
+    expect stay.text_at("arrival") == march(5) and stay.text_at("departure") == march(7)
+  })
+}
+
+test "a booking that can't be made says why" {
+  with_server(() => {
+    expect refusal(farmer().post("/stays", booking("Siân", 5, 7))) == "409 no_prices"
+    set_prices(spring_prices)
+    expect farmer().post("/stays", booking("Siân", 5, 7)).text_at("error")
+      == "No suitable pitch is free on the night of 5/3/2027."
+    expect refusal(farmer().post("/stays", booking("Siân", 5, 5))) == "400 no_nights"
+    expect farmer().post("/stays", booking(" ", 5, 7)).status() == 400
+    expect farmer().get("/stays/1").status() == 404
+  })
+}
+
+test "when four parties book three pitches at once, each pitch gets one" {
+  with_farm(() => {
+    replies = tasks.map_index(4, i => farmer().post("/stays", booking("Guest {i}", 5, 7)))
+    booked = replies.filter(reply => reply.status() == 201)
+    expect booked.map(reply => reply.int_at("stays.0.nights.0.pitch")).sorted() == [1, 2, 3]
+    expect replies.filter(reply => reply.status() != 201).map(refusal) == ["409 no_pitch"]
+  })
+}
+
+test "the database itself refuses a second party on a pitch" {
+  with_farm(() => {
+    _ = (book("Siân", 5, 7), book("Huw", 6, 8))
+    with db.Pool = db.new_pool(), db.Db = test_db.of_scene() {
+      expect db.transaction(
+        tx => tx.execute("update night set pitch_number = 1")
+      ) fails error.Error { cause: :duplicate("one_party_per_pitch"), .. }
+    }
   })
 }

@@ -1,8 +1,20 @@
 // Reads the core's values from their tables, and writes them back.
+import error
+import json { AsText }
+import sql { Row }
+import time { Date }
 import server/db { Tx }
-import ./access { Farmer }
-import ./core/money { Prices }
-import ./core/pitch { Pitch }
+import server/row
+import ./access { Farmer, StayId }
+import ./calendar
+import ./core/money { Price, Prices, Rates }
+import ./core/party { Party }
+import ./core/pitch { Pitch, PitchNumber }
+import ./core/placement { Site }
+import ./core/stay { Night, Stay }
+import ./core/wishes { Dates }
+
+// ## Pitches and prices
 
 pub fn pitches(farmer: Farmer, edit tx: Tx) -> List<Pitch> {
   tx.all<Pitch>("select * from {access.pitches(farmer)} order by number")
@@ -26,4 +38,76 @@ pub fn prices(farmer: Farmer, edit tx: Tx) -> Prices? {
 pub fn save_prices(farmer: Farmer, edit tx: Tx, new: Prices) {
   tx.execute("delete from {access.price_list(farmer)}")
   tx.insert(access.price_list(farmer), new)
+}
+
+// ## Stays
+
+data StayRow is Row { id: StayId, guest: Text, booking_fee: Price? }
+
+data NightRow is Row {
+  stay_id: StayId,
+  date: Date,
+  pitch_number: PitchNumber,
+  party: AsText<Party>,
+  usual_party: AsText<Party>,
+  rates: AsText<Rates>,
+}
+
+fn NightRow.of(stay_id: StayId, night: Night) -> NightRow {
+  NightRow {
+    stay_id,
+    date: Date.from_day_number(night.date),
+    pitch_number: night.pitch,
+    party: AsText(night.party),
+    usual_party: AsText(night.usual_party),
+    rates: AsText(night.rates),
+  }
+}
+
+fn NightRow.night(self) -> Night {
+  Night {
+    date: @date.day_number(),
+    pitch: @pitch_number,
+    party: @party.value,
+    usual_party: @usual_party.value,
+    rates: @rates.value,
+  }
+}
+
+// Fails with 404 if there's no such stay.
+pub fn load_stay(farmer: Farmer, edit tx: Tx, id: StayId) -> Stay {
+  found = error.found(tx.find<StayRow>(access.stays(farmer), id))
+  nights =
+    tx.all<NightRow>("select * from {access.nights(farmer)} where stay_id = {id} order by date")
+  Stay { guest: found.guest, booking_fee: found.booking_fee, nights: nights.map(NightRow.night) }
+}
+
+pub fn add_stay(farmer: Farmer, edit tx: Tx, stay: Stay) -> StayId {
+  id = row.required(tx.execute_one<StayId>("""
+    insert into {access.stays(farmer)} (guest, booking_fee)
+    values ({stay.guest}, {stay.booking_fee}) returning id
+    """))
+  add_nights(farmer, edit tx, id, stay.nights)
+  id
+}
+
+fn add_nights(farmer: Farmer, edit tx: Tx, id: StayId, nights: [Night]) {
+  _ = tx.insert_all(access.nights(farmer), nights.map(night => NightRow.of(id, night)))
+}
+
+data Taken is Row { pitch_number: PitchNumber, date: Date }
+
+// The campsite on these dates, without the stays that are being changed.
+pub fn site(farmer: Farmer, edit tx: Tx, dates: Dates, without: [StayId]) -> Site {
+  taken = tx.all<Taken>("""
+    select pitch_number, date from {access.nights(farmer)}
+    where date >= {Date.from_day_number(dates.arrival)}
+      and date < {Date.from_day_number(dates.departure)}
+      and stay_id <> all({without})
+    """)
+  Site {
+    today: calendar.today(),
+    pitches: pitches(farmer, edit tx),
+    taken: Set.of(taken.map(night => (night.pitch_number, night.date.day_number()))),
+  }
 }

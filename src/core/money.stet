@@ -6,7 +6,7 @@ pub type Pounds = Decimal(2)
 pub type Price = Pounds where 0 <= it <= 10_000
 
 // What one of each thing costs for one night.
-pub data Rates is Json, Row {
+pub data Rates is Row {
   pitch: Price,
   adult: Price,
   child: Price,
@@ -14,5 +14,7 @@ pub data Rates is Json, Row {
   dog: Price,
   hookup: Price,
 }
+
+pub Rates is Json { is_saved = true }
 
 pub data Prices is Json, Row { booking_fee: Price, rates: Rates }

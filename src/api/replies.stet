@@ -1,0 +1,83 @@
+// Stays, price differences and refusals, as a client sees them.
+import error
+import json { Json }
+import time { Date }
+import /src/access { StayId }
+import /src/core/bill { Item }
+import /src/core/money { Pounds, Rates }
+import /src/core/party { Party }
+import /src/core/pitch { PitchNumber }
+import /src/core/refusal { Refusal }
+import /src/core/stay { Night, Stay }
+import /src/core/wishes { max_nights }
+
+pub data NightView { date: Date, pitch: PitchNumber, party: Party, rates: Rates }
+
+fn NightView.of(night: Night) -> NightView {
+  Night { date, pitch, party, rates, .. } = night
+  NightView { date: Date.from_day_number(date), pitch, party, rates }
+}
+
+pub data StayView is Json {
+  id: StayId,
+  guest: Text,
+  arrival: Date?,
+  departure: Date?,
+  booking_fee: Pounds,
+  total: Pounds,
+  nights: List<NightView>,
+}
+
+pub fn StayView.of(id: StayId, stay: Stay) -> StayView {
+  StayView {
+    id,
+    guest: stay.guest,
+    arrival: stay.arrival().map(day => Date.from_day_number(day)),
+    departure: stay.departure().map(day => Date.from_day_number(day)),
+    booking_fee: stay.booking_fee else 0,
+    total: bill.total(stay),
+    nights: stay.nights.map(NightView.of),
+  }
+}
+
+pub data LineView { date: Date, item: Item, quantity: Int, rate: Pounds, amount: Pounds }
+
+fn LineView.of(line: bill.Line) -> LineView {
+  bill.Line { date, item, quantity, rate } = line
+  LineView { date: Date.from_day_number(date), item, quantity, rate, amount: line.amount() }
+}
+
+pub data DifferenceView { lines: List<LineView>, booking_fee: Pounds, total: Pounds }
+
+// The reply to every booking and change.
+pub data Outcome is Json { stays: List<StayView>, difference: DifferenceView }
+
+pub fn Outcome.of(before: [Stay], saved: [(StayId, Stay)]) -> Outcome {
+  after = saved.map(((_, stay)) => stay)
+  difference = bill.difference(before, after)
+  Outcome {
+    stays: saved.map(((id, stay)) => StayView.of(id, stay)),
+    difference: DifferenceView {
+      lines: difference.lines.map(LineView.of),
+      booking_fee: difference.booking_fee,
+      total: difference.total(),
+    },
+  }
+}
+
+pub fn refuse(refusal: Refusal) -> error.Error {
+  match refusal {
+    :no_nights => error.bad_request("The departure has to be after the arrival.", code: "no_nights")
+    :too_many_nights =>
+      error.bad_request("A stay can have {max_nights} nights at most.", code: "too_many_nights")
+    :no_pitch(night) => {
+      Date { year, month, day } = Date.from_day_number(night)
+      error.conflict(
+        "No suitable pitch is free on the night of {day}/{month}/{year}.",
+        code: "no_pitch",
+      )
+    }
+    :chosen_pitch_unavailable =>
+      error.conflict("That pitch can't serve the whole stay.", code: "chosen_pitch_unavailable")
+  }
+}
