@@ -5,7 +5,7 @@ import json
 import keys { FakeKeys }
 import tasks
 import server/db { Schema }
-import server/scenarios { Reply, TestClient, anonymous, as_user }
+import server/scenarios { Reply, TestClient, anonymous, as_user, kill, start, wait }
 import server/test_db
 
 with scenarios
@@ -144,5 +144,79 @@ test "the database itself refuses a second party on a pitch" {
         tx => tx.execute("update night set pitch_number = 1")
       ) fails error.Error { cause: :duplicate("one_party_per_pitch"), .. }
     }
+  })
+}
+
+// ## Amending
+
+fn leave_on(stay: Str, departure: Int, client: TestClient = farmer()) -> Reply {
+  client.patch(stay, json.object().put("departure", march(departure)).finish())
+}
+
+// Time passes quickest while the server is off.
+fn skip(time: Duration) {
+  kill()
+  wait(time)
+  start([])
+}
+
+test "an extension charges only the new night, at the new prices" {
+  with_farm(() => {
+    stay = book("Siân", 5, 7)
+    set_prices(summer_prices)
+    reply = leave_on(stay, 8)
+    expect reply.json_at("difference")
+      == `{"lines":[`
+        + `{"date":"2027-03-07","item":"pitch","quantity":1,"rate":20.00,"amount":20.00},`
+        + `{"date":"2027-03-07","item":"adult","quantity":2,"rate":6.00,"amount":12.00}`
+        + `],"booking_fee":0.00,"total":32.00}`
+    expect reply.json_at("pitch_changes") == "[]"
+    expect farmer().get(stay).json_at("total") == "73.00"
+
+    // Each night is given back at what it cost.
+    expect leave_on(stay, 6).json_at("difference.total") == "-50.00"
+  })
+}
+
+test "an extension says which nights changed pitch, and a refused one changes nothing" {
+  with_farm(() => {
+    (stay, next) = (book("Siân", 5, 6), book("Huw", 6, 8))
+    expect leave_on(stay, 7).json_at("pitch_changes") == `[{"date":"2027-03-05","from":1,"to":2}]`
+    expect nightly(stay, "pitch") == [2, 2] and nightly(next, "pitch") == [1, 1]
+
+    _ = (book("Mair", 7, 8), book("Dai", 7, 8))
+    before = farmer().get(stay).body
+    expect refusal(leave_on(stay, 8)) == "409 no_pitch"
+    expect refusal(leave_on(stay, 5)) == "400 no_nights"
+    expect farmer().get(stay).body == before
+  })
+}
+
+test "when two stays are extended onto the last free pitch at once, only one gets it" {
+  with_farm(() => {
+    paths = [book("Siân", 5, 7), book("Huw", 5, 7)]
+    _ = (book("Mair", 7, 8), book("Dai", 7, 8))
+    expect tasks.map_index(2, i => leave_on(paths[i], 8).status()).sorted() == [200, 409]
+  })
+}
+
+test "a stay has begun once it's the day of arrival in Wales" {
+  with_farm(() => {
+    stay = book("Siân", 30, 31)
+    _ = farmer().post("/stays", booking("Huw", 31, 1).replace("03-01", "04-01"))
+
+    // The clocks have gone forward, so the 30th begins at 23:00 UTC on the 29th.
+    (hours, expected) = each((13, [2, 2]), (14, [1, 2]))
+    skip(24h * 28 + 1h * hours)
+    expect farmer().patch(stay, `{"departure":"2027-04-01"}`).status() == 200
+    expect nightly(stay, "pitch") == expected
+  })
+}
+
+test "a guest's name can be corrected" {
+  with_farm(() => {
+    stay = book("Sain", 5, 7)
+    expect farmer().patch(stay, `{"guest":"Siân"}`).json_at("difference.lines") == "[]"
+    expect farmer().get(stay).text_at("guest") == "Siân"
   })
 }

@@ -91,6 +91,15 @@ pub fn add_stay(farmer: Farmer, edit tx: Tx, stay: Stay) -> StayId {
   id
 }
 
+pub fn save_stay(farmer: Farmer, edit tx: Tx, id: StayId, stay: Stay) {
+  tx.must_change("""
+    update {access.stays(farmer)} set guest = {stay.guest}, booking_fee = {stay.booking_fee}
+    where id = {id}
+    """)
+  tx.execute("delete from {access.nights(farmer)} where stay_id = {id}")
+  add_nights(farmer, edit tx, id, stay.nights)
+}
+
 fn add_nights(farmer: Farmer, edit tx: Tx, id: StayId, nights: [Night]) {
   _ = tx.insert_all(access.nights(farmer), nights.map(night => NightRow.of(id, night)))
 }

@@ -49,8 +49,22 @@ fn LineView.of(line: bill.Line) -> LineView {
 
 pub data DifferenceView { lines: List<LineView>, booking_fee: Pounds, total: Pounds }
 
+pub data PitchChange { date: Date, from: PitchNumber, to: PitchNumber }
+
+fn pitch_changes(before: [Stay], after: [Stay]) -> List<PitchChange> {
+  after.flat_map(stay => stay.nights).filter_map(night => {
+    from = try before.filter_map(stay => stay.night_on(night.date)?.pitch).first()
+    if from == night.pitch { return none }
+    PitchChange { date: Date.from_day_number(night.date), from, to: night.pitch }
+  })
+}
+
 // The reply to every booking and change.
-pub data Outcome is Json { stays: List<StayView>, difference: DifferenceView }
+pub data Outcome is Json {
+  stays: List<StayView>,
+  difference: DifferenceView,
+  pitch_changes: List<PitchChange>,
+}
 
 pub fn Outcome.of(before: [Stay], saved: [(StayId, Stay)]) -> Outcome {
   after = saved.map(((_, stay)) => stay)
@@ -62,11 +76,13 @@ pub fn Outcome.of(before: [Stay], saved: [(StayId, Stay)]) -> Outcome {
       booking_fee: difference.booking_fee,
       total: difference.total(),
     },
+    pitch_changes: pitch_changes(before, after),
   }
 }
 
 pub fn refuse(refusal: Refusal) -> error.Error {
   match refusal {
+    :cancelled => error.conflict("That stay has been cancelled.", code: "cancelled")
     :no_nights => error.bad_request("The departure has to be after the arrival.", code: "no_nights")
     :too_many_nights =>
       error.bad_request("A stay can have {max_nights} nights at most.", code: "too_many_nights")

@@ -11,7 +11,9 @@ import /src/access { Farmer, StayId }
 import /src/core/money { Prices }
 import /src/core/party { Party }
 import /src/core/pitch { PitchNumber }
+import /src/core/refusal { Refusal }
 import /src/core/reshape
+import /src/core/stay { Stay }
 import /src/core/wishes { Dates }
 import /src/storage
 import ./replies { Outcome, StayView, refuse }
@@ -19,6 +21,7 @@ import ./replies { Outcome, StayView, refuse }
 pub fn add_routes(edit router: http.Router<Text>) {
   router.change("POST /stays", book)
   router.query("GET /stays/:id", show)
+  router.change("PATCH /stays/:id", amend)
 }
 
 type GuestName = Text
@@ -44,6 +47,26 @@ fn book(farmer: Farmer, edit tx: Tx, new: NewStay) -> Created<Outcome> {
 
 fn show(farmer: Farmer, edit tx: Tx, id: StayId) -> StayView {
   StayView.of(id, storage.load_stay(farmer, edit tx, id))
+}
+
+// What's left out stays as it is.
+data Amendment is Json { guest: GuestName?, arrival: Date?, departure: Date? }
+
+fn Amendment.dates_for(self, stay: Stay) -> Dates {
+  arrival = stay.arrival() else fail Refusal.cancelled
+  departure = stay.departure() else fail Refusal.cancelled
+  Dates(@arrival?.day_number() else arrival, @departure?.day_number() else departure)
+}
+
+fn amend(farmer: Farmer, edit tx: Tx, id: StayId, asked: Amendment) -> Outcome {
+  before = storage.load_stay(farmer, edit tx, id)
+  dates = asked.dates_for(before) catch e { fail refuse(e) }
+  rates = current_prices(farmer, edit tx).rates
+  site = storage.site(farmer, edit tx, dates, without: [id])
+  var after = reshape.amend(before, dates, rates, site) catch e { fail refuse(e) }
+  if asked.guest is some(name) { after.guest = name }
+  storage.save_stay(farmer, edit tx, id, after)
+  Outcome.of([before], [(id, after)])
 }
 
 fn current_prices(farmer: Farmer, edit tx: Tx) -> Prices {

@@ -22,6 +22,10 @@ pub data Draft {
   rates: Rates,
 }
 
+pub fn Draft.new(date: DayNumber, party: Party, rates: Rates) -> Draft {
+  Draft { date, booked_on: none, party, usual_party: party, rates }
+}
+
 pub fn Draft.of(night: Night) -> Draft {
   Night { date, pitch, party, usual_party, rates } = night
   Draft { date, booked_on: pitch, party, usual_party, rates }

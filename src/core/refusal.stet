@@ -1,4 +1,9 @@
 // The reasons why a booking or a change is refused.
 import time { DayNumber }
 
-pub type Refusal = no_nights | too_many_nights | no_pitch(DayNumber) | chosen_pitch_unavailable
+pub type Refusal =
+  | no_nights
+  | too_many_nights
+  | no_pitch(DayNumber)
+  | chosen_pitch_unavailable
+  | cancelled

@@ -1,4 +1,4 @@
-import ./samples { couple, farm, spring, stay_on }
+import ./samples { couple, farm, spring, stay_on, summer }
 
 // ## Booking
 
@@ -23,4 +23,37 @@ test "a stay has from 1 to 366 nights" {
   expect Dates(10, 11).night_count() == 1 and Dates(10, 376).night_count() == 366
   expect Dates(10, each(9, 10)) fails :no_nights
   expect Dates(10, 377) fails :too_many_nights
+}
+
+// ## Amending
+
+fn redated(stay: Stay, arrival: DayNumber, departure: DayNumber, site: Site = farm()) -> Stay {
+  amend(stay, Dates(arrival, departure), summer.rates, site)
+}
+
+fn pitch_rates(stay: Stay) -> Text { stay.nights.map(night => "{night.rates.pitch}").join(" ") }
+fn pitches(stay: Stay) -> List<Int> { stay.nights.map(night => Int(night.pitch)) }
+
+test "nights that are added at either end take the current rates" {
+  expect pitch_rates(redated(stay_on(10, [2, 2]), 9, 13)) == "20.00 10.00 10.00 20.00"
+}
+
+test "a night that's dropped and added again is a new one" {
+  expect pitch_rates(redated(redated(stay_on(10, [2, 2]), 10, 11), 10, 12)) == "10.00 20.00"
+}
+
+test "a stay that's put off altogether keeps its pitch and its fee" {
+  expect redated(stay_on(10, [3, 3]), 500, 501)
+    == Stay { ..stay_on(500, [3], summer), booking_fee: 5 }
+}
+
+test "a late arrival begins on the pitch that its first night was on" {
+  expect pitches(redated(stay_on(10, [2, 3, 3]), 11, 13)) == [3, 3]
+}
+
+test "an extension moves the stay if it must, and is refused if the site is full" {
+  stay = stay_on(10, [2, 2])
+  moved = redated(stay, 10, 13, farm([(2, 12)]))
+  expect pitches(moved) == [3, 3, 3] and pitch_rates(moved) == "10.00 10.00 20.00"
+  expect redated(stay, 10, 13, farm([(1, 12), (2, 12), (3, 12)])) fails :no_pitch(12)
 }
