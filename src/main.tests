@@ -220,3 +220,29 @@ test "a guest's name can be corrected" {
     expect farmer().get(stay).text_at("guest") == "Siân"
   })
 }
+
+const weekend_dog: Str =
+  `{"some_nights":[{"first":"2027-03-05","last":"2027-03-06","party":{"dogs":1}}]}`
+
+test "a dog for the weekend pays those nights' agreed rate, on a pitch that takes dogs" {
+  with_farm(() => {
+    stay = book("Siân", 4, 7)
+    set_prices(summer_prices)
+    expect farmer().patch(stay, weekend_dog).json_at("difference.lines")
+      == `[{"date":"2027-03-05","item":"dog","quantity":1,"rate":1.50,"amount":1.50},`
+        + `{"date":"2027-03-06","item":"dog","quantity":1,"rate":1.50,"amount":1.50}]`
+    expect leave_on(stay, 8).json_at("difference.total") == "32.00"
+    expect nightly(stay, "party.dogs") == [0, 1, 1, 0] and nightly(stay, "pitch") == [3, 3, 3, 3]
+    expect refusal(farmer().patch(book("Huw", 4, 6), weekend_dog)) == "400 nights_outside_stay"
+  })
+}
+
+test "a van and a hookup for the whole stay come along when it's extended" {
+  with_farm(() => {
+    stay = book("Siân", 5, 7)
+    reply = farmer().patch(stay, `{"party":{"vehicles":1,"hookups":1}}`)
+    expect reply.json_at("difference.total") == "8.00"
+    expect leave_on(stay, 8).json_at("difference.total") == "22.00"
+    expect nightly(stay, "party.hookups") == [1, 1, 1]
+  })
+}

@@ -86,6 +86,10 @@ pub fn refuse(refusal: Refusal) -> error.Error {
     :no_nights => error.bad_request("The departure has to be after the arrival.", code: "no_nights")
     :too_many_nights =>
       error.bad_request("A stay can have {max_nights} nights at most.", code: "too_many_nights")
+    :nights_outside_stay => error.bad_request(
+      "Each of some_nights has to run from a first to a last night of the stay.",
+      code: "nights_outside_stay",
+    )
     :no_pitch(night) => {
       Date { year, month, day } = Date.from_day_number(night)
       error.conflict(

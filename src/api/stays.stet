@@ -9,12 +9,12 @@ import server/http { Created }
 import server/verbs { Verbs }
 import /src/access { Farmer, StayId }
 import /src/core/money { Prices }
-import /src/core/party { Party }
+import /src/core/party { Counts, Party }
 import /src/core/pitch { PitchNumber }
 import /src/core/refusal { Refusal }
 import /src/core/reshape
 import /src/core/stay { Stay }
-import /src/core/wishes { Dates }
+import /src/core/wishes { Dates, Spell }
 import /src/storage
 import ./replies { Outcome, StayView, refuse }
 
@@ -27,17 +27,25 @@ pub fn add_routes(edit router: http.Router<Text>) {
 type GuestName = Text
   where it.char_count() <= 200, not unicode.trim(it).is_empty(), "can't be blank"
 
+data SomeNights { first: Date, last: Date, party: Counts }
+
+fn SomeNights.spell(self) -> Spell {
+  Spell { first: @first.day_number(), last: @last.day_number(), counts: @party }
+}
+
 data NewStay is Json {
   guest: GuestName,
   arrival: Date,
   departure: Date,
   party: Party,
+  some_nights: List<SomeNights> = [],
   pitch: PitchNumber?,
 }
 
 fn book(farmer: Farmer, edit tx: Tx, new: NewStay) -> Created<Outcome> {
   dates = Dates(new.arrival.day_number(), new.departure.day_number()) catch e { fail refuse(e) }
-  booking = reshape.Booking { guest: new.guest, dates, party: new.party, pitch: new.pitch }
+  spells = new.some_nights.map(SomeNights.spell)
+  booking = reshape.Booking { guest: new.guest, dates, party: new.party, spells, pitch: new.pitch }
   prices = current_prices(farmer, edit tx)
   site = storage.site(farmer, edit tx, dates, without: [])
   stay = reshape.book(booking, prices, site) catch e { fail refuse(e) }
@@ -50,20 +58,28 @@ fn show(farmer: Farmer, edit tx: Tx, id: StayId) -> StayView {
 }
 
 // What's left out stays as it is.
-data Amendment is Json { guest: GuestName?, arrival: Date?, departure: Date? }
+data StayChanges is Json {
+  guest: GuestName?,
+  arrival: Date?,
+  departure: Date?,
+  party: Counts = Counts {},
+  some_nights: List<SomeNights> = [],
+}
 
-fn Amendment.dates_for(self, stay: Stay) -> Dates {
+fn StayChanges.dates_for(self, stay: Stay) -> Dates {
   arrival = stay.arrival() else fail Refusal.cancelled
   departure = stay.departure() else fail Refusal.cancelled
   Dates(@arrival?.day_number() else arrival, @departure?.day_number() else departure)
 }
 
-fn amend(farmer: Farmer, edit tx: Tx, id: StayId, asked: Amendment) -> Outcome {
+fn amend(farmer: Farmer, edit tx: Tx, id: StayId, asked: StayChanges) -> Outcome {
   before = storage.load_stay(farmer, edit tx, id)
   dates = asked.dates_for(before) catch e { fail refuse(e) }
+  spells = asked.some_nights.map(SomeNights.spell)
+  amendment = reshape.Amendment { dates, party: asked.party, spells }
   rates = current_prices(farmer, edit tx).rates
   site = storage.site(farmer, edit tx, dates, without: [id])
-  var after = reshape.amend(before, dates, rates, site) catch e { fail refuse(e) }
+  var after = reshape.amend(before, amendment, rates, site) catch e { fail refuse(e) }
   if asked.guest is some(name) { after.guest = name }
   storage.save_stay(farmer, edit tx, id, after)
   Outcome.of([before], [(id, after)])

@@ -13,3 +13,24 @@ pub data Party {
 }
 
 pub Party is Json { is_saved = true }
+
+// New numbers for some of a party. What's left out stays as it is.
+pub data Counts is Json {
+  adults: Adults? = none,
+  children: Count? = none,
+  vehicles: Count? = none,
+  dogs: Count? = none,
+  hookups: Count? = none,
+}
+
+pub fn Party.updated(self, counts: Counts) -> Party {
+  claim if counts == (Counts {}) { result == self }
+
+  Party {
+    adults: counts.adults else @adults,
+    children: counts.children else @children,
+    vehicles: counts.vehicles else @vehicles,
+    dogs: counts.dogs else @dogs,
+    hookups: counts.hookups else @hookups,
+  }
+}

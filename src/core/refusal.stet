@@ -4,6 +4,7 @@ import time { DayNumber }
 pub type Refusal =
   | no_nights
   | too_many_nights
+  | nights_outside_stay
   | no_pitch(DayNumber)
   | chosen_pitch_unavailable
   | cancelled

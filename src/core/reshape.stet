@@ -1,12 +1,12 @@
 // Books a stay, and reshapes it. Each function returns new stays, and saves nothing.
 import time { DayNumber }
 import ./money { Prices, Rates }
-import ./party { Party }
+import ./party { Counts, Party }
 import ./pitch { PitchNumber }
 import ./placement { Draft, Site, place }
 import ./refusal { Refusal }
 import ./stay { Night, Stay }
-import ./wishes { Dates }
+import ./wishes { Dates, Spell, check_spells, party_on }
 
 // ## Terms for the claims
 
@@ -36,7 +36,13 @@ pub spec fn keeps_its_pitch(before: Stay, after: Stay, site: Site) -> Bool {
 
 // ## Booking
 
-pub data Booking { guest: Text, dates: Dates, party: Party, pitch: PitchNumber? = none }
+pub data Booking {
+  guest: Text,
+  dates: Dates,
+  party: Party,
+  spells: List<Spell> = [],
+  pitch: PitchNumber? = none,
+}
 
 pub fn book(booking: Booking, prices: Prices, site: Site) -> Stay {
   claim if succeeds {
@@ -48,8 +54,20 @@ pub fn book(booking: Booking, prices: Prices, site: Site) -> Stay {
     every night in result.nights { night.rates == prices.rates }
   }
 
-  Booking { guest, dates, party, pitch } = booking
-  drafts = List.filled_by(dates.night_count(), i => Draft(dates.arrival + i, party, prices.rates))
+  // What comes for some nights is on those alone, and isn't part of the usual party.
+  claim if succeeds {
+    every night in result.nights {
+      night.party == party_on(night.date, booking.party, booking.spells)
+        and night.usual_party == booking.party
+    }
+  }
+
+  Booking { guest, dates, party, spells, pitch } = booking
+  check_spells(spells, dates)
+  drafts = List.filled_by(dates.night_count(), i => {
+    with_spells(Draft(dates.arrival + i, party, prices.rates), spells)
+  })
+
   nights = place(site, drafts, pitch)
   if pitch is some(chosen) and nights.any(night => night.pitch != chosen) {
     fail Refusal.chosen_pitch_unavailable
@@ -58,11 +76,21 @@ pub fn book(booking: Booking, prices: Prices, site: Site) -> Stay {
   Stay { guest, booking_fee: prices.booking_fee, nights }
 }
 
+fn with_spells(draft: Draft, spells: [Spell]) -> Draft {
+  Draft { ..draft, party: party_on(draft.date, draft.party, spells) }
+}
+
 // ## Amending
 
-// Extends, shortens or shifts a stay.
-pub fn amend(stay: Stay, dates: Dates, current: Rates, site: Site) -> Stay {
-  claim if succeeds { has_dates(result, dates) and is_well_placed(result, site) }
+// `party` is for every night that hasn't been slept, and `spells` go on top of that.
+pub data Amendment { dates: Dates, party: Counts = Counts {}, spells: List<Spell> = [] }
+
+// Extends, shortens or shifts a stay, and changes its party.
+pub fn amend(stay: Stay, asked: Amendment, current: Rates, site: Site) -> Stay {
+  claim if succeeds {
+    has_dates(result, asked.dates) and is_well_placed(result, site)
+  }
+
   claim if succeeds { keeps_its_pitch(stay, result, site) }
   claim if succeeds { result.booking_fee == stay.booking_fee }
 
@@ -73,9 +101,37 @@ pub fn amend(stay: Stay, dates: Dates, current: Rates, site: Site) -> Stay {
     }
   }
 
+  // Unless a spell covers it, a night that survives keeps its party, and a new one gets the usual
+  // party of the nearest. New counts apply to both, but not to a night that has been slept.
+  claim if succeeds {
+    every night in result.nights {
+      if (every spell in asked.spells { not spell.covers(night.date) }) {
+        night.party == match stay.night_on(night.date) {
+          some(before) if night.date < site.today => before.party
+          some(before) => before.party.updated(asked.party)
+          none => nearest_night(stay, night.date).usual_party.updated(asked.party)
+        }
+      }
+    }
+  }
+
   if stay.nights.is_empty() { fail Refusal.cancelled }
-  drafts = List.filled_by(dates.night_count(), i => draft_for(stay, dates.arrival + i, current))
+  Amendment { dates, party, spells } = asked
+  check_spells(spells, dates)
+  drafts = List.filled_by(dates.night_count(), i => {
+    draft = draft_for(stay, dates.arrival + i, current)
+    with_spells(if draft.is_slept(site.today) { draft } else { with_counts(draft, party) }, spells)
+  })
+
   Stay { ..stay, nights: place(site, drafts, nearest_night(stay, dates.arrival).pitch) }
+}
+
+fn with_counts(draft: Draft, counts: Counts) -> Draft {
+  Draft {
+    ..draft,
+    party: draft.party.updated(counts),
+    usual_party: draft.usual_party.updated(counts),
+  }
 }
 
 fn draft_for(stay: Stay, date: DayNumber, current: Rates) -> Draft {

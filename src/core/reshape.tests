@@ -28,7 +28,7 @@ test "a stay has from 1 to 366 nights" {
 // ## Amending
 
 fn redated(stay: Stay, arrival: DayNumber, departure: DayNumber, site: Site = farm()) -> Stay {
-  amend(stay, Dates(arrival, departure), summer.rates, site)
+  amend(stay, Amendment { dates: Dates(arrival, departure) }, summer.rates, site)
 }
 
 fn pitch_rates(stay: Stay) -> Text { stay.nights.map(night => "{night.rates.pitch}").join(" ") }
@@ -56,4 +56,46 @@ test "an extension moves the stay if it must, and is refused if the site is full
   moved = redated(stay, 10, 13, farm([(2, 12)]))
   expect pitches(moved) == [3, 3, 3] and pitch_rates(moved) == "10.00 10.00 20.00"
   expect redated(stay, 10, 13, farm([(1, 12), (2, 12), (3, 12)])) fails :no_pitch(12)
+}
+
+// ## Parties
+
+fn dog_on(first: DayNumber, last: DayNumber) -> Spell {
+  Spell { first, last, counts: Counts { dogs: 1 } }
+}
+
+fn dogs(stay: Stay) -> List<Int> { stay.nights.map(night => Int(night.party.dogs)) }
+
+test "a dog that came for some nights doesn't spread to new ones, even if it was on every night" {
+  stay = book(Booking { ..two_nights, spells: [dog_on(10, 11)] }, spring, farm())
+  expect dogs(redated(stay, 9, 13)) == [0, 1, 1, 0]
+  expect dogs(redated(stay, 11, 13)) == [1, 0]
+}
+
+test "a dog that's one of the party is on new nights too, though it missed the last" {
+  away = Spell { first: 11, last: 11, counts: Counts { dogs: 0 } }
+  booking = Booking { ..two_nights, party: Party { adults: 2, dogs: 1 }, spells: [away] }
+  expect dogs(redated(book(booking, spring, farm()), 9, 13)) == [1, 1, 0, 1]
+}
+
+test "spells that overlap both count, and the last wins where they disagree" {
+  crowd = Counts { adults: 3, children: 2, vehicles: 1, dogs: 2, hookups: 1 }
+  spells = [Spell { first: 10, last: 11, counts: crowd }, dog_on(11, 12)]
+  expect party_on(11, couple, spells)
+    == Party { adults: 3, children: 2, vehicles: 1, dogs: 1, hookups: 1 }
+  expect party_on(each(9, 13), couple, spells) == couple
+}
+
+test "a dog that joins the party isn't put on the nights already slept" {
+  asked = Amendment { dates: Dates(10, 13), party: Counts { dogs: 1 } }
+  stay = amend(stay_on(10, [2, 2, 2]), asked, summer.rates, farm(today: 11))
+  expect dogs(stay) == [0, 1, 1] and pitches(stay) == [2, 1, 1]
+  expect dogs(redated(stay, 10, 14, farm(today: 11))) == [0, 1, 1, 1]
+}
+
+test "a spell has to be within the stay, and the right way round" {
+  spell = each(dog_on(9, 10), dog_on(11, 12), dog_on(11, 10))
+  expect book(Booking { ..two_nights, spells: [spell] }, spring, farm()) fails :nights_outside_stay
+  asked = Amendment { dates: Dates(10, 12), spells: [spell] }
+  expect amend(stay_on(9, [1, 1, 1, 1]), asked, summer.rates, farm()) fails :nights_outside_stay
 }
