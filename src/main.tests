@@ -246,3 +246,32 @@ test "a van and a hookup for the whole stay come along when it's extended" {
     expect nightly(stay, "party.hookups") == [1, 1, 1]
   })
 }
+
+// ## Dividing, joining and cancelling
+
+fn divide(stay: Str, leaves: Int, returns: Int, client: TestClient = farmer()) -> Reply {
+  body = json.object().put("leaves", march(leaves)).put("returns", march(returns)).finish()
+  client.post("{stay}/divide", body)
+}
+
+test "a party that leaves in the middle gets those nights back, and frees its pitch" {
+  with_farm(() => {
+    first = book("Siân", 5, 10, pitch: 2)
+    set_prices(summer_prices)
+    reply = divide(first, 6, 8)
+    expect reply.json_at("difference.total") == "-36.00"
+    second = farmer().get("/stays/{reply.int_at("stays.1.id")}")
+    expect second.text_at("arrival") == march(8) and second.json_at("total") == "36.00"
+    expect farmer().get(first).json_at("total") == "23.00"
+    expect nightly(book("Huw", 6, 8, pitch: 2), "pitch") == [2, 2]
+    expect refusal(divide(first, 6, 6)) == "400 not_in_the_middle"
+  })
+}
+
+test "dividing with no nights away costs nothing" {
+  with_farm(() => {
+    reply = farmer().post("{book("Siân", 5, 10)}/divide", `{"leaves":"2027-03-07"}`)
+    expect reply.json_at("difference") == `{"lines":[],"booking_fee":0.00,"total":0.00}`
+    expect reply.text_at("stays.1.arrival") == march(7)
+  })
+}

@@ -90,6 +90,10 @@ pub fn refuse(refusal: Refusal) -> error.Error {
       "Each of some_nights has to run from a first to a last night of the stay.",
       code: "nights_outside_stay",
     )
+    :not_in_the_middle => error.bad_request(
+      "The party has to leave after its first night, and then return for its last.",
+      code: "not_in_the_middle",
+    )
     :no_pitch(night) => {
       Date { year, month, day } = Date.from_day_number(night)
       error.conflict(

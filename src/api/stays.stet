@@ -22,6 +22,7 @@ pub fn add_routes(edit router: http.Router<Text>) {
   router.change("POST /stays", book)
   router.query("GET /stays/:id", show)
   router.change("PATCH /stays/:id", amend)
+  router.change("POST /stays/:id/divide", divide)
 }
 
 type GuestName = Text
@@ -83,6 +84,18 @@ fn amend(farmer: Farmer, edit tx: Tx, id: StayId, asked: StayChanges) -> Outcome
   if asked.guest is some(name) { after.guest = name }
   storage.save_stay(farmer, edit tx, id, after)
   Outcome.of([before], [(id, after)])
+}
+
+// Without `returns`, the second part begins on the day that the first ends.
+data Division is Json { leaves: Date, returns: Date? }
+
+fn divide(farmer: Farmer, edit tx: Tx, id: StayId, asked: Division) -> Outcome {
+  before = storage.load_stay(farmer, edit tx, id)
+  (leaves, returns) = (asked.leaves.day_number(), (asked.returns else asked.leaves).day_number())
+  (first, second) = reshape.divide(before, leaves, returns) catch e { fail refuse(e) }
+  storage.save_stay(farmer, edit tx, id, first)
+  second_id = storage.add_stay(farmer, edit tx, second)
+  Outcome.of([before], [(id, first), (second_id, second)])
 }
 
 fn current_prices(farmer: Farmer, edit tx: Tx) -> Prices {

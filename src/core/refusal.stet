@@ -8,3 +8,4 @@ pub type Refusal =
   | no_pitch(DayNumber)
   | chosen_pitch_unavailable
   | cancelled
+  | not_in_the_middle

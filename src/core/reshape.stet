@@ -144,3 +144,35 @@ fn nearest_night(stay: Stay, date: DayNumber) -> Night {
 
   stay.nights[(date - stay.nights[0].date).clamp(0, stay.nights.size - 1)]
 }
+
+// ## Dividing
+
+// The party leaves on one day, and comes back on that day or a later one.
+pub fn divide(stay: Stay, leaves: DayNumber, comes_back: DayNumber) -> (Stay, Stay) {
+  claim succeeds
+    == (leaves <= comes_back
+      and (any night in stay.nights { night.date < leaves })
+      and (any night in stay.nights { night.date >= comes_back }))
+
+  // Each part has its nights exactly as they were, and there's no second fee.
+  claim if succeeds {
+    result.0.nights == stay.nights.filter(night => night.date < leaves)
+  }
+
+  claim if succeeds {
+    result.1.nights == stay.nights.filter(night => night.date >= comes_back)
+  }
+
+  claim if succeeds {
+    result.0.booking_fee == stay.booking_fee and result.1.booking_fee is none
+  }
+
+  if stay.nights.is_empty() { fail Refusal.cancelled }
+  earlier = stay.nights.filter(night => night.date < leaves)
+  later = stay.nights.filter(night => night.date >= comes_back)
+  if comes_back < leaves or earlier.is_empty() or later.is_empty() {
+    fail Refusal.not_in_the_middle
+  }
+
+  (Stay { ..stay, nights: earlier }, Stay { ..stay, booking_fee: none, nights: later })
+}

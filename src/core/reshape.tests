@@ -99,3 +99,16 @@ test "a spell has to be within the stay, and the right way round" {
   asked = Amendment { dates: Dates(10, 12), spells: [spell] }
   expect amend(stay_on(9, [1, 1, 1, 1]), asked, summer.rates, farm()) fails :nights_outside_stay
 }
+
+// ## Dividing and joining
+
+test "dividing drops the nights away, and each part keeps its own extras" {
+  booking = Booking { ..two_nights, dates: Dates(10, 15), spells: [dog_on(11, 13)] }
+  (first, second) = divide(book(booking, spring, farm()), 12, 13)
+  expect dogs(first) == [0, 1] and dogs(second) == [1, 0] and second.arrival() == 13
+}
+
+test "each part needs a night, and they can't overlap" {
+  (leaves, returns) = each((10, 11), (11, 13), (12, 11))
+  expect divide(stay_on(10, [2, 2, 2]), leaves, returns) fails :not_in_the_middle
+}
