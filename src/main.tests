@@ -275,3 +275,42 @@ test "dividing with no nights away costs nothing" {
     expect reply.text_at("stays.1.arrival") == march(7)
   })
 }
+
+fn join(stay: Str, other: Str, client: TestClient = farmer()) -> Reply {
+  client.post("{stay}/join", `{"stay":` + other.trim_prefix("/stays/") + "}")
+}
+
+test "two bookings in a row become one, on one pitch and with the first one's fee" {
+  with_farm(() => {
+    first = book("Siân", 5, 7, pitch: 2)
+    set_prices(summer_prices)
+    second = book("SIÂN ", 7, 8, pitch: 1)
+    (kept, other) = each((first, second), (second, first))
+    reply = join(kept, other)
+    expect reply.json_at("difference") == `{"lines":[],"booking_fee":-7.00,"total":-7.00}`
+    expect reply.json_at("pitch_changes") == `[{"date":"2027-03-07","from":1,"to":2}]`
+    expect farmer().get(kept).json_at("total") == "73.00" and nightly(kept, "pitch") == [2, 2, 2]
+    expect farmer().get(other).status() == 404
+  })
+}
+
+test "only one guest's stays that are back to back can be joined" {
+  with_farm(() => {
+    stay = book("Siân", 5, 7)
+    for other in [stay, book("Siân", 8, 9), book("Siân", 6, 8)] {
+      expect refusal(join(stay, other)) == "409 not_back_to_back"
+    }
+
+    expect refusal(join(stay, book("Huw", 7, 9))) == "409 different_guests"
+    expect join(stay, "/stays/99").status() == 404
+  })
+}
+
+test "when two stays are joined to each other at once, the fee comes back once" {
+  with_farm(() => {
+    paths = [book("Siân", 5, 7), book("Siân", 7, 8)]
+    expect tasks.map_index(2, i => join(paths[i], paths[1 - i]).status()).sorted() == [200, 404]
+    left = paths.map(path => farmer().get(path)).filter(reply => reply.status() == 200)
+    expect left.map(reply => reply.json_at("total")) == ["59.00"]
+  })
+}

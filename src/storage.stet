@@ -100,6 +100,11 @@ pub fn save_stay(farmer: Farmer, edit tx: Tx, id: StayId, stay: Stay) {
   add_nights(farmer, edit tx, id, stay.nights)
 }
 
+// Its nights go with it.
+pub fn delete_stay(farmer: Farmer, edit tx: Tx, id: StayId) {
+  tx.must_change("delete from {access.stays(farmer)} where id = {id}")
+}
+
 fn add_nights(farmer: Farmer, edit tx: Tx, id: StayId, nights: [Night]) {
   _ = tx.insert_all(access.nights(farmer), nights.map(night => NightRow.of(id, night)))
 }

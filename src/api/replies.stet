@@ -94,6 +94,12 @@ pub fn refuse(refusal: Refusal) -> error.Error {
       "The party has to leave after its first night, and then return for its last.",
       code: "not_in_the_middle",
     )
+    :not_back_to_back => error.conflict(
+      "One stay has to begin on the day that the other ends.",
+      code: "not_back_to_back",
+    )
+    :different_guests =>
+      error.conflict("Those stays are in different names.", code: "different_guests")
     :no_pitch(night) => {
       Date { year, month, day } = Date.from_day_number(night)
       error.conflict(

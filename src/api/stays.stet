@@ -23,6 +23,7 @@ pub fn add_routes(edit router: http.Router<Text>) {
   router.query("GET /stays/:id", show)
   router.change("PATCH /stays/:id", amend)
   router.change("POST /stays/:id/divide", divide)
+  router.change("POST /stays/:id/join", join)
 }
 
 type GuestName = Text
@@ -96,6 +97,21 @@ fn divide(farmer: Farmer, edit tx: Tx, id: StayId, asked: Division) -> Outcome {
   storage.save_stay(farmer, edit tx, id, first)
   second_id = storage.add_stay(farmer, edit tx, second)
   Outcome.of([before], [(id, first), (second_id, second)])
+}
+
+data Joining is Json { stay: StayId }
+
+// The stay in the path takes in the other, whichever comes first.
+fn join(farmer: Farmer, edit tx: Tx, id: StayId, other: Joining) -> Outcome {
+  ids = [id, other.stay]
+  var before = ids.map(each => storage.load_stay(farmer, edit tx, each))
+  if before[0].follows(before[1]) { before.reverse() }
+  dates = reshape.joined_dates(before[0], before[1]) catch e { fail refuse(e) }
+  site = storage.site(farmer, edit tx, dates, without: ids)
+  joined = reshape.join(before[0], before[1], site) catch e { fail refuse(e) }
+  storage.delete_stay(farmer, edit tx, other.stay)
+  storage.save_stay(farmer, edit tx, id, joined)
+  Outcome.of(before, [(id, joined)])
 }
 
 fn current_prices(farmer: Farmer, edit tx: Tx) -> Prices {

@@ -9,3 +9,5 @@ pub type Refusal =
   | chosen_pitch_unavailable
   | cancelled
   | not_in_the_middle
+  | not_back_to_back
+  | different_guests

@@ -1,5 +1,6 @@
 // Books a stay, and reshapes it. Each function returns new stays, and saves nothing.
 import time { DayNumber }
+import unicode
 import ./money { Prices, Rates }
 import ./party { Counts, Party }
 import ./pitch { PitchNumber }
@@ -175,4 +176,43 @@ pub fn divide(stay: Stay, leaves: DayNumber, comes_back: DayNumber) -> (Stay, St
   }
 
   (Stay { ..stay, nights: earlier }, Stay { ..stay, booking_fee: none, nights: later })
+}
+
+// ## Joining
+
+// The dates of two stays together, if the second begins on the day that the first ends.
+pub fn joined_dates(first: Stay, second: Stay) -> Dates {
+  arrival = first.arrival() else fail Refusal.cancelled
+  departure = second.departure() else fail Refusal.cancelled
+  if not second.follows(first) { fail Refusal.not_back_to_back }
+  Dates(arrival, departure)
+}
+
+pub fn join(first: Stay, second: Stay, site: Site) -> Stay {
+  claim if succeeds { is_well_placed(result, site) }
+  claim if succeeds {
+    result.booking_fee == (first.booking_fee else second.booking_fee)
+  }
+
+  // Once the party has slept on the second's pitch, that one is its own.
+  claim if succeeds and (every night in second.nights { night.date >= site.today }) {
+    keeps_its_pitch(first, result, site)
+  }
+
+  // Every night of both is kept, and nothing about it changes but perhaps its pitch.
+  claim if succeeds { result.nights.size == first.nights.size + second.nights.size }
+  claim if succeeds {
+    every i, night in first.nights + second.nights {
+      result.nights[i] == Night { ..night, pitch: result.nights[i].pitch }
+    }
+  }
+
+  // A slip in an id mustn't swallow someone else's booking.
+  if unicode.name_key(first.guest) != unicode.name_key(second.guest) {
+    fail Refusal.different_guests
+  }
+
+  _ = joined_dates(first, second)
+  nights = place(site, (first.nights + second.nights).map(Draft.of), first.nights[0].pitch)
+  Stay { guest: first.guest, booking_fee: first.booking_fee else second.booking_fee, nights }
 }

@@ -112,3 +112,31 @@ test "each part needs a night, and they can't overlap" {
   (leaves, returns) = each((10, 11), (11, 13), (12, 11))
   expect divide(stay_on(10, [2, 2, 2]), leaves, returns) fails :not_in_the_middle
 }
+
+test "joining undoes dividing" {
+  stay = book(Booking { ..two_nights, spells: [dog_on(11, 11)] }, spring, farm())
+  (first, second) = divide(stay, 11, 11)
+  expect join(first, second, farm()) == stay
+}
+
+test "a part with no fee that's joined to a later booking pays that one's" {
+  (_, rest) = divide(stay_on(8, [2, 2, 2]), 9, 10)
+  expect join(rest, stay_on(11, [2], summer), farm()).booking_fee == summer.booking_fee
+}
+
+test "a joined stay is on the first's pitch, or else the second's, another, or both" {
+  (first, second) = (stay_on(10, [3]), stay_on(11, [1]))
+  expect pitches(join(first, second, farm())) == [3, 3]
+  expect pitches(join(first, second, farm([(3, 11)]))) == [1, 1]
+  expect pitches(join(first, second, farm([(3, 11), (1, 10)]))) == [2, 2]
+  expect pitches(join(first, second, farm([(3, 11), (1, 10), (2, 10)]))) == [3, 1]
+}
+
+test "a party that has already changed pitch isn't sent back by a join" {
+  expect pitches(join(stay_on(10, [3]), stay_on(11, [1, 1]), farm(today: 12))) == [3, 1, 1]
+}
+
+test "each end of a joined stay is extended with its own party" {
+  with_dog = book(Booking { ..two_nights, party: Party { adults: 2, dogs: 1 } }, spring, farm())
+  expect dogs(redated(join(stay_on(9, [1]), with_dog, farm()), 8, 13)) == [0, 0, 1, 1, 1]
+}

@@ -26,6 +26,10 @@ pub fn Stay.arrival(self) -> DayNumber? { @nights.first()?.date }
 // The morning after the last night.
 pub fn Stay.departure(self) -> Int? { @nights.last().map(night => night.date + 1) }
 
+pub fn Stay.follows(self, other: Stay) -> Bool {
+  @arrival() is some(day) and other.departure() == day
+}
+
 pub fn Stay.night_on(self, date: DayNumber) -> Night? {
   claim every night in @nights {
     if night.date == date { result == night }
