@@ -314,3 +314,17 @@ test "when two stays are joined to each other at once, the fee comes back once" 
     expect left.map(reply => reply.json_at("total")) == ["59.00"]
   })
 }
+
+test "cancelling gives the nights back once, keeps the fee, and is final" {
+  with_farm(() => {
+    stay = book("Siân", 5, 7, pitch: 1)
+    expect farmer().post("{stay}/cancel", "").json_at("difference.total") == "-36.00"
+    expect farmer().post("{stay}/cancel", "").json_at("difference.total") == "0.00"
+    expect farmer().get(stay).json_at("total") == "5.00"
+
+    again = book("Siân", 5, 7, pitch: 1)
+    for reply in [leave_on(stay, 8), divide(stay, 6, 6), join(stay, again), join(again, stay)] {
+      expect refusal(reply) == "409 cancelled"
+    }
+  })
+}

@@ -24,6 +24,7 @@ pub fn add_routes(edit router: http.Router<Text>) {
   router.change("PATCH /stays/:id", amend)
   router.change("POST /stays/:id/divide", divide)
   router.change("POST /stays/:id/join", join)
+  router.change("POST /stays/:id/cancel", cancel)
 }
 
 type GuestName = Text
@@ -112,6 +113,13 @@ fn join(farmer: Farmer, edit tx: Tx, id: StayId, other: Joining) -> Outcome {
   storage.delete_stay(farmer, edit tx, other.stay)
   storage.save_stay(farmer, edit tx, id, joined)
   Outcome.of(before, [(id, joined)])
+}
+
+fn cancel(farmer: Farmer, edit tx: Tx, id: StayId) -> Outcome {
+  before = storage.load_stay(farmer, edit tx, id)
+  after = reshape.cancel(before)
+  storage.save_stay(farmer, edit tx, id, after)
+  Outcome.of([before], [(id, after)])
 }
 
 fn current_prices(farmer: Farmer, edit tx: Tx) -> Prices {

@@ -216,3 +216,8 @@ pub fn join(first: Stay, second: Stay, site: Site) -> Stay {
   nights = place(site, (first.nights + second.nights).map(Draft.of), first.nights[0].pitch)
   Stay { guest: first.guest, booking_fee: first.booking_fee else second.booking_fee, nights }
 }
+
+// ## Cancelling
+
+// The fee stays, or dividing a stay and cancelling its first part would get out of it.
+pub fn cancel(stay: Stay) -> Stay { Stay { ..stay, nights: [] } }
