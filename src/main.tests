@@ -328,3 +328,36 @@ test "cancelling gives the nights back once, keeps the fee, and is final" {
     }
   })
 }
+
+// ## Lists
+
+// How many arrivals, moves and departures a day has.
+fn comings_and_goings(day: Int) -> List<Int> {
+  reply = farmer().get("/days/{march(day)}")
+  ["arrivals", "moves", "departures"].map(list => reply.int_at("{list}.size"))
+}
+
+test "the daily list has who arrives, who moves and who leaves" {
+  with_farm(() => {
+    (stay, _) = (book("Siân", 1, 3, pitch: 1), book("Huw", 3, 5, pitch: 1))
+    _ = leave_on(stay, 4)
+    expect [1, 2, 3, 4].map(comings_and_goings) == [[1, 0, 0], [0, 0, 0], [1, 1, 0], [0, 0, 1]]
+
+    couple = `"party":{"adults":2,"children":0,"vehicles":0,"dogs":0,"hookups":0}`
+    third = farmer().get("/days/2027-03-03")
+    expect third.json_at("arrivals.0") == `{"stay":2,"guest":"Huw","pitch":1,` + couple + "}"
+    expect third.json_at("moves.0") == `{"stay":1,"guest":"Siân","from":1,"to":2,` + couple + "}"
+    expect farmer().get("/days/2027-03-04").json_at("departures.0")
+      == `{"stay":1,"guest":"Siân","pitch":2}`
+  })
+}
+
+test "a party that comes back is an arrival again, until its stays are joined" {
+  with_farm(() => {
+    stay = book("Siân", 5, 9)
+    second = "/stays/{divide(stay, 7, 7).int_at("stays.1.id")}"
+    expect comings_and_goings(7) == [1, 0, 1]
+    _ = join(stay, second)
+    expect comings_and_goings(7) == [0, 0, 0]
+  })
+}

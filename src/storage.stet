@@ -109,6 +109,8 @@ fn add_nights(farmer: Farmer, edit tx: Tx, id: StayId, nights: [Night]) {
   _ = tx.insert_all(access.nights(farmer), nights.map(night => NightRow.of(id, night)))
 }
 
+// ## Who is where
+
 data Taken is Row { pitch_number: PitchNumber, date: Date }
 
 // The campsite on these dates, without the stays that are being changed.
@@ -124,4 +126,14 @@ pub fn site(farmer: Farmer, edit tx: Tx, dates: Dates, without: [StayId]) -> Sit
     pitches: pitches(farmer, edit tx),
     taken: Set.of(taken.map(night => (night.pitch_number, night.date.day_number()))),
   }
+}
+
+pub data Occupant is Row { stay: StayId, guest: Text, pitch: PitchNumber, party: AsText<Party> }
+
+pub fn occupants(farmer: Farmer, edit tx: Tx, date: Date) -> List<Occupant> {
+  tx.all<Occupant>("""
+    select stay.id as stay, stay.guest, night.pitch_number as pitch, night.party
+    from {access.nights(farmer)} join {access.stays(farmer)} on stay.id = night.stay_id
+    where night.date = {date} order by night.pitch_number
+    """)
 }
