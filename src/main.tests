@@ -361,3 +361,18 @@ test "a party that comes back is an arrival again, until its stays are joined" {
     expect comings_and_goings(7) == [0, 0, 0]
   })
 }
+
+test "a guest's stays are found by part of the name, a page at a time" {
+  with_farm(() => {
+    _ = (book("Mair Jones", 5, 7), book("Huw", 5, 7), book("M. JONES", 7, 9))
+    expect farmer().get("/stays").int_at("items.size") == 3
+    expect farmer().get("/stays?guest=%25").int_at("items.size") == 0
+
+    page = farmer().get("/stays?guest=jones&limit=1")
+    expect page.json_at("items")
+      == `[{"id":3,"guest":"M. JONES","arrival":"2027-03-07","departure":"2027-03-09"}]`
+    _ = farmer().post("/stays/1/cancel", "")
+    expect farmer().get("/stays?guest=jones&after={page.text_at("next")}").json_at("items")
+      == `[{"id":1,"guest":"Mair Jones"}]`
+  })
+}

@@ -1,6 +1,6 @@
 // Reads the core's values from their tables, and writes them back.
 import error
-import json { AsText }
+import json { AsText, Json }
 import sql { Row }
 import time { Date }
 import server/db { Tx }
@@ -107,6 +107,26 @@ pub fn delete_stay(farmer: Farmer, edit tx: Tx, id: StayId) {
 
 fn add_nights(farmer: Farmer, edit tx: Tx, id: StayId, nights: [Night]) {
   _ = tx.insert_all(access.nights(farmer), nights.map(night => NightRow.of(id, night)))
+}
+
+// A cancelled stay has no dates.
+pub data StaySummary is Json, Row { id: StayId, guest: Text, arrival: Date?, departure: Date? }
+
+// The stays whose guest's name contains `name`, the latest booking first.
+pub fn find_stays(
+  farmer: Farmer,
+  edit tx: Tx,
+  name: Str,
+  wanted: db.PageRequest,
+) -> db.Page<StaySummary> {
+  nights = access.nights(farmer)
+  rows: sql.Rows<StaySummary> = """
+    select stay.id, stay.guest,
+      (select min(night.date) from {nights} where night.stay_id = stay.id) as arrival,
+      (select max(night.date) + 1 from {nights} where night.stay_id = stay.id) as departure
+    from {access.stays(farmer)} where stay.guest ilike '%' || {db.escape_like(name)} || '%'
+    """
+  tx.page<StaySummary>(rows, "id desc", wanted)
 }
 
 // ## Who is where

@@ -6,6 +6,7 @@ import time { Date }
 import unicode
 import server/db { Tx }
 import server/http { Created }
+import server/owned
 import server/verbs { Verbs }
 import /src/access { Farmer, StayId }
 import /src/core/money { Prices }
@@ -20,6 +21,7 @@ import ./replies { Outcome, StayView, refuse }
 
 pub fn add_routes(edit router: http.Router<Text>) {
   router.change("POST /stays", book)
+  router.query("GET /stays", list)
   router.query("GET /stays/:id", show)
   router.change("PATCH /stays/:id", amend)
   router.change("POST /stays/:id/divide", divide)
@@ -54,6 +56,17 @@ fn book(farmer: Farmer, edit tx: Tx, new: NewStay) -> Created<Outcome> {
   stay = reshape.book(booking, prices, site) catch e { fail refuse(e) }
   id = storage.add_stay(farmer, edit tx, stay)
   Created(Outcome.of([], [(id, stay)]))
+}
+
+data Search is http.Query { guest: Text = "" }
+
+fn list(
+  farmer: Farmer,
+  edit tx: Tx,
+  search: Search,
+  paging: owned.Wanted<100>,
+) -> db.Page<storage.StaySummary> {
+  storage.find_stays(farmer, edit tx, search.guest, paging.page())
 }
 
 fn show(farmer: Farmer, edit tx: Tx, id: StayId) -> StayView {
