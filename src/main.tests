@@ -147,6 +147,21 @@ test "the database itself refuses a second party on a pitch" {
   })
 }
 
+test "a pitch can't lose room that a party is counting on, until that party has gone" {
+  with_farm(() => {
+    stay = book("Siân", 1, 3, pitch: 1)
+    for_one = plain_room.replace("4", "1")
+    expect farmer().put("/pitches/1", plain_room.replace("4", "2")).status() == 200
+    expect farmer().put("/pitches/2", for_one).status() == 200
+    skip(24h)
+    expect refusal(farmer().put("/pitches/1", for_one)) == "409 pitch_in_use"
+
+    skip(24h)
+    expect farmer().put("/pitches/1", for_one).status() == 200
+    expect leave_on(stay, 4).status() == 200 and nightly(stay, "pitch") == [1, 1, 3]
+  })
+}
+
 // ## Amending
 
 fn leave_on(stay: Str, departure: Int, client: TestClient = farmer()) -> Reply {

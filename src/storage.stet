@@ -157,3 +157,12 @@ pub fn occupants(farmer: Farmer, edit tx: Tx, date: Date) -> List<Occupant> {
     where night.date = {date} order by night.pitch_number
     """)
 }
+
+// The different parties that are booked on a pitch, tonight or later.
+pub fn parties_to_come(farmer: Farmer, edit tx: Tx, pitch: PitchNumber) -> List<Party> {
+  parties = tx.all<AsText<Party>>("""
+    select distinct party from {access.nights(farmer)}
+    where pitch_number = {pitch} and date >= {Date.from_day_number(calendar.today())}
+    """)
+  parties.map(party => party.value)
+}

@@ -1,4 +1,5 @@
 // The farmer describes the pitches.
+import error
 import server/db { Tx }
 import server/http
 import server/verbs { Verbs }
@@ -12,6 +13,13 @@ pub fn add_routes(edit router: http.Router<Text>) {
 }
 
 fn set_pitch(farmer: Farmer, edit tx: Tx, number: PitchNumber, room: Room) -> Pitch {
+  if not storage.parties_to_come(farmer, edit tx, number).all(party => room.fits(party)) {
+    fail error.conflict(
+      "A party that's booked on that pitch needs more room.",
+      code: "pitch_in_use",
+    )
+  }
+
   pitch = Pitch { number, room }
   storage.save_pitch(farmer, edit tx, pitch)
   pitch
