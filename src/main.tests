@@ -391,3 +391,55 @@ test "a guest's stays are found by part of the name, a page at a time" {
       == `[{"id":1,"guest":"Mair Jones"}]`
   })
 }
+
+// ## Strangers and failures
+
+test "every route needs the farmer's token" {
+  with_farm(() => {
+    _ = book("Siân", 5, 7)
+    guesser = as_user("guesser").with_header("authorization", "Bearer not the farmer's token")
+    routes = [
+      ("GET", "/pitches"),
+      ("PUT", "/pitches/1"),
+      ("GET", "/prices"),
+      ("PUT", "/prices"),
+      ("GET", "/stays"),
+      ("POST", "/stays"),
+      ("GET", "/stays/1"),
+      ("PATCH", "/stays/1"),
+      ("POST", "/stays/1/divide"),
+      ("POST", "/stays/1/join"),
+      ("POST", "/stays/1/cancel"),
+      ("GET", "/days/2027-03-05"),
+    ]
+    for (method, path) in routes {
+      for stranger in [anonymous(), guesser] {
+        expect stranger.call(method, path, "").status() == 401
+      }
+    }
+  })
+}
+
+// These run many times, with a different failure inside `simulate` each time.
+test "whatever fails, a division that's sent again happens once and reports its refund" {
+  set_time_limit(5m)
+  with_farm(() => {
+    (stay, client) = (book("Siân", 5, 8), farmer().with_header("idempotency-key", "k"))
+    _ = simulate(() => divide(stay, 6, 7, client))
+    expect divide(stay, 6, 7, client).json_at("difference.total") == "-18.00"
+    expect farmer().get("/stays").int_at("items.size") == 2
+    expect [5, 6, 7, 8].map(comings_and_goings) == [[1, 0, 0], [0, 0, 1], [1, 0, 0], [0, 0, 1]]
+  })
+}
+
+test "whatever fails, a join loses no night, and gives one fee back" {
+  set_time_limit(5m)
+  with_farm(() => {
+    (first, second) = (book("Siân", 5, 6), book("Siân", 6, 7))
+    client = farmer().with_header("idempotency-key", "k")
+    _ = simulate(() => join(first, second, client))
+    expect test_db.rows("select date from night").size == 2
+    expect join(first, second, client).json_at("difference.total") == "-5.00"
+    expect farmer().get(first).json_at("total") == "41.00"
+  })
+}
