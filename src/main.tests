@@ -7,6 +7,7 @@ import tasks
 import server/db { Schema }
 import server/scenarios { Reply, TestClient, anonymous, as_user, kill, start, wait }
 import server/test_db
+import ./diary { Diary, march }
 
 with scenarios
 
@@ -72,8 +73,6 @@ fn with_farm(scene: fn()) {
     scene()
   })
 }
-
-fn march(day: Int) -> Text { "2027-03-{day.zero_pad(2)}" }
 
 fn booking(guest: Str, arrival: Int, departure: Int, pitch: Int? = none) -> Text {
   json.object()
@@ -389,6 +388,23 @@ test "a guest's stays are found by part of the name, a page at a time" {
     _ = farmer().post("/stays/1/cancel", "")
     expect farmer().get("/stays?guest=jones&after={page.text_at("next")}").json_at("items")
       == `[{"id":1,"guest":"Mair Jones"}]`
+  })
+}
+
+// ## A model
+
+test "a fortnight of random changes agrees with a plain diary" {
+  set_time_limit(5m)
+  with_farm(() => {
+    var model = Diary(farmer(), each(1, 2, 3))
+    for today in 1..=14 {
+      model.today = today
+      for _ in 0..20 { model.take_a_call() }
+      model.audit()
+      skip(24h)
+    }
+
+    expect model.seen.keys().sorted() == ["book", "divide", "dog", "full", "join", "move", "redate"]
   })
 }
 
