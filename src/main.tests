@@ -366,6 +366,12 @@ test "the daily list has who arrives, who moves and who leaves" {
   })
 }
 
+test "the calendar's first day has a list, though Postgres can't read the day before it" {
+  with_server(() => {
+    expect farmer().get("/days/0001-01-01").json_at("arrivals") == "[]"
+  })
+}
+
 test "a party that comes back is an arrival again, until its stays are joined" {
   with_farm(() => {
     stay = book("Siân", 5, 9)

@@ -148,13 +148,20 @@ pub fn site(farmer: Farmer, edit tx: Tx, dates: Dates, without: [StayId]) -> Sit
   }
 }
 
-pub data Occupant is Row { stay: StayId, guest: Text, pitch: PitchNumber, party: AsText<Party> }
+pub data Occupant is Row {
+  date: Date,
+  stay: StayId,
+  guest: Text,
+  pitch: PitchNumber,
+  party: AsText<Party>,
+}
 
-pub fn occupants(farmer: Farmer, edit tx: Tx, date: Date) -> List<Occupant> {
+// Who is on each pitch on the night before a day, and on the night after it.
+pub fn occupants_around(farmer: Farmer, edit tx: Tx, date: Date) -> List<Occupant> {
   tx.all<Occupant>("""
-    select stay.id as stay, stay.guest, night.pitch_number as pitch, night.party
+    select night.date, stay.id as stay, stay.guest, night.pitch_number as pitch, night.party
     from {access.nights(farmer)} join {access.stays(farmer)} on stay.id = night.stay_id
-    where night.date = {date} order by night.pitch_number
+    where night.date in ({date}::date - 1, {date}) order by night.pitch_number
     """)
 }
 

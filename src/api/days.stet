@@ -1,6 +1,5 @@
 // The daily list of who arrives, who moves and who leaves. It's worked out from the nights, so it
 // follows every change.
-import error
 import json { Json }
 import time { Date }
 import server/db { Tx }
@@ -25,13 +24,12 @@ data DayList is Json {
 }
 
 fn show_day(farmer: Farmer, edit tx: Tx, date: Date) -> DayList {
-  eve = error.found(date.plus_days(-1))
-  day_list(date, storage.occupants(farmer, edit tx, eve), storage.occupants(farmer, edit tx, date))
-}
+  occupants = storage.occupants_around(farmer, edit tx, date)
+  last_night = occupants.filter(occupant => occupant.date < date)
+  tonight = occupants.filter(occupant => occupant.date == date)
 
-fn day_list(date: Date, last_night: [Occupant], tonight: [Occupant]) -> DayList {
   var list = DayList { date }
-  for Occupant { stay, guest, pitch, party } in tonight {
+  for Occupant { stay, guest, pitch, party, .. } in tonight {
     match last_night.first_where(earlier => earlier.stay == stay)?.pitch {
       none => list.arrivals.push(Arrival { stay, guest, pitch, party: party.value })
       some(from) => if from != pitch {
