@@ -1,0 +1,134 @@
+#!/usr/bin/env python3
+"""Runs two copies of the built server on one database. It races changes through both, and then
+sends the largest requests that the limits allow to a site that's as large and full as it can be."""
+import json
+import os
+import subprocess
+import time
+import urllib.error
+import urllib.request
+from concurrent.futures import ThreadPoolExecutor
+from datetime import date, timedelta
+from decimal import Decimal
+
+TOKEN = "the-token-for-this-script"
+PORTS = [int(os.environ["PORT"]), int(os.environ["PORT"]) + 1]
+START = date.today() + timedelta(days=30)
+ITEMS = ["pitch", "adult", "child", "vehicle", "dog", "hookup"]
+
+
+def day(offset):
+    return str(START + timedelta(days=offset))
+
+
+def send(method, path, body=None, server=0):
+    request = urllib.request.Request(
+        f"http://127.0.0.1:{PORTS[server]}{path}",
+        method=method,
+        data=None if body is None else json.dumps(body, separators=(",", ":")).encode(),
+        headers={"authorization": f"Bearer {TOKEN}", "content-type": "application/json"},
+    )
+    try:
+        with urllib.request.urlopen(request, timeout=60) as reply:
+            return reply.status, json.load(reply, parse_float=Decimal)
+    except urllib.error.HTTPError as refusal:
+        return refusal.code, json.load(refusal)
+
+
+def call(method, path, body=None):
+    status, reply = send(method, path, body)
+    assert status == (201 if (method, path) == ("POST", "/stays") else 200), (path, status, reply)
+    return reply
+
+
+def wait_until_up(server):
+    for _ in range(600):
+        try:
+            return send("GET", "/pitches", server=server)
+        except OSError:
+            time.sleep(0.1)
+    raise SystemExit("the server didn't start")
+
+
+def book(arrival, departure, **party):
+    body = {"guest": "ŵ" * 200, "arrival": arrival, "departure": departure}
+    return call("POST", "/stays", {**body, "party": {"adults": 1, **party}})["stays"][0]
+
+
+def set_pitch(number, dogs=99, hookups=99):
+    room = {"people": 99, "vehicles": 99, "dogs": dogs, "hookups": hookups}
+    call("PUT", f"/pitches/{number}", room)
+
+
+def race():
+    """Twenty stays are all shifted onto one night, which has room for five."""
+    for number in range(1, 6):
+        set_pitch(number)
+    paths = [f"/stays/{book(day(n), day(n + 1))['id']}" for n in range(20)]
+    shift = {"arrival": day(30), "departure": day(31)}
+    with ThreadPoolExecutor(20) as pool:
+        replies = list(pool.map(lambda n: send("PATCH", paths[n], shift, n % 2), range(20)))
+
+    refusals = [(status, reply.get("code")) for status, reply in replies if status != 200]
+    assert refusals == [(409, "no_pitch")] * 15, refusals
+    arrivals = call("GET", f"/days/{day(30)}")["arrivals"]
+    assert [arrival["pitch"] for arrival in arrivals] == [1, 2, 3, 4, 5], arrivals
+    for path in paths:
+        call("POST", f"{path}/cancel")
+
+
+def largest():
+    # Half the pitches take dogs and half have hookups, so a party that needs each in turn has to
+    # move every day.
+    for number in range(1, 101):
+        set_pitch(number, dogs=99 * (number % 2), hookups=99 * (1 - number % 2))
+    stay = book(day(0), day(366), adults=99, vehicles=99)
+    path = f"/stays/{stay['id']}"
+    spells = [
+        {"first": day(n % 366), "last": day(n % 366), "party": {["dogs", "hookups"][n % 2]: 99}}
+        for n in range(1000)
+    ]
+    difference = call("PATCH", path, {"some_nights": spells})["difference"]
+    assert difference["total"] == 366 * 99 * 10_000
+    assert difference["total"] == sum(line["amount"] for line in difference["lines"])
+    assert len(call("GET", f"/days/{day(365)}")["moves"]) == 1
+
+    for _ in range(99):
+        book(day(0), day(366))
+    assert len(call("GET", f"/days/{day(0)}")["arrivals"]) == 100
+    assert len(call("GET", "/stays")["items"]) == 100
+    assert call("PATCH", path, {"some_nights": spells})["difference"]["lines"] == []
+    second = call("POST", f"{path}/divide", {"leaves": day(183)})["stays"][1]
+    assert call("POST", f"{path}/join", {"stay": second["id"]})["pitch_changes"] == []
+
+    status, reply = send("POST", f"{path}/join", {"stay": book(day(366), day(367))["id"]})
+    assert (status, reply["code"]) == (400, "too_many_nights"), reply
+    set_pitch(1, hookups=0)
+    assert call("POST", f"{path}/cancel")["stays"][0]["total"] == 10_000
+
+
+def ends_of_the_calendar():
+    for arrival, departure in [("0001-01-01", "0001-01-02"), ("9999-12-30", "9999-12-31")]:
+        assert book(arrival, departure)["departure"] == departure
+        assert len(call("GET", f"/days/{arrival}")["arrivals"]) == 1
+        assert len(call("GET", f"/days/{departure}")["departures"]) == 1
+
+
+servers = [
+    subprocess.Popen(
+        [os.environ["PROGRAM"]], env={**os.environ, "PORT": str(port), "FARMER_TOKEN": TOKEN}
+    )
+    for port in PORTS
+]
+try:
+    for server in range(len(servers)):
+        wait_until_up(server)
+    call("PUT", "/prices", {"booking_fee": 10_000, "rates": dict.fromkeys(ITEMS, 10_000)})
+    race()
+    largest()
+    ends_of_the_calendar()
+finally:
+    for process in servers:
+        process.terminate()
+    for process in servers:
+        process.wait()
