@@ -18,3 +18,20 @@ SPEC.md doesn't settle these. Each has the answer that the service gives today.
 5. Joined stays pay one booking fee, and no change adds a fee.
 6. The lines of a price difference add up to exactly the change in what I owe.
 7. What I bring for some nights is on those nights and no others, however the stay is reshaped.
+
+## Other rules
+- A stay's own pitch is the one that it begins on, and after that the one that it was on the night before.
+- If its own can't serve a stay that has yet to begin, all of it goes to one pitch that can. If there's none, or the stay has begun, the party moves on the day that it has to, and doesn't move back unless it has to again.
+- A party that moves gets the pitch that can keep it longest. Ties go to one that it's already booked on, and then to the one with the least room for hookups, dogs, people and vehicles, in that order, and then to the lowest number.
+- Each amendment or join looks again at that stay's planned moves, and drops those that are no longer needed.
+- A new booking may be spread over several pitches too. One that names its pitch gets it throughout, or is refused.
+- Days are those in Wales. A stay has begun from the start of its day of arrival, and a night has been slept from the midnight in it.
+- A change to `party` applies to the nights that haven't been slept, even those that had a different count. To correct a slept night, name it in `some_nights`. Its pitch's room isn't tested then.
+- A new night gets the party of the nearest old one, without what `some_nights` set there.
+- Where `some_nights` overlap, the last wins. If one reaches outside the stay, the change is refused.
+- A dropped night is refunded in full, at its agreed rates. If it's added again, it's a new night.
+- Only stays in the same name can be joined, ignoring case and spaces at the ends.
+- A cancelled stay is kept, with its fee and no dates. It can't be amended, divided or joined.
+- There's one price list, with no seasons. Nothing can be booked until it's set.
+- A pitch can't be made too small for a party that's booked on it tonight or later. To close one, give it room for no people.
+- A stay has 1 to 366 nights and at least one adult. A count is at most 99, a price at most £10,000 and a name at most 200 characters. Pitches are numbered from 1 to 100.
