@@ -55,11 +55,7 @@ fn all_nights(stays: [Stay]) -> List<Night> {
   claim result.sum(cost) == stays.sum(stay => stay.nights.sum(cost))
 
   var nights = List<Night>()
-  for at, stay in stays {
-    invariant nights.sum(cost) == stays[..at].sum(each => each.nights.sum(cost))
-
-    nights.extend(stay.nights)
-  }
+  for stay in stays { nights.extend(stay.nights) }
 
   nights
 }

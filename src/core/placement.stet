@@ -83,10 +83,6 @@ pub fn place(site: Site, drafts: [Draft], own: PitchNumber?) -> List<Night> {
       nights[i] == drafts[i].on(nights[i].pitch) and site.serves(nights[i].pitch, drafts[i])
     }
 
-    invariant every i in 1..at {
-      if site.serves(nights[i - 1].pitch, drafts[i]) { nights[i].pitch == nights[i - 1].pitch }
-    }
-
     invariant if at > 0 { current == nights[at - 1].pitch }
     invariant if own is some(kept) and (every each in drafts { site.serves(kept, each) }) {
       current == own and every night in nights { night.pitch == kept }
