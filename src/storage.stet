@@ -79,6 +79,8 @@ pub fn load_stay(farmer: Farmer, edit tx: Tx, id: StayId) -> Stay {
   found = error.found(tx.find<StayRow>(access.stays(farmer), id))
   nights =
     tx.all<NightRow>("select * from {access.nights(farmer)} where stay_id = {id} order by date")
+
+  // allow(slow-guard): Rows come from outside the program, so their dates should be checked.
   Stay { guest: found.guest, booking_fee: found.booking_fee, nights: nights.map(NightRow.night) }
 }
 
