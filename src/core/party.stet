@@ -1,5 +1,6 @@
 // The people, vehicles, dogs and electric hookups that are on a pitch for a night.
 import json { Json }
+import ./terms
 
 pub type Count = Int where 0 <= it <= 99
 pub type Adults = Int where 1 <= it <= 99
@@ -24,6 +25,7 @@ pub data Counts is Json {
 }
 
 pub fn Party.updated(self, counts: Counts) -> Party {
+  claim result == terms.recounted(self, counts)
   claim if counts == (Counts {}) { result == self }
 
   Party {

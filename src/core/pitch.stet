@@ -2,6 +2,7 @@
 import json { Json }
 import sql { Row }
 import ./party { Count, Party }
+import ./terms
 
 pub type PitchNumber = Int where 1 <= it <= 100
 
@@ -9,6 +10,8 @@ pub data Room is Json, Row { people: Count, vehicles: Count, dogs: Count, hookup
 pub data Pitch is Json, Row { number: PitchNumber, room: Room }
 
 pub fn Room.fits(self, party: Party) -> Bool {
+  claim result == not terms.is_too_small(self, party)
+
   party.adults + party.children <= @people
     and party.vehicles <= @vehicles
     and party.dogs <= @dogs

@@ -7,33 +7,8 @@ import ./pitch { PitchNumber }
 import ./placement { Draft, Site, place }
 import ./refusal { Refusal }
 import ./stay { Night, Stay }
+import ./terms
 import ./wishes { Dates, Spell, check_spells, party_on }
-
-// ## Terms for the claims
-
-// Nobody else holds any of its nights, and each that's still to come has room for its party.
-pub spec fn is_well_placed(stay: Stay, site: Site) -> Bool {
-  every night in stay.nights {
-    not site.taken.has((night.pitch, night.date))
-      and (night.date < site.today or site.has_room(night.pitch, night.party))
-  }
-}
-
-pub spec fn has_dates(stay: Stay, dates: Dates) -> Bool {
-  stay.nights.size == dates.departure - dates.arrival
-    and every i in 0..stay.nights.size { stay.nights[i].date == dates.arrival + i }
-}
-
-// If `before` was all on one pitch, and that could serve all of `after`, then `after` is on it.
-pub spec fn keeps_its_pitch(before: Stay, after: Stay, site: Site) -> Bool {
-  own = before.nights.first()?.pitch else return true
-  could_stay = (every night in before.nights { night.pitch == own })
-    and every night in after.nights {
-      not site.taken.has((own, night.date)) and site.has_room(own, night.party)
-    }
-
-  not could_stay or every night in after.nights { night.pitch == own }
-}
 
 // ## Booking
 
@@ -47,7 +22,7 @@ pub data Booking {
 
 pub fn book(booking: Booking, prices: Prices, site: Site) -> Stay {
   claim if succeeds {
-    has_dates(result, booking.dates) and is_well_placed(result, site)
+    terms.has_dates(result, booking.dates) and terms.is_well_placed(result, site)
   }
 
   claim if succeeds { result.booking_fee == prices.booking_fee }
@@ -58,7 +33,7 @@ pub fn book(booking: Booking, prices: Prices, site: Site) -> Stay {
   // What comes for some nights is on those alone, and isn't part of the usual party.
   claim if succeeds {
     every night in result.nights {
-      night.party == party_on(night.date, booking.party, booking.spells)
+      night.party == terms.after_spells(booking.party, booking.spells, night.date)
         and night.usual_party == booking.party
     }
   }
@@ -89,10 +64,10 @@ pub data Amendment { dates: Dates, party: Counts = Counts {}, spells: List<Spell
 // Extends, shortens or shifts a stay, and changes its party.
 pub fn amend(stay: Stay, asked: Amendment, current: Rates, site: Site) -> Stay {
   claim if succeeds {
-    has_dates(result, asked.dates) and is_well_placed(result, site)
+    terms.has_dates(result, asked.dates) and terms.is_well_placed(result, site)
   }
 
-  claim if succeeds { keeps_its_pitch(stay, result, site) }
+  claim if succeeds { terms.keeps_its_pitch(stay, result, site) }
   claim if succeeds { result.booking_fee == stay.booking_fee }
 
   // A night that survives keeps its rates, and only a new one takes the current ones.
@@ -106,11 +81,11 @@ pub fn amend(stay: Stay, asked: Amendment, current: Rates, site: Site) -> Stay {
   // party of the nearest. New counts apply to both, but not to a night that has been slept.
   claim if succeeds {
     every night in result.nights {
-      if (every spell in asked.spells { not spell.covers(night.date) }) {
+      if (every spell in asked.spells { night.date < spell.first or night.date > spell.last }) {
         night.party == match stay.night_on(night.date) {
           some(before) if night.date < site.today => before.party
-          some(before) => before.party.updated(asked.party)
-          none => nearest_night(stay, night.date).usual_party.updated(asked.party)
+          some(before) => terms.recounted(before.party, asked.party)
+          none => terms.recounted(nearest_night(stay, night.date).usual_party, asked.party)
         }
       }
     }
@@ -189,14 +164,14 @@ pub fn joined_dates(first: Stay, second: Stay) -> Dates {
 }
 
 pub fn join(first: Stay, second: Stay, site: Site) -> Stay {
-  claim if succeeds { is_well_placed(result, site) }
+  claim if succeeds { terms.is_well_placed(result, site) }
   claim if succeeds {
     result.booking_fee == (first.booking_fee else second.booking_fee)
   }
 
   // Once the party has slept on the second's pitch, that one is its own.
   claim if succeeds and (every night in second.nights { night.date >= site.today }) {
-    keeps_its_pitch(first, result, site)
+    terms.keeps_its_pitch(first, result, site)
   }
 
   // Every night of both is kept, and nothing about it changes but perhaps its pitch.

@@ -2,6 +2,7 @@
 import time { DayNumber }
 import ./party { Counts, Party }
 import ./refusal { Refusal }
+import ./terms
 
 pub const max_nights = 366
 
@@ -31,6 +32,7 @@ pub fn check_spells(spells: [Spell], dates: Dates) {
 
 // The party on one night, after the spells that cover it. Where they disagree, the last one wins.
 pub fn party_on(date: DayNumber, party: Party, spells: [Spell]) -> Party {
+  claim result == terms.after_spells(party, spells, date)
   claim if (every spell in spells { not spell.covers(date) }) { result == party }
 
   var updated = party

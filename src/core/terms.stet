@@ -1,0 +1,69 @@
+// The terms in which the claims state the rules of NOTES.md. They read the code's records, but call
+// none of its functions, so that one slip can't change both a rule and its claim. Keep them apart.
+import ./party { Counts, Party }
+import ./pitch { PitchNumber, Room }
+import ./placement { Site }
+import ./stay { Stay }
+import ./wishes { Dates, Spell }
+
+// ## Dates
+
+pub spec fn has_dates(stay: Stay, dates: Dates) -> Bool {
+  stay.nights.size == dates.departure - dates.arrival
+    and every i in 0..stay.nights.size { stay.nights[i].date == dates.arrival + i }
+}
+
+// ## Parties
+
+pub spec fn recounted(party: Party, counts: Counts) -> Party {
+  Party {
+    adults: counts.adults else party.adults,
+    children: counts.children else party.children,
+    vehicles: counts.vehicles else party.vehicles,
+    dogs: counts.dogs else party.dogs,
+    hookups: counts.hookups else party.hookups,
+  }
+}
+
+// Each count is that of the last spell that gives one for this night, or else the party's own.
+pub spec fn after_spells(party: Party, spells: [Spell], date: Int) -> Party {
+  claim if (every spell in spells { date < spell.first or date > spell.last }) { result == party }
+
+  last = spells.last() else return party
+  earlier = after_spells(party, spells[..spells.size - 1], date)
+  if last.first <= date <= last.last { recounted(earlier, last.counts) } else { earlier }
+}
+
+// ## Pitches
+
+pub spec fn is_too_small(room: Room, party: Party) -> Bool {
+  party.adults + party.children > room.people
+    or party.vehicles > room.vehicles
+    or party.dogs > room.dogs
+    or party.hookups > room.hookups
+}
+
+pub spec fn has_room(site: Site, number: PitchNumber, party: Party) -> Bool {
+  any pitch in site.pitches {
+    pitch.number == number and not is_too_small(pitch.room, party)
+  }
+}
+
+// Nobody else holds any of its nights, and each that's still to come has room for its party.
+pub spec fn is_well_placed(stay: Stay, site: Site) -> Bool {
+  every night in stay.nights {
+    not site.taken.has((night.pitch, night.date))
+      and (night.date < site.today or has_room(site, night.pitch, night.party))
+  }
+}
+
+// If `before` was all on one pitch, and that could serve all of `after`, then `after` is on it.
+pub spec fn keeps_its_pitch(before: Stay, after: Stay, site: Site) -> Bool {
+  own = before.nights.first()?.pitch else return true
+  could_stay = (every night in before.nights { night.pitch == own })
+    and every night in after.nights {
+      not site.taken.has((own, night.date)) and has_room(site, own, night.party)
+    }
+
+  not could_stay or every night in after.nights { night.pitch == own }
+}
