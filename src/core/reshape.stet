@@ -77,17 +77,44 @@ pub fn amend(stay: Stay, asked: Amendment, current: Rates, site: Site) -> Stay {
     }
   }
 
-  // Unless a spell covers it, a night that survives keeps its party, and a new one gets the usual
-  // party of the nearest. New counts apply to both, but not to a night that has been slept.
+  // A night that survives starts from its own party, and a new one from the usual party of the
+  // nearest. New counts apply unless it has been slept, and then the spells that name it.
   claim if succeeds {
     every night in result.nights {
-      if (every spell in asked.spells { night.date < spell.first or night.date > spell.last }) {
-        night.party == match stay.night_on(night.date) {
-          some(before) if night.date < site.today => before.party
-          some(before) => terms.recounted(before.party, asked.party)
-          none => terms.recounted(nearest_night(stay, night.date).usual_party, asked.party)
+      terms.nearest(stay, night.date) is some(nearest)
+        and night.party == terms.after_spells(
+          terms.before_spells(nearest, night.date, asked.party, site.today),
+          asked.spells,
+          night.date,
+        )
+    }
+  }
+
+  // Spells never reach the usual party, so they can't spread to a night that's added later.
+  claim if succeeds {
+    every night in result.nights {
+      terms.nearest(stay, night.date) is some(nearest)
+        and night.usual_party
+          == if nearest.date == night.date and night.date < site.today {
+            nearest.usual_party
+          } else {
+            terms.recounted(nearest.usual_party, asked.party)
+          }
+    }
+  }
+
+  // The harm: a dog that isn't one of the usual party turns up on a night that nobody named. This
+  // claim's condition is true of its result too, so it covers any run of amendments.
+  claim if succeeds
+      and asked.party.dogs is none
+      and (every night in stay.nights { night.usual_party.dogs == 0 }) {
+    every night in result.nights {
+      night.usual_party.dogs == 0
+        and if (every spell in asked.spells {
+          night.date < spell.first or night.date > spell.last
+        }) {
+          night.party.dogs == (stay.night_on(night.date)?.party.dogs else 0)
         }
-      }
     }
   }
 
@@ -117,6 +144,7 @@ fn draft_for(stay: Stay, date: DayNumber, current: Rates) -> Draft {
 
 fn nearest_night(stay: Stay, date: DayNumber) -> Night {
   require not stay.nights.is_empty()
+  claim result == terms.nearest(stay, date)
 
   stay.nights[(date - stay.nights[0].date).clamp(0, stay.nights.size - 1)]
 }

@@ -72,6 +72,12 @@ test "a dog that came for some nights doesn't spread to new ones, even if it was
   expect dogs(redated(stay, 11, 13)) == [1, 0]
 }
 
+test "a dog that an amendment adds for a weekend doesn't spread at the next extension" {
+  asked = Amendment { dates: Dates(10, 13), spells: [dog_on(11, 12)] }
+  stay = amend(stay_on(10, [1, 1]), asked, summer.rates, farm())
+  expect dogs(redated(stay, 9, 14)) == [0, 0, 1, 1, 0]
+}
+
 test "a dog that's one of the party is on new nights too, though it missed the last" {
   away = Spell { first: 11, last: 11, counts: Counts { dogs: 0 } }
   booking = Booking { ..two_nights, party: Party { adults: 2, dogs: 1 }, spells: [away] }

@@ -3,7 +3,7 @@
 import ./party { Counts, Party }
 import ./pitch { PitchNumber, Room }
 import ./placement { Site }
-import ./stay { Stay }
+import ./stay { Night, Stay }
 import ./wishes { Dates, Spell }
 
 // ## Dates
@@ -11,6 +11,11 @@ import ./wishes { Dates, Spell }
 pub spec fn has_dates(stay: Stay, dates: Dates) -> Bool {
   stay.nights.size == dates.departure - dates.arrival
     and every i in 0..stay.nights.size { stay.nights[i].date == dates.arrival + i }
+}
+
+// A stay's night on this date. For a date before the stay it's the first, and after it the last.
+pub spec fn nearest(stay: Stay, date: Int) -> Night? {
+  stay.nights.first_where(night => night.date >= date) else stay.nights.last()
 }
 
 // ## Parties
@@ -23,6 +28,12 @@ pub spec fn recounted(party: Party, counts: Counts) -> Party {
     dogs: counts.dogs else party.dogs,
     hookups: counts.hookups else party.hookups,
   }
+}
+
+// The party that an amendment's counts give this date, which `nearest` was the nearest night to.
+pub spec fn before_spells(nearest: Night, date: Int, counts: Counts, today: Int) -> Party {
+  if nearest.date != date { return recounted(nearest.usual_party, counts) }
+  if date < today { nearest.party } else { recounted(nearest.party, counts) }
 }
 
 // Each count is that of the last spell that gives one for this night, or else the party's own.
