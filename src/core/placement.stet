@@ -69,6 +69,12 @@ pub fn place(site: Site, drafts: [Draft], own: PitchNumber?) -> List<Night> {
     every night in result { night.pitch == number }
   }
 
+  // Failing that, it still begins there, unless it has yet to come and another takes all of it.
+  claim if succeeds and own is some(number) and drafts.size > 0 and site.serves(number, drafts[0]) {
+    result[0].pitch == number
+      or (not has_begun(site, drafts) and every night in result { night.pitch == result[0].pitch })
+  }
+
   // A party only packs up when the pitch that it's on can't serve its next night.
   claim if succeeds {
     every i in 1..drafts.size {
@@ -76,7 +82,8 @@ pub fn place(site: Site, drafts: [Draft], own: PitchNumber?) -> List<Night> {
     }
   }
 
-  var nights = List<Night>(), current = first_choice(site, drafts, own)
+  first = first_choice(site, drafts, own)
+  var nights = List<Night>(), current = first
   for at, draft in drafts {
     invariant nights.size == at
     invariant every i in 0..at {
@@ -84,8 +91,13 @@ pub fn place(site: Site, drafts: [Draft], own: PitchNumber?) -> List<Night> {
     }
 
     invariant if at > 0 { current == nights[at - 1].pitch }
-    invariant if own is some(kept) and (every each in drafts { site.serves(kept, each) }) {
-      current == own and every night in nights { night.pitch == kept }
+    invariant if at == 0 { current == first }
+    invariant if at > 0 and first is some(kept) and site.serves(kept, drafts[0]) {
+      nights[0].pitch == kept
+    }
+
+    invariant if first is some(kept) and (every each in drafts { site.serves(kept, each) }) {
+      current == first and every night in nights { night.pitch == kept }
     }
 
     pitch = if current is some(number) and site.serves(number, draft) {
@@ -102,19 +114,26 @@ pub fn place(site: Site, drafts: [Draft], own: PitchNumber?) -> List<Night> {
 }
 
 // The pitch to try first. If a stay's own can't serve all of it and the party has yet to come, one
-// that can saves them a move. A party that's due today may have pitched already.
+// that can saves them a move.
 fn first_choice(site: Site, drafts: [Draft], own: PitchNumber?) -> PitchNumber? {
   claim if own is some(number) and (every draft in drafts { site.serves(number, draft) }) {
     result == own
   }
 
-  has_begun = drafts.any(draft => draft.booked_on is not none and draft.date <= site.today)
-  if has_begun or serves_all(site, try own, drafts) { return own }
+  claim result == own
+    or (not has_begun(site, drafts) and result is some(other) and serves_all(site, other, drafts))
+
+  if has_begun(site, drafts) or serves_all(site, try own, drafts) { return own }
   if longest_serving(site, drafts) is some(best) and serves_all(site, best, drafts) {
     best
   } else {
     own
   }
+}
+
+// A party that's due today may have pitched already.
+fn has_begun(site: Site, drafts: [Draft]) -> Bool {
+  drafts.any(draft => draft.booked_on is not none and draft.date <= site.today)
 }
 
 fn serves_all(site: Site, number: PitchNumber, drafts: [Draft]) -> Bool {

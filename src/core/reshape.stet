@@ -25,6 +25,11 @@ pub fn book(booking: Booking, prices: Prices, site: Site) -> Stay {
     terms.has_dates(result, booking.dates) and terms.is_well_placed(result, site)
   }
 
+  claim if succeeds { terms.moves_only_when_it_must([], result, site) }
+  claim if succeeds and booking.pitch is some(chosen) {
+    every night in result.nights { night.pitch == chosen }
+  }
+
   claim if succeeds { result.booking_fee == prices.booking_fee }
   claim if succeeds {
     every night in result.nights { night.rates == prices.rates }
@@ -68,6 +73,13 @@ pub fn amend(stay: Stay, asked: Amendment, current: Rates, site: Site) -> Stay {
   }
 
   claim if succeeds { terms.keeps_its_pitch(stay, result, site) }
+  claim if succeeds { terms.keeps_slept_pitches(stay.nights, result, site.today) }
+  claim if succeeds { terms.moves_only_when_it_must(stay.nights, result, site) }
+  claim if succeeds {
+    terms.nearest(stay, asked.dates.arrival) is some(own)
+      and terms.begins_on_its_own(own.pitch, stay.nights, result, site)
+  }
+
   claim if succeeds { result.booking_fee == stay.booking_fee }
 
   // A night that survives keeps its rates, and only a new one takes the current ones.
@@ -195,6 +207,13 @@ pub fn join(first: Stay, second: Stay, site: Site) -> Stay {
   claim if succeeds { terms.is_well_placed(result, site) }
   claim if succeeds {
     result.booking_fee == (first.booking_fee else second.booking_fee)
+  }
+
+  spec both = first.nights + second.nights
+  claim if succeeds { terms.keeps_slept_pitches(both, result, site.today) }
+  claim if succeeds { terms.moves_only_when_it_must(both, result, site) }
+  claim if succeeds {
+    first.nights.first() is some(own) and terms.begins_on_its_own(own.pitch, both, result, site)
   }
 
   // Once the party has slept on the second's pitch, that one is its own.

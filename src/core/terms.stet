@@ -1,5 +1,6 @@
 // The terms in which the claims state the rules of NOTES.md. They read the code's records, but call
 // none of its functions, so that one slip can't change both a rule and its claim. Keep them apart.
+import time { DayNumber }
 import ./party { Counts, Party }
 import ./pitch { PitchNumber, Room }
 import ./placement { Site }
@@ -58,6 +59,63 @@ pub spec fn has_room(site: Site, number: PitchNumber, party: Party) -> Bool {
   any pitch in site.pitches {
     pitch.number == number and not is_too_small(pitch.room, party)
   }
+}
+
+// Whether a party may have this pitch on this date, when its stay had the nights `before`.
+pub spec fn can_serve(
+  site: Site,
+  before: [Night],
+  number: PitchNumber,
+  date: DayNumber,
+  party: Party,
+) -> Bool {
+  if site.taken.has((number, date)) { return false }
+  if date >= site.today or (every night in before { night.date != date }) {
+    return has_room(site, number, party)
+  }
+
+  (any night in before { night.date == date and night.pitch == number })
+    and any pitch in site.pitches { pitch.number == number }
+}
+
+pub spec fn keeps_slept_pitches(before: [Night], after: Stay, today: Int) -> Bool {
+  every slept in before {
+    every night in after.nights {
+      if night.date == slept.date and slept.date < today { night.pitch == slept.pitch }
+    }
+  }
+}
+
+// The party packs up only when last night's pitch can't serve the next.
+pub spec fn moves_only_when_it_must(before: [Night], after: Stay, site: Site) -> Bool {
+  nights = after.nights
+  every i in 1..nights.size {
+    if nights[i].pitch != nights[i - 1].pitch {
+      not can_serve(site, before, nights[i - 1].pitch, nights[i].date, nights[i].party)
+    }
+  }
+}
+
+pub spec fn can_serve_all(site: Site, before: [Night], number: PitchNumber, after: Stay) -> Bool {
+  every night in after.nights { can_serve(site, before, number, night.date, night.party) }
+}
+
+// It keeps a night that's tonight or earlier.
+pub spec fn has_begun(before: [Night], after: Stay, today: Int) -> Bool {
+  any night in after.nights {
+    night.date <= today and any kept in before { kept.date == night.date }
+  }
+}
+
+// A stay begins on its own pitch if that can serve the first night. The one exception saves a move:
+// its own can't serve all of it, the party has yet to come, and another pitch takes all of it.
+pub spec fn begins_on_its_own(own: PitchNumber, before: [Night], after: Stay, site: Site) -> Bool {
+  first = after.nights.first() else return true
+  first.pitch == own
+    or not can_serve(site, before, own, first.date, first.party)
+    or (not can_serve_all(site, before, own, after)
+      and not has_begun(before, after, site.today)
+      and every night in after.nights { night.pitch == first.pitch })
 }
 
 // Nobody else holds any of its nights, and each that's still to come has room for its party.
