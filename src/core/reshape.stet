@@ -21,6 +21,17 @@ pub data Booking {
 }
 
 pub fn book(booking: Booking, prices: Prices, site: Site) -> Stay {
+  // It's accepted whenever each night has a pitch, which has to be the one it names, if any.
+  claim succeeds
+    == (terms.are_within(booking.spells, booking.dates)
+      and every date in booking.dates.arrival..booking.dates.departure {
+        party = terms.after_spells(booking.party, booking.spells, date)
+        match booking.pitch {
+          some(chosen) => terms.can_serve(site, [], chosen, date, party)
+          none => terms.has_a_pitch_for(site, [], date, party)
+        }
+      })
+
   claim if succeeds {
     terms.has_dates(result, booking.dates) and terms.is_well_placed(result, site)
   }
@@ -49,6 +60,7 @@ pub fn book(booking: Booking, prices: Prices, site: Site) -> Stay {
     with_spells(Draft(dates.arrival + i, party, prices.rates), spells)
   })
 
+  prove every date in dates.arrival..dates.departure { drafts[date - dates.arrival].date == date }
   nights = place(site, drafts, pitch)
   if pitch is some(chosen) and nights.any(night => night.pitch != chosen) {
     fail Refusal.chosen_pitch_unavailable
@@ -68,6 +80,14 @@ pub data Amendment { dates: Dates, party: Counts = Counts {}, spells: List<Spell
 
 // Extends, shortens or shifts a stay, and changes its party.
 pub fn amend(stay: Stay, asked: Amendment, current: Rates, site: Site) -> Stay {
+  // It's accepted whenever each night has a pitch, unless the stay was cancelled.
+  claim succeeds
+    == (terms.are_within(asked.spells, asked.dates)
+      and every date in asked.dates.arrival..asked.dates.departure {
+        terms.amended_party(stay, asked, date, site.today) is some(party)
+          and terms.has_a_pitch_for(site, stay.nights, date, party)
+      })
+
   claim if succeeds {
     terms.has_dates(result, asked.dates) and terms.is_well_placed(result, site)
   }
@@ -89,16 +109,9 @@ pub fn amend(stay: Stay, asked: Amendment, current: Rates, site: Site) -> Stay {
     }
   }
 
-  // A night that survives starts from its own party, and a new one from the usual party of the
-  // nearest. New counts apply unless it has been slept, and then the spells that name it.
   claim if succeeds {
     every night in result.nights {
-      terms.nearest(stay, night.date) is some(nearest)
-        and night.party == terms.after_spells(
-          terms.before_spells(nearest, night.date, asked.party, site.today),
-          asked.spells,
-          night.date,
-        )
+      night.party == terms.amended_party(stay, asked, night.date, site.today)
     }
   }
 
@@ -204,12 +217,22 @@ pub fn joined_dates(first: Stay, second: Stay) -> Dates {
 }
 
 pub fn join(first: Stay, second: Stay, site: Site) -> Stay {
+  spec both = first.nights + second.nights
+
+  // One guest's stays in a row are joined whenever each night has a pitch, up to a year of them.
+  claim succeeds
+    == (unicode.name_key(first.guest) == unicode.name_key(second.guest)
+      and first.nights.last() is some(last)
+      and second.nights.first() is some(next)
+      and next.date == last.date + 1
+      and both.size <= 366
+      and every night in both { terms.has_a_pitch_for(site, both, night.date, night.party) })
+
   claim if succeeds { terms.is_well_placed(result, site) }
   claim if succeeds {
     result.booking_fee == (first.booking_fee else second.booking_fee)
   }
 
-  spec both = first.nights + second.nights
   claim if succeeds { terms.keeps_slept_pitches(both, result, site.today) }
   claim if succeeds { terms.moves_only_when_it_must(both, result, site) }
   claim if succeeds {

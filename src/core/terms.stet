@@ -4,6 +4,7 @@ import time { DayNumber }
 import ./party { Counts, Party }
 import ./pitch { PitchNumber, Room }
 import ./placement { Site }
+import ./reshape { Amendment }
 import ./stay { Night, Stay }
 import ./wishes { Dates, Spell }
 
@@ -12,6 +13,12 @@ import ./wishes { Dates, Spell }
 pub spec fn has_dates(stay: Stay, dates: Dates) -> Bool {
   stay.nights.size == dates.departure - dates.arrival
     and every i in 0..stay.nights.size { stay.nights[i].date == dates.arrival + i }
+}
+
+pub spec fn are_within(spells: [Spell], dates: Dates) -> Bool {
+  every spell in spells {
+    spell.first >= dates.arrival and spell.last >= spell.first and spell.last + 1 <= dates.departure
+  }
 }
 
 // A stay's night on this date. For a date before the stay it's the first, and after it the last.
@@ -31,12 +38,6 @@ pub spec fn recounted(party: Party, counts: Counts) -> Party {
   }
 }
 
-// The party that an amendment's counts give this date, which `nearest` was the nearest night to.
-pub spec fn before_spells(nearest: Night, date: Int, counts: Counts, today: Int) -> Party {
-  if nearest.date != date { return recounted(nearest.usual_party, counts) }
-  if date < today { nearest.party } else { recounted(nearest.party, counts) }
-}
-
 // Each count is that of the last spell that gives one for this night, or else the party's own.
 pub spec fn after_spells(party: Party, spells: [Spell], date: Int) -> Party {
   claim if (every spell in spells { date < spell.first or date > spell.last }) { result == party }
@@ -44,6 +45,22 @@ pub spec fn after_spells(party: Party, spells: [Spell], date: Int) -> Party {
   last = spells.last() else return party
   earlier = after_spells(party, spells[..spells.size - 1], date)
   if last.first <= date <= last.last { recounted(earlier, last.counts) } else { earlier }
+}
+
+// A night that survives starts from its own party, and a new one from the usual party of the
+// nearest. New counts apply unless it has been slept, and then the spells that name it. A cancelled
+// stay has no party.
+pub spec fn amended_party(stay: Stay, asked: Amendment, date: Int, today: Int) -> Party? {
+  night = try nearest(stay, date)
+  party = if night.date != date {
+    recounted(night.usual_party, asked.party)
+  } else if date < today {
+    night.party
+  } else {
+    recounted(night.party, asked.party)
+  }
+
+  after_spells(party, asked.spells, date)
 }
 
 // ## Pitches
@@ -76,6 +93,10 @@ pub spec fn can_serve(
 
   (any night in before { night.date == date and night.pitch == number })
     and any pitch in site.pitches { pitch.number == number }
+}
+
+pub spec fn has_a_pitch_for(site: Site, before: [Night], date: DayNumber, party: Party) -> Bool {
+  any pitch in site.pitches { can_serve(site, before, pitch.number, date, party) }
 }
 
 pub spec fn keeps_slept_pitches(before: [Night], after: Stay, today: Int) -> Bool {

@@ -11,6 +11,9 @@ pub data Dates { arrival: DayNumber, departure: DayNumber }
   where 1 <= departure - arrival <= max_nights
 
 pub fn Dates.new(arrival: DayNumber, departure: DayNumber) -> Dates {
+  claim succeeds == (1 <= departure - arrival <= 366)
+  claim if succeeds { result.arrival == arrival and result.departure == departure }
+
   if departure <= arrival { fail Refusal.no_nights }
   if departure - arrival > max_nights { fail Refusal.too_many_nights }
   Dates { arrival, departure }
