@@ -75,6 +75,11 @@ pub fn place(site: Site, drafts: [Draft], own: PitchNumber?) -> List<Night> {
       or (not has_begun(site, drafts) and every night in result { night.pitch == result[0].pitch })
   }
 
+  // A party that has yet to come gets one pitch throughout, if there is one.
+  claim if succeeds and can_be_whole(site, drafts) {
+    every night in result { night.pitch == result[0].pitch }
+  }
+
   // A party only packs up when the pitch that it's on can't serve its next night.
   claim if succeeds {
     every i in 1..drafts.size {
@@ -100,6 +105,11 @@ pub fn place(site: Site, drafts: [Draft], own: PitchNumber?) -> List<Night> {
       current == first and every night in nights { night.pitch == kept }
     }
 
+    invariant if at > 0 and can_be_whole(site, drafts) {
+      serves_all(site, nights[0].pitch, drafts)
+        and every night in nights { night.pitch == nights[0].pitch }
+    }
+
     pitch = if current is some(number) and site.serves(number, draft) {
       number
     } else {
@@ -123,6 +133,10 @@ fn first_choice(site: Site, drafts: [Draft], own: PitchNumber?) -> PitchNumber? 
   claim result == own
     or (not has_begun(site, drafts) and result is some(other) and serves_all(site, other, drafts))
 
+  claim if result is some(number) and can_be_whole(site, drafts) {
+    serves_all(site, number, drafts)
+  }
+
   if has_begun(site, drafts) or serves_all(site, try own, drafts) { return own }
   if longest_serving(site, drafts) is some(best) and serves_all(site, best, drafts) {
     best
@@ -140,6 +154,11 @@ fn serves_all(site: Site, number: PitchNumber, drafts: [Draft]) -> Bool {
   drafts.all(draft => site.serves(number, draft))
 }
 
+spec fn can_be_whole(site: Site, drafts: [Draft]) -> Bool {
+  not has_begun(site, drafts)
+    and any pitch in site.pitches { serves_all(site, pitch.number, drafts) }
+}
+
 // Of the pitches that can serve the first night, the one that can go on for longest. Ties go to the
 // one that has most of those nights already, and then to the plainest, which leaves hookups and
 // room for dogs to those who need them.
@@ -147,6 +166,11 @@ fn longest_serving(site: Site, drafts: [Draft]) -> PitchNumber? {
   require drafts.size > 0
   claim if result is some(number) { site.serves(number, drafts[0]) }
   claim (result is none) == every pitch in site.pitches { not site.serves(pitch.number, drafts[0]) }
+  claim if result is some(number) {
+    every pitch in site.pitches {
+      reach(site, pitch.number, drafts) <= reach(site, number, drafts)
+    }
+  }
 
   candidates = site.pitches.filter(pitch => site.serves(pitch.number, drafts[0]))
   candidates.min_by(pitch => rank(site, pitch, drafts))?.number
@@ -154,7 +178,12 @@ fn longest_serving(site: Site, drafts: [Draft]) -> PitchNumber? {
 
 fn rank(site: Site, pitch: Pitch, drafts: [Draft]) -> List<Int> {
   Pitch { number, room } = pitch
-  reach = drafts.find_where(draft => not site.serves(number, draft)) else drafts.size
-  held = drafts[..reach].count(draft => draft.booked_on == number)
-  [-reach, -held, room.hookups, room.dogs, room.people, room.vehicles, number]
+  nights = reach(site, number, drafts)
+  held = drafts[..nights].count(draft => draft.booked_on == number)
+  [-nights, -held, room.hookups, room.dogs, room.people, room.vehicles, number]
+}
+
+// How many of these nights a pitch can serve before the first that it can't.
+fn reach(site: Site, number: PitchNumber, drafts: [Draft]) -> Size {
+  drafts.find_where(draft => not site.serves(number, draft)) else drafts.size
 }

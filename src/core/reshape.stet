@@ -37,6 +37,7 @@ pub fn book(booking: Booking, prices: Prices, site: Site) -> Stay {
   }
 
   claim if succeeds { terms.moves_only_when_it_must([], result, site) }
+  claim if succeeds { terms.is_whole_if_it_can_be([], result, site) }
   claim if succeeds and booking.pitch is some(chosen) {
     every night in result.nights { night.pitch == chosen }
   }
@@ -95,6 +96,7 @@ pub fn amend(stay: Stay, asked: Amendment, current: Rates, site: Site) -> Stay {
   claim if succeeds { terms.keeps_its_pitch(stay, result, site) }
   claim if succeeds { terms.keeps_slept_pitches(stay.nights, result, site.today) }
   claim if succeeds { terms.moves_only_when_it_must(stay.nights, result, site) }
+  claim if succeeds { terms.is_whole_if_it_can_be(stay.nights, result, site) }
   claim if succeeds {
     terms.nearest(stay, asked.dates.arrival) is some(own)
       and terms.begins_on_its_own(own.pitch, stay.nights, result, site)
@@ -151,6 +153,7 @@ pub fn amend(stay: Stay, asked: Amendment, current: Rates, site: Site) -> Stay {
     with_spells(if draft.is_slept(site.today) { draft } else { with_counts(draft, party) }, spells)
   })
 
+  prove every date in dates.arrival..dates.departure { drafts[date - dates.arrival].date == date }
   Stay { ..stay, nights: place(site, drafts, nearest_night(stay, dates.arrival).pitch) }
 }
 
@@ -235,6 +238,7 @@ pub fn join(first: Stay, second: Stay, site: Site) -> Stay {
 
   claim if succeeds { terms.keeps_slept_pitches(both, result, site.today) }
   claim if succeeds { terms.moves_only_when_it_must(both, result, site) }
+  claim if succeeds { terms.is_whole_if_it_can_be(both, result, site) }
   claim if succeeds {
     first.nights.first() is some(own) and terms.begins_on_its_own(own.pitch, both, result, site)
   }

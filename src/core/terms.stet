@@ -139,6 +139,13 @@ pub spec fn begins_on_its_own(own: PitchNumber, before: [Night], after: Stay, si
       and every night in after.nights { night.pitch == first.pitch })
 }
 
+// A party that has yet to come has no move to make, if any pitch could take all of its stay.
+pub spec fn is_whole_if_it_can_be(before: [Night], after: Stay, site: Site) -> Bool {
+  has_begun(before, after, site.today)
+    or (every pitch in site.pitches { not can_serve_all(site, before, pitch.number, after) })
+    or every night in after.nights { night.pitch == after.nights[0].pitch }
+}
+
 // Nobody else holds any of its nights, and each that's still to come has room for its party.
 pub spec fn is_well_placed(stay: Stay, site: Site) -> Bool {
   every night in stay.nights {
