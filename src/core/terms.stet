@@ -1,6 +1,8 @@
 // The terms in which the claims state the rules of NOTES.md. They read the code's records, but call
 // none of its functions, so that one slip can't change both a rule and its claim. Keep them apart.
 import time { DayNumber }
+import ./bill { Item, Line }
+import ./money { Price }
 import ./party { Counts, Party }
 import ./pitch { PitchNumber, Room }
 import ./placement { Site }
@@ -163,4 +165,52 @@ pub spec fn keeps_its_pitch(before: Stay, after: Stay, site: Site) -> Bool {
     }
 
   not could_stay or every night in after.nights { night.pitch == own }
+}
+
+// ## Bills
+
+pub spec fn nights_of(stays: [Stay]) -> [Night] { stays.flat_map(stay => stay.nights) }
+
+pub spec fn is_in_order(nights: [Night]) -> Bool {
+  every j in 0..nights.size {
+    every i in 0..j { nights[i].date < nights[j].date }
+  }
+}
+
+// Each side has a date at most once, in order, and a night that's on both has the same rates.
+pub spec fn is_reshaping(before: [Night], after: [Night]) -> Bool {
+  is_in_order(before) and is_in_order(after) and every was in before {
+    every now in after {
+      if was.date == now.date { was.rates == now.rates }
+    }
+  }
+}
+
+// How many of an item a night has, and what each costs.
+pub spec fn count_and_rate(night: Night, item: Item) -> (Int, Price) {
+  match item {
+    :pitch => (1, night.rates.pitch)
+    :adult => (night.party.adults, night.rates.adult)
+    :child => (night.party.children, night.rates.child)
+    :vehicle => (night.party.vehicles, night.rates.vehicle)
+    :dog => (night.party.dogs, night.rates.dog)
+    :hookup => (night.party.hookups, night.rates.hookup)
+  }
+}
+
+pub spec fn booked(nights: [Night], date: Int, item: Item) -> Int {
+  nights.sum(night => if night.date == date { count_and_rate(night, item).0 } else { 0 })
+}
+
+pub spec fn billed(lines: [Line], date: Int, item: Item) -> Int {
+  lines.sum(line => if line.date == date and line.item == item { line.quantity } else { 0 })
+}
+
+// A line is the whole of a real change to its item on its date, at that night's rate.
+pub spec fn is_true_line(line: Line, before: [Night], after: [Night]) -> Bool {
+  line.quantity != 0
+    and line.quantity == booked(after, line.date, line.item) - booked(before, line.date, line.item)
+    and every night in before + after {
+      if night.date == line.date { line.rate == count_and_rate(night, line.item).1 }
+    }
 }
