@@ -9,6 +9,7 @@ import /src/core/party { Party }
 import /src/core/pitch { PitchNumber }
 import /src/core/refusal { Refusal }
 import /src/core/stay { Night, Stay }
+import /src/core/terms
 import /src/core/wishes { max_nights }
 
 pub data NightView { date: Date, pitch: PitchNumber, party: Party, rates: Rates }
@@ -67,6 +68,11 @@ pub data Outcome is Json {
 }
 
 pub fn Outcome.of(before: [Stay], saved: [(StayId, Stay)]) -> Outcome {
+  proved require terms.is_reshaping(
+    terms.nights_of(before),
+    terms.nights_of(saved.map(((_, stay)) => stay)),
+  )
+
   after = saved.map(((_, stay)) => stay)
   difference = bill.difference(before, after)
   Outcome {

@@ -36,8 +36,10 @@ pub data Difference { booking_fee: Pounds, lines: List<Line> }
 
 pub fn Difference.total(self) -> Pounds { @booking_fee + @lines.sum(Line.amount) }
 
-// Itemizes the change from some stays to others. Each list is in order of date.
+// Itemizes the change from some stays to others.
 pub fn difference(before: [Stay], after: [Stay]) -> Difference {
+  // Every route that changes a stay reports it through here, so each has to prove this.
+  proved require terms.is_reshaping(terms.nights_of(before), terms.nights_of(after))
   claim result.total() == owed(after) - owed(before)
   claim result.booking_fee
     == after.sum(stay => stay.booking_fee else 0) - before.sum(stay => stay.booking_fee else 0)
@@ -53,9 +55,7 @@ pub fn difference(before: [Stay], after: [Stay]) -> Difference {
   }
 
   // And nothing else is, so an untouched night is never refunded and charged again.
-  claim if terms.is_reshaping(was, now) {
-    every line in result.lines { terms.is_true_line(line, was, now) }
-  }
+  claim every line in result.lines { terms.is_true_line(line, was, now) }
 
   Difference {
     booking_fee: fees(after) - fees(before),
