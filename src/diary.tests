@@ -1,26 +1,63 @@
 // A plain model of the farmer's diary for March, which uses none of the server's code. It makes
 // random requests, and knows which should succeed and what each should cost. It leaves the choice
 // of pitches to the server, and checks that choice against the rules.
-//
-// The site has three pitches, and only the third takes dogs. Every party is a couple.
 import json
 import random
 import server/scenarios { Reply, TestClient }
 
 pub fn march(day: Int) -> Text { "2027-03-{day.zero_pad(2)}" }
 
-// At a price level of n, the pitch costs 10n, an adult 2n, a dog n and the booking fee 3n. A new
-// night is on pitch 0.
-data Entry { day: Int, level: Int, pitch: Int = 0, dogs: Int = 0 }
+// At a price level of n, each thing costs n times its rate, the pitch 10n and the booking fee 3n.
+// No two rates are equal, so a mix-up shows. Requests have counts from `least` to `most`.
+table Thing | item: Str | rate: Int | least: Int | most: Int {
+  adults    | "adult"   | 2         | 1          | 3
+  children  | "child"   | 4         | 0          | 3
+  vehicles  | "vehicle" | 5         | 0          | 2
+  dogs      | "dog"     | 1         | 0          | 2
+  hookups   | "hookup"  | 7         | 0          | 1
+}
+
+// A count of each thing, or in a change, of each that it sets.
+data Tally { counts: Map<Thing, Int> = Map() }
+
+fn Tally.count(self, thing: Thing) -> Int { @counts.get(thing) else 0 }
+
+fn Tally.set(edit self, new: Tally) {
+  for thing, count in new.counts { @counts[thing] = count }
+}
+
+fn Tally.named(self) -> Map<Text, Int> {
+  Map.of_pairs(@counts.map((thing, count) => ("{thing}", count)))
+}
+
+data SomeNights is json.Json { first: Text, last: Text, party: Map<Text, Int> }
+
+// A new night is on pitch 0.
+data Entry { day: Int, level: Int, party: Tally, usual: Tally, pitch: Int = 0 }
+
+fn Entry.cost(self) -> Int {
+  @level * (10 + Thing.all.sum(thing => thing.rate * @party.count(thing)))
+}
+
+data Space is json.Json { people: Int, vehicles: Int, dogs: Int, hookups: Int }
+
+fn Space.takes(self, party: Tally) -> Bool {
+  @people >= party.count(:adults) + party.count(:children)
+    and @vehicles >= party.count(:vehicles)
+    and @dogs >= party.count(:dogs)
+    and @hookups >= party.count(:hookups)
+}
+
 data Page { id: Int = 0, fee: Int, nights: List<Entry> }
 
-fn Page.total(self) -> Int { @fee + @nights.sum(night => night.level * (14 + night.dogs)) }
+fn Page.total(self) -> Int { @fee + @nights.sum(Entry.cost) }
 fn Page.arrival(self) -> Int { @nights[0].day }
 fn Page.departure(self) -> Int { @arrival() + @nights.size }
 
 pub type Diary {
   farmer: TestClient,
   rng: random.Rng,
+  spaces: List<Space>,  // Pitch 1 is first.
   pub today: Int = 1,
   level: Int = 0,
   pages: List<Page> = [],
@@ -28,7 +65,9 @@ pub type Diary {
 }
 
 pub fn Diary.new(farmer: TestClient, seed: u64) -> Diary {
-  var diary = Diary { farmer, rng: random.new(seed) }
+  pitches = farmer.get("/pitches")
+  spaces = List.filled_by(3, i => json.decode<Space>(pitches.json_at("{i}.room")))
+  var diary = Diary { farmer, rng: random.new(seed), spaces }
   diary.raise_prices()
   diary
 }
@@ -36,13 +75,15 @@ pub fn Diary.new(farmer: TestClient, seed: u64) -> Diary {
 pub fn Diary.take_a_call(edit self) {
   if @pages.size < 4 { return @book() }
   page = copy @pages[@rng.below(@pages.size)]
-  match @rng.below(12) {
+  match @rng.below(15) {
     0 | 1 => @book()
-    2 | 3 | 4 => @redate(page)
-    5 | 6 => @set_dogs(page)
+    2 | 3 | 4 => @amend(page, :redate)
+    5 | 6 => @amend(page, :some_nights)
     7 => @divide(page)
     8 | 9 => @join_next(page)
     10 => @cancel(page)
+    11 => @amend(page, :party)
+    12 | 13 => @amend(page, :everything)
     else => @raise_prices()
   }
 }
@@ -51,46 +92,102 @@ pub fn Diary.take_a_call(edit self) {
 
 fn Diary.raise_prices(edit self) {
   @level += 1
-  var rates = json.object().put("pitch", 10 * @level).put("adult", 2 * @level)
-  for item in ["child", "vehicle", "dog", "hookup"] { rates = rates.put(item, @level) }
+  var rates = json.object().put("pitch", 10 * @level)
+  for thing in Thing.all { rates = rates.put(thing.item, thing.rate * @level) }
   body = json.object().put("booking_fee", 3 * @level).object("rates", rates)
   expect @farmer.put("/prices", body.finish()).status() == 200
 }
 
+fn Diary.draw_counts(edit self) -> Tally {
+  var drawn = Tally {}
+  for thing in Thing.all {
+    if @rng.below(3) == 0 {
+      drawn.counts[thing] = thing.least + @rng.below(thing.most - thing.least + 1)
+    }
+  }
+
+  drawn
+}
+
+// Changes the party on some runs of a page's nights, which may overlap, and returns those.
+fn Diary.draw_some_nights(edit self, edit page: Page, runs: Int) -> List<SomeNights> {
+  var drawn = List<SomeNights>()
+  for _ in 0..runs {
+    first = page.arrival() + @rng.below(page.nights.size)
+    last = first + @rng.below(page.departure() - first)
+    counts = @draw_counts()
+    for edit night in page.nights {
+      if first <= night.day <= last { night.party.set(counts) }
+    }
+
+    drawn.push(SomeNights { first: march(first), last: march(last), party: counts.named() })
+  }
+
+  drawn
+}
+
 fn Diary.book(edit self) {
   arrival = @today + @rng.below(10)
-  nights = List.filled_by(1 + @rng.below(5), i => Entry { day: arrival + i, level: @level })
-  page = Page { fee: 3 * @level, nights }
-  dates = json.object().put("arrival", march(arrival)).put("departure", march(page.departure()))
-  body = dates.put("guest", "Jones").object("party", json.object().put("adults", 2))
+  var party = Tally {}
+  party.counts[:adults] = 2
+  party.set(@draw_counts())
+  nights = List.filled_by(1 + @rng.below(5), i => Entry {
+    day: arrival + i,
+    level: @level,
+    party,
+    usual: party,
+  })
+
+  var page = Page { fee: 3 * @level, nights }
+  runs = @rng.below(2)
+  some_nights = @draw_some_nights(edit page, runs)
+  body = json.object()
+    .put("guest", "Jones")
+    .put("arrival", march(arrival))
+    .put("departure", march(page.departure()))
+    .put("party", party.named())
+    .put("some_nights", some_nights)
   @settle("book", @farmer.post("/stays", body.finish()), [], [page])
 }
 
-fn Diary.redate(edit self, page: Page) {
-  arrival = (page.arrival() + @rng.below(3) - 1).clamp(1, 30)
-  departure = (page.departure() + @rng.below(5) - 1).clamp(arrival + 1, 31)
-  nights = List.filled_by(departure - arrival, i => {
-    kept = page.nights.first_where(night => night.day == arrival + i)
-    kept else Entry { day: arrival + i, level: @level }
-  })
+type Edit = redate | party | some_nights | everything
 
-  body = json.object().put("arrival", march(arrival)).put("departure", march(departure))
-  reply = @farmer.patch("/stays/{page.id}", body.finish())
-  @settle("redate", reply, [page], [Page { ..page, nights }])
+fn Diary.amend(edit self, page: Page, kind: Edit) {
+  var changed = copy page, body = json.object()
+  if kind is :redate | :everything {
+    changed.nights = @draw_nights_near(page)
+    body =
+      body.put("arrival", march(changed.arrival())).put("departure", march(changed.departure()))
+  }
+
+  if kind is :party | :everything {
+    counts = @draw_counts()
+    for edit night in changed.nights {
+      if @is_slept(night) { continue }
+      night.party.set(counts)
+      night.usual.set(counts)
+    }
+
+    body = body.put("party", counts.named())
+  }
+
+  if kind is :some_nights | :everything {
+    runs = 1 + @rng.below(2)
+    body = body.put("some_nights", @draw_some_nights(edit changed, runs))
+  }
+
+  @settle(kind.name, @farmer.patch("/stays/{page.id}", body.finish()), [page], [changed])
 }
 
-fn Diary.set_dogs(edit self, page: Page) {
-  (at, dogs) = (@rng.below(page.nights.size), @rng.below(2))
-  var changed = copy page
-  changed.nights[at].dogs = dogs
-
-  date = march(page.nights[at].day)
-  spell = json.object()
-    .put("first", date)
-    .put("last", date)
-    .object("party", json.object().put("dogs", dogs))
-  reply = @farmer.patch("/stays/{page.id}", `{"some_nights":[` + spell.finish() + "]}")
-  @settle("dog", reply, [page], [changed])
+fn Diary.draw_nights_near(edit self, page: Page) -> List<Entry> {
+  arrival = (page.arrival() + @rng.below(3) - 1).clamp(1, 30)
+  departure = (page.departure() + @rng.below(5) - 1).clamp(arrival + 1, 31)
+  List.filled_by(departure - arrival, i => {
+    day = arrival + i
+    nearest = page.nights.min_by(night => (night.day - day).abs()) else panic("a page has nights")
+    if nearest.day == day { return nearest }
+    Entry { day, level: @level, party: nearest.usual, usual: nearest.usual }
+  })
 }
 
 fn Diary.divide(edit self, page: Page) {
@@ -155,11 +252,13 @@ fn Diary.settle(edit self, kind: Str, reply: Reply, before: [Page], after: [Page
   @seen.add(kind)
 }
 
+fn Diary.is_slept(self, night: Entry) -> Bool { night.pitch != 0 and night.day < @today }
+
 fn Diary.serves(self, pitch: Int, night: Entry) -> Bool {
-  if night.pitch != 0 and night.day < @today { return pitch == night.pitch }
+  if @is_slept(night) { return pitch == night.pitch }
   is_free =
     @pages.all(page => page.nights.all(held => (held.day, held.pitch) != (night.day, pitch)))
-  is_free and (night.dogs == 0 or pitch == 3)
+  is_free and @spaces[pitch - 1].takes(night.party)
 }
 
 // Returns the page with the id and the pitches that the server gave it.
@@ -171,8 +270,12 @@ fn Diary.read_back(self, id: Int, wanted: Page) -> Page {
   var stored = Page { ..wanted, id }
   for at, edit night in stored.nights {
     expect reply.text_at("nights.{at}.date") == march(night.day)
-    expect reply.json_at("nights.{at}.rates.dog") == "{night.level}.00"
-    expect reply.int_at("nights.{at}.party.dogs") == night.dogs
+    expect reply.json_at("nights.{at}.rates.pitch") == "{10 * night.level}.00"
+    for thing in Thing.all {
+      expect reply.json_at("nights.{at}.rates.{thing.item}") == "{thing.rate * night.level}.00"
+      expect reply.int_at("nights.{at}.party.{thing}") == night.party.count(thing)
+    }
+
     night.pitch = reply.int_at("nights.{at}.pitch")
   }
 

@@ -410,7 +410,8 @@ test "a fortnight of random changes agrees with a plain diary" {
       skip(24h)
     }
 
-    expect model.seen.keys().sorted() == ["book", "divide", "dog", "full", "join", "move", "redate"]
+    expect model.seen.keys().sorted()
+      == ["book", "divide", "everything", "full", "join", "move", "party", "redate", "some_nights"]
   })
 }
 
