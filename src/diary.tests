@@ -75,7 +75,7 @@ pub fn Diary.new(farmer: TestClient, seed: u64) -> Diary {
 pub fn Diary.take_a_call(edit self) {
   if @pages.size < 4 { return @book() }
   page = copy @pages[@rng.below(@pages.size)]
-  match @rng.below(15) {
+  match @rng.below(17) {
     0 | 1 => @book()
     2 | 3 | 4 => @amend(page, :redate)
     5 | 6 => @amend(page, :some_nights)
@@ -84,6 +84,7 @@ pub fn Diary.take_a_call(edit self) {
     10 => @cancel(page)
     11 => @amend(page, :party)
     12 | 13 => @amend(page, :everything)
+    14 | 15 => @refit()
     else => @raise_prices()
   }
 }
@@ -96,6 +97,33 @@ fn Diary.raise_prices(edit self) {
   for thing in Thing.all { rates = rates.put(thing.item, thing.rate * @level) }
   body = json.object().put("booking_fee", 3 * @level).object("rates", rates)
   expect @farmer.put("/prices", body.finish()).status() == 200
+}
+
+// Changes one thing that a pitch has room for, which can't be less than a party to come needs.
+fn Diary.refit(edit self) {
+  pitch = 1 + @rng.below(3)
+  var space = @spaces[pitch - 1]
+  match @rng.below(4) {
+    0 => space.people = @rng.below(7)
+    1 => space.vehicles = @rng.below(3)
+    2 => space.dogs = @rng.below(3)
+    else => space.hookups = @rng.below(2)
+  }
+
+  to_come = @pages
+    .flat_map(page => page.nights)
+    .filter(night => night.pitch == pitch and night.day >= @today)
+  reply = @farmer.put("/pitches/{pitch}", json.encode(space))
+  if to_come.all(night => space.takes(night.party)) {
+    expect reply.status() == 200
+    @spaces[pitch - 1] = space
+    @seen.add("refit")
+  } else {
+    expect reply.text_at("code") == "pitch_in_use"
+    @seen.add("in_use")
+  }
+
+  expect @farmer.get("/pitches").json_at("{pitch - 1}.room") == json.encode(@spaces[pitch - 1])
 }
 
 fn Diary.draw_counts(edit self) -> Tally {

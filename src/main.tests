@@ -161,6 +161,43 @@ test "a pitch can't lose room that a party is counting on, until that party has 
   })
 }
 
+test "a pitch has to keep each kind of room that part of a stay needs" {
+  with_farm(() => {
+    crowd = `"children":4,"vehicles":2,"dogs":2,"hookups":1`
+    expect farmer().patch(book("Siân", 4, 8), weekend_dog.replace(`"dogs":1`, crowd)).status()
+      == 200
+    for smaller in [
+      `{"people":5,"vehicles":2,"dogs":2,"hookups":1}`,
+      `{"people":6,"vehicles":1,"dogs":2,"hookups":1}`,
+      `{"people":6,"vehicles":2,"dogs":1,"hookups":1}`,
+      `{"people":6,"vehicles":2,"dogs":2,"hookups":0}`,
+    ] {
+      expect refusal(farmer().put("/pitches/3", smaller)) == "409 pitch_in_use"
+    }
+
+    expect farmer().put("/pitches/3", full_room).status() == 200
+  })
+}
+
+test "when a dog is added just as its pitch stops taking dogs, only one of them happens" {
+  with_farm(() => {
+    stay = book("Siân", 5, 7, pitch: 3)
+    statuses = simulate(only: [], () => tasks.map_index(2, i => {
+      reply = if i == 0 {
+        farmer().patch(stay, weekend_dog)
+      } else {
+        farmer().put("/pitches/3", plain_room)
+      }
+
+      reply.status()
+    }))
+
+    outcome =
+      (statuses, nightly(stay, "party.dogs"), farmer().get("/pitches").int_at("2.room.dogs"))
+    expect outcome is ([200, 409], [1, 1], 2) | ([409, 200], [0, 0], 0)
+  })
+}
+
 // ## Amending
 
 fn leave_on(stay: Str, departure: Int, client: TestClient = farmer()) -> Reply {
@@ -410,8 +447,10 @@ test "a fortnight of random changes agrees with a plain diary" {
       skip(24h)
     }
 
-    expect model.seen.keys().sorted()
-      == ["book", "divide", "everything", "full", "join", "move", "party", "redate", "some_nights"]
+    expect model.seen.keys().sorted() == [
+      "book", "divide", "everything", "full", "in_use", "join", "move", "party", "redate", "refit",
+      "some_nights",
+    ]
   })
 }
 
