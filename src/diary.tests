@@ -30,6 +30,11 @@ fn Tally.named(self) -> Map<Text, Int> {
   Map.of_pairs(@counts.map((thing, count) => ("{thing}", count)))
 }
 
+// As `rows` shows a party.
+fn Tally.shown(self) -> Text {
+  `{` + Thing.all.map(thing => "{thing}:{@count(thing)}").join(",") + "}"
+}
+
 data SomeNights is json.Json { first: Text, last: Text, party: Map<Text, Int> }
 
 // A new night is on pitch 0.
@@ -48,7 +53,7 @@ fn Space.takes(self, party: Tally) -> Bool {
     and @hookups >= party.count(:hookups)
 }
 
-data Page { id: Int = 0, fee: Int, nights: List<Entry> }
+data Page { id: Int = 0, guest: Text, fee: Int, nights: List<Entry> }
 
 fn Page.total(self) -> Int { @fee + @nights.sum(Entry.cost) }
 fn Page.arrival(self) -> Int { @nights[0].day }
@@ -166,11 +171,12 @@ fn Diary.book(edit self) {
     usual: party,
   })
 
-  var page = Page { fee: 3 * @level, nights }
+  guest = ["Jones", "JONES", "jones"][@rng.below(3)]  // These can be joined, and told apart.
+  var page = Page { guest, fee: 3 * @level, nights }
   runs = @rng.below(2)
   some_nights = @draw_some_nights(edit page, runs)
   body = json.object()
-    .put("guest", "Jones")
+    .put("guest", guest)
     .put("arrival", march(arrival))
     .put("departure", march(page.departure()))
     .put("party", party.named())
@@ -229,24 +235,31 @@ fn Diary.divide(edit self, page: Page) {
   }
 
   first = Page { ..page, nights: page.nights.filter(night => night.day < leaves) }
-  second = Page { fee: 0, nights: page.nights.filter(night => night.day >= back) }
+  second = Page {
+    guest: page.guest,
+    fee: 0,
+    nights: page.nights.filter(night => night.day >= back),
+  }
+
   @settle("divide", reply, [page], [first, second])
 }
 
 fn Diary.join_next(edit self, page: Page) {
   next = @pages.first_where(other => other.arrival() == page.departure()) else return
   joined = Page {
+    guest: page.guest,
     fee: if page.fee > 0 { page.fee } else { next.fee },
     nights: page.nights + next.nights,
   }
 
-  reply = @farmer.post("/stays/{page.id}/join", json.object().put("stay", next.id).finish())
+  (kept, other) = if @rng.below(2) == 0 { (page.id, next.id) } else { (next.id, page.id) }
+  reply = @farmer.post("/stays/{kept}/join", json.object().put("stay", other).finish())
   @settle("join", reply, [page, next], [joined])
 }
 
 fn Diary.cancel(edit self, page: Page) {
   reply = @farmer.post("/stays/{page.id}/cancel", "")
-  expect reply.json_at("difference.total") == "{page.fee - page.total()}.00"
+  check_difference(reply, [page], [Page { ..page, nights: [] }])
   @pages.retain(other => other != page)
 }
 
@@ -264,8 +277,8 @@ fn Diary.settle(edit self, kind: Str, reply: Reply, before: [Page], after: [Page
     return
   }
 
-  difference = after.sum(Page.total) - before.sum(Page.total)
-  expect reply.json_at("difference.total") == "{difference}.00"
+  check_difference(reply, before, after)
+  var pitch_changes = List<Text>()
   for at, wanted in after {
     stored = @read_back(reply.int_at("stays.{at}.id"), wanted)
     if kind == "divide" {
@@ -274,10 +287,54 @@ fn Diary.settle(edit self, kind: Str, reply: Reply, before: [Page], after: [Page
       @check_pitches(wanted, stored)
     }
 
+    for i, night in wanted.nights {
+      to = stored.nights[i].pitch
+      if night.pitch == 0 or night.pitch == to { continue }
+      pitch_changes.push("{march(night.day)} {night.pitch} {to}")
+    }
+
     @pages.push(stored)
   }
 
+  expect rows(reply, "pitch_changes", ["date", "from", "to"]) == pitch_changes
   @seen.add(kind)
+}
+
+// Each object in one of a reply's lists, as these fields with spaces between.
+fn rows(reply: Reply, list: Str, fields: [Str]) -> List<Text> {
+  List.filled_by(reply.int_at("{list}.size"), i => {
+    fields.map(field => reply.json_at("{list}.{i}.{field}").replace(`"`, "")).join(" ")
+  })
+}
+
+// There's one line for each thing whose count changed on a night, and no other.
+fn check_difference(reply: Reply, before: [Page], after: [Page]) {
+  expect reply.json_at("difference.total") == "{after.sum(Page.total) - before.sum(Page.total)}.00"
+  fee = after.sum(page => page.fee) - before.sum(page => page.fee)
+  expect reply.json_at("difference.booking_fee") == "{fee}.00"
+
+  var changes = Map<(Int, Text, Int), Int>()
+  for page in before { page.count_into(edit changes, -1) }
+  for page in after { page.count_into(edit changes, 1) }
+  var lines = List<Text>()
+  for (day, item, rate), quantity in changes {
+    if quantity != 0 {
+      lines.push("{march(day)} {item} {quantity} {rate}.00 {quantity * rate}.00")
+    }
+  }
+
+  listed = rows(reply, "difference.lines", ["date", "item", "quantity", "rate", "amount"])
+  expect listed.sorted() == lines.sorted()
+}
+
+// Adds or subtracts all that's on this page, by its day, item and rate.
+fn Page.count_into(self, edit counts: Map<(Int, Text, Int), Int>, sign: Int) {
+  for Entry { day, level, party, .. } in @nights {
+    counts.get_or_insert((day, "pitch", 10 * level), 0) += sign
+    for thing, count in party.counts {
+      counts.get_or_insert((day, thing.item, thing.rate * level), 0) += sign * count
+    }
+  }
 }
 
 fn Diary.is_slept(self, night: Entry) -> Bool { night.pitch != 0 and night.day < @today }
@@ -329,20 +386,30 @@ fn Diary.check_pitches(edit self, wanted: Page, stored: Page) {
   }
 }
 
-// Checks that no stay was changed by a request about another, and that today's list is right.
-pub fn Diary.audit(self) {
-  var arrivals = 0, moves = 0, departures = 0
+// Checks that no stay was changed by a request about another, and that the lists are right from
+// yesterday to a week ahead.
+pub fn Diary.audit(edit self) {
+  for page in @pages { expect @read_back(page.id, page) == page }
+  for day in max(@today - 1, 1)..=@today + 7 { @check_list(day) }
+}
+
+fn Diary.check_list(edit self, day: Int) {
+  var arrivals = List<Text>(), moves = List<Text>(), departures = List<Text>()
   for page in @pages {
-    expect @read_back(page.id, page) == page
-    at = @today - page.arrival()
-    if at == 0 { arrivals += 1 }
-    if at == page.nights.size { departures += 1 }
-    if 0 < at < page.nights.size and page.nights[at].pitch != page.nights[at - 1].pitch {
-      moves += 1
+    (who, at) = ("{page.id} {page.guest}", day - page.arrival())
+    match (page.nights.get(at - 1), page.nights.get(at)) {
+      (none, none) => {}
+      (none, some(next)) => arrivals.push("{who} {next.pitch} {next.party.shown()}")
+      (some(last), none) => departures.push("{who} {last.pitch}")
+      (some(last), some(next)) => if last.pitch != next.pitch {
+        moves.push("{who} {last.pitch} {next.pitch} {next.party.shown()}")
+      }
     }
   }
 
-  reply = @farmer.get("/days/{march(@today)}")
-  expect reply.int_at("arrivals.size") == arrivals and reply.int_at("moves.size") == moves
-  expect reply.int_at("departures.size") == departures
+  reply = @farmer.get("/days/{march(day)}")
+  expect rows(reply, "arrivals", ["stay", "guest", "pitch", "party"]).sorted() == arrivals.sorted()
+  expect rows(reply, "moves", ["stay", "guest", "from", "to", "party"]).sorted() == moves.sorted()
+  expect rows(reply, "departures", ["stay", "guest", "pitch"]).sorted() == departures.sorted()
+  if not moves.is_empty() { @seen.add("listed_move") }
 }

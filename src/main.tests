@@ -448,8 +448,8 @@ test "a fortnight of random changes agrees with a plain diary" {
     }
 
     expect model.seen.keys().sorted() == [
-      "book", "divide", "everything", "full", "in_use", "join", "move", "party", "redate", "refit",
-      "some_nights",
+      "book", "divide", "everything", "full", "in_use", "join", "listed_move", "move", "party",
+      "redate", "refit", "some_nights",
     ]
   })
 }
