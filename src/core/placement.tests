@@ -1,3 +1,4 @@
+import ./pitch { Room }
 import ./samples { couple, farm, spring }
 
 // Places nights from day 10 on. Each is booked on that pitch, or is new if it's 0.
@@ -54,4 +55,46 @@ test "a night that has been slept stays where it was" {
 
 test "a site with no pitches refuses the first night" {
   expect placed(Site { ..farm(), pitches: [] }, [0]) fails :no_pitch(10)
+}
+
+test "ties go to the least room for hookups, dogs, people and vehicles, and then the lowest number" {
+  // Each comes before the next, though it has more of the thing that counts just after.
+  rooms = [
+    Room { hookups: 0, dogs: 0, people: 2, vehicles: 0 },
+    Room { hookups: 0, dogs: 0, people: 2, vehicles: 1 },
+    Room { hookups: 0, dogs: 0, people: 3, vehicles: 0 },
+    Room { hookups: 0, dogs: 1, people: 2, vehicles: 0 },
+    Room { hookups: 1, dogs: 0, people: 2, vehicles: 0 },
+  ]
+  (second, first) = (each(0..5), each(0..5))
+  pitches: List<Pitch> = [
+    Pitch { number: 2, room: rooms[second] },
+    Pitch { number: 1, room: rooms[first] },
+  ]
+  expect placed(Site { ..farm(), pitches }, [0]) == [if second < first { 2 } else { 1 }]
+}
+
+fn moves(plan: [Int]) -> Int { plan.chunks_by(pitch => pitch).size - 1 }
+
+test "however three pitches are taken for four nights, a stay gets the fewest moves and keeps them" {
+  plans = List.filled_by(81, n => List.filled_by(4, i => 1 + n / 3.pow(i) % 3))
+  for bits in 0..4096 {
+    var taken = List<(PitchNumber, DayNumber)>()
+    for bit in 0..12 {
+      if (bits >> bit) % 2 == 1 { taken.push((1 + bit % 3, 10 + bit / 3)) }
+    }
+
+    site = farm(taken)
+    free = plans.filter(plan => [0, 1, 2, 3].all(i => not taken.has((plan[i], 10 + i))))
+    fewest = free.map(plan => moves(plan)).min() else {
+      expect placed(site, [0, 0, 0, 0]) fails :no_pitch(_)
+      continue
+    }
+
+    plan = placed(site, [0, 0, 0, 0])
+    expect free.has(plan) and moves(plan) == fewest
+
+    // An amendment that changes no night, such as a corrected name, moves nobody, on any day.
+    for today in 9..=14 { expect placed(Site { ..site, today }, plan) == plan }
+  }
 }
