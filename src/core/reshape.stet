@@ -269,4 +269,8 @@ pub fn join(first: Stay, second: Stay, site: Site) -> Stay {
 // ## Cancelling
 
 // The fee stays, or dividing a stay and cancelling its first part would get out of it.
-pub fn cancel(stay: Stay) -> Stay { Stay { ..stay, nights: [] } }
+pub fn cancel(stay: Stay) -> Stay {
+  claim result.nights.is_empty() and result.booking_fee == stay.booking_fee
+
+  Stay { ..stay, nights: [] }
+}
