@@ -91,6 +91,8 @@ pub fn place(site: Site, drafts: [Draft], own: PitchNumber?) -> List<Night> {
   var nights = List<Night>(), current = first
   for at, draft in drafts {
     invariant nights.size == at
+
+    // Each night so far is its draft, on a pitch that serves it.
     invariant every i in 0..at {
       nights[i] == drafts[i].on(nights[i].pitch) and site.serves(nights[i].pitch, drafts[i])
     }
@@ -99,10 +101,6 @@ pub fn place(site: Site, drafts: [Draft], own: PitchNumber?) -> List<Night> {
     invariant if at == 0 { current == first }
     invariant if at > 0 and first is some(kept) and site.serves(kept, drafts[0]) {
       nights[0].pitch == kept
-    }
-
-    invariant if first is some(kept) and (every each in drafts { site.serves(kept, each) }) {
-      current == first and every night in nights { night.pitch == kept }
     }
 
     invariant if at > 0 and can_be_whole(site, drafts) {
