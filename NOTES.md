@@ -28,6 +28,7 @@ SPEC.md doesn't settle these. Each has the answer that the service gives today.
 - Days are those in Wales. A stay has begun from the start of its day of arrival, and a night has been slept from the midnight in it.
 - A change to `party` applies to the nights that haven't been slept, even those that had a different count. To correct a slept night, name it in `some_nights`. Its pitch's room isn't tested then.
 - A new night gets the party of the nearest old one, without what `some_nights` set there.
+- A night that's added in the past doesn't count as slept until it's saved. So it needs a pitch with room, and takes a `party` that's sent with it.
 - Where `some_nights` overlap, the last wins. If one reaches outside the stay, the change is refused.
 - A dropped night is refunded in full, at its agreed rates. If it's added again, it's a new night.
 - Only stays in the same name can be joined, ignoring case and spaces at the ends.
