@@ -264,6 +264,33 @@ test "a stay has begun once it's the day of arrival in Wales" {
   })
 }
 
+test "a party that moved this morning isn't moved again by an extension, until it has to be" {
+  with_farm(() => {
+    (stay, _) = (book("Siân", 1, 2, pitch: 1), book("Huw", 2, 9, pitch: 1))
+    _ = leave_on(stay, 4)
+    skip(24h)
+    expect nightly(stay, "pitch") == [1, 2, 2]
+
+    _ = book("Mair", 4, 5, pitch: 2)
+    expect leave_on(stay, 5).json_at("pitch_changes") == "[]"
+    expect nightly(stay, "pitch") == [1, 2, 2, 3]
+  })
+}
+
+test "a party that moved this morning stays put, if its new pitch can now take all the rest" {
+  with_farm(() => {
+    (stay, _) = (book("Sain", 1, 2, pitch: 1), book("Huw", 2, 9, pitch: 1))
+    in_the_way = [book("Mair", 3, 5, pitch: 2), book("Dai", 2, 3, pitch: 3)]
+    _ = leave_on(stay, 5)
+    skip(24h)
+    expect nightly(stay, "pitch") == [1, 2, 3, 3]
+
+    for other in in_the_way { _ = farmer().post("{other}/cancel", "") }
+    expect farmer().patch(stay, `{"guest":"Siân"}`).status() == 200
+    expect nightly(stay, "pitch") == [1, 2, 2, 2]
+  })
+}
+
 test "a guest's name can be corrected" {
   with_farm(() => {
     stay = book("Sain", 5, 7)
