@@ -95,6 +95,7 @@ pub fn amend(stay: Stay, asked: Amendment, current: Rates, site: Site) -> Stay {
 
   claim if succeeds { terms.keeps_its_pitch(stay, result, site) }
   claim if succeeds { terms.keeps_slept_pitches(stay.nights, result, site.today) }
+  claim if succeeds { terms.keeps_tonights_pitch(stay.nights, result, site) }
   claim if succeeds { terms.moves_only_when_it_must(stay.nights, result, site) }
   claim if succeeds { terms.is_whole_if_it_can_be(stay.nights, result, site) }
   claim if succeeds {
@@ -237,6 +238,7 @@ pub fn join(first: Stay, second: Stay, site: Site) -> Stay {
   }
 
   claim if succeeds { terms.keeps_slept_pitches(both, result, site.today) }
+  claim if succeeds { terms.keeps_tonights_pitch(both, result, site) }
   claim if succeeds { terms.moves_only_when_it_must(both, result, site) }
   claim if succeeds { terms.is_whole_if_it_can_be(both, result, site) }
   claim if succeeds {

@@ -119,6 +119,20 @@ pub spec fn moves_only_when_it_must(before: [Night], after: Stay, site: Site) ->
   }
 }
 
+// A party may already be on tonight's pitch, whether it arrives today or moves. While that can
+// serve tonight, the only other that it can be given is last night's, which calls the move off.
+pub spec fn keeps_tonights_pitch(before: [Night], after: Stay, site: Site) -> Bool {
+  every i, night in after.nights {
+    every was in before {
+      if night.date == site.today
+          and was.date == site.today
+          and can_serve(site, before, was.pitch, night.date, night.party) {
+        night.pitch == was.pitch or (i > 0 and night.pitch == after.nights[i - 1].pitch)
+      }
+    }
+  }
+}
+
 pub spec fn can_serve_all(site: Site, before: [Night], number: PitchNumber, after: Stay) -> Bool {
   every night in after.nights { can_serve(site, before, number, night.date, night.party) }
 }
