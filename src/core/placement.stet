@@ -87,6 +87,15 @@ pub fn place(site: Site, drafts: [Draft], own: PitchNumber?) -> List<Night> {
     }
   }
 
+  // If it has to move today, it goes where it was told to, as long as that can serve tonight.
+  claim if succeeds {
+    every i in 1..drafts.size {
+      if pitch_for_tonight(site, drafts[i]) is some(booked) {
+        result[i].pitch == booked or result[i].pitch == result[i - 1].pitch
+      }
+    }
+  }
+
   first = first_choice(site, drafts, own)
   var nights = List<Night>(), current = first
   for at, draft in drafts {
@@ -111,7 +120,9 @@ pub fn place(site: Site, drafts: [Draft], own: PitchNumber?) -> List<Night> {
     pitch = if current is some(number) and site.serves(number, draft) {
       number
     } else {
-      longest_serving(site, drafts[at..]) else fail Refusal.no_pitch(draft.date)
+      pitch_for_tonight(site, draft)
+        else longest_serving(site, drafts[at..])
+        else fail Refusal.no_pitch(draft.date)
     }
 
     nights.push(draft.on(pitch))
@@ -146,6 +157,13 @@ fn first_choice(site: Site, drafts: [Draft], own: PitchNumber?) -> PitchNumber? 
 // A party that's due today may have pitched already.
 fn has_begun(site: Site, drafts: [Draft]) -> Bool {
   drafts.any(draft => draft.booked_on is not none and draft.date <= site.today)
+}
+
+// Likewise, one that's due to move today may have moved already. If this night is tonight, returns
+// the pitch that it's booked on, unless that can no longer serve it.
+fn pitch_for_tonight(site: Site, draft: Draft) -> PitchNumber? {
+  booked = try draft.booked_on
+  if draft.date == site.today and site.serves(booked, draft) { booked } else { none }
 }
 
 fn serves_all(site: Site, number: PitchNumber, drafts: [Draft]) -> Bool {

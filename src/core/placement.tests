@@ -48,6 +48,17 @@ test "a planned move keeps its destination, and is dropped once it isn't needed"
   expect placed(farm(today: 10), [2, 1]) == [2, 2]
 }
 
+test "today's move keeps its destination, though tomorrow's goes to a pitch that lasts longer" {
+  taken: List<(PitchNumber, DayNumber)> = [(1, 11), (1, 12), (2, 12)]
+  expect placed(farm(taken, today: 10), [1, 2, 0]) == [1, 3, 3]
+  expect placed(farm(taken, today: 11), [1, 2, 0]) == [1, 2, 3]
+}
+
+test "today's move changes if its destination can't serve, or last night's pitch can" {
+  expect placed(farm([(3, 11)], today: 11), [3, 2], Party { adults: 2, dogs: 1 }) == [3, 1]
+  expect placed(farm(today: 11), [1, 2]) == [1, 1]
+}
+
 test "a night that has been slept stays where it was" {
   expect placed(farm(today: 12), [2, 3, 0]) == [2, 3, 3]
   expect placed(farm(today: 11), [2, 2], Party { adults: 2, dogs: 1 }) == [2, 1]

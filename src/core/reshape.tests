@@ -142,6 +142,11 @@ test "a party that has already changed pitch isn't sent back by a join" {
   expect pitches(join(stay_on(10, [3]), stay_on(11, [1, 1]), farm(today: 12))) == [3, 1, 1]
 }
 
+test "a join doesn't send a party that arrived today to a third pitch" {
+  site = farm([(1, 11), (1, 12)], today: 11)
+  expect pitches(join(stay_on(10, [1]), stay_on(11, [2, 3, 3]), site)) == [1, 2, 2, 2]
+}
+
 test "each end of a joined stay is extended with its own party" {
   with_dog = book(Booking { ..two_nights, party: Party { adults: 2, dogs: 1 } }, spring, farm())
   expect dogs(redated(join(stay_on(9, [1]), with_dog, farm()), 8, 13)) == [0, 0, 1, 1, 1]
