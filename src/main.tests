@@ -461,6 +461,20 @@ test "a guest's stays are found by part of the name, a page at a time" {
   })
 }
 
+test "stays in the same name are found together, however the name was typed" {
+  with_farm(() => {
+    spellings: List<Text> = ["Siân Tŷ", "SIÂN TŶ", "Sia\u{302}n Ty\u{302}", " siân tŷ "]
+    paths = List.filled_by(spellings.size, i => book(spellings[i], 5 + i, 6 + i))
+    _ = book("Huw", 5, 6)
+    for typed in spellings + ["TŶ", "ia\u{302}n"] {
+      found = farmer().get("/stays?guest={typed.percent_encode()}")
+      expect (typed, found.int_at("items.size")) == (typed, spellings.size)
+    }
+
+    for other in paths[1..] { expect join(paths[0], other).status() == 200 }
+  })
+}
+
 // ## A model
 
 test "a fortnight of random changes agrees with a plain diary" {
