@@ -31,7 +31,7 @@ SPEC.md doesn't settle these. Each has the answer that the service gives today.
 - A night that's added in the past doesn't count as slept until it's saved. So it needs a pitch with room, and takes a `party` that's sent with it.
 - Where `some_nights` overlap, the last wins. If one reaches outside the stay, the change is refused.
 - A dropped night is refunded in full, at its agreed rates. If it's added again, it's a new night.
-- Only stays in the same name can be joined, ignoring case and spaces at the ends.
+- Only stays in the same name can be joined, ignoring case, spaces at the ends and how an accent was typed. A search ignores those too, and matches any part of a name. Accents count, so Sian isn't Siân.
 - A cancelled stay is kept, with its fee and no dates. It can't be amended, divided or joined.
 - There's one price list, with no seasons. Nothing can be booked until it's set.
 - A pitch can't be made too small for a party that's booked on it tonight or later. To close one, give it room for no people.

@@ -3,6 +3,7 @@ import error
 import json { AsText, Json }
 import sql { Row }
 import time { Date }
+import unicode
 import server/db { Tx }
 import server/row
 import ./access { Farmer, StayId }
@@ -114,7 +115,8 @@ fn add_nights(farmer: Farmer, edit tx: Tx, id: StayId, nights: [Night]) {
 // A cancelled stay has no dates.
 pub data StaySummary is Json, Row { id: StayId, guest: Text, arrival: Date?, departure: Date? }
 
-// The stays whose guest's name contains `name`, the latest booking first.
+// The stays whose guest's name contains `name`, the latest booking first. As in a join, it doesn't
+// matter whether an accented letter was typed as one character or two.
 pub fn find_stays(
   farmer: Farmer,
   edit tx: Tx,
@@ -122,11 +124,12 @@ pub fn find_stays(
   wanted: db.PageRequest,
 ) -> db.Page<StaySummary> {
   nights = access.nights(farmer)
+  pattern = "%{db.escape_like(unicode.trim(name))}%"
   rows: sql.Rows<StaySummary> = """
     select stay.id, stay.guest,
       (select min(night.date) from {nights} where night.stay_id = stay.id) as arrival,
       (select max(night.date) + 1 from {nights} where night.stay_id = stay.id) as departure
-    from {access.stays(farmer)} where stay.guest ilike '%' || {db.escape_like(name)} || '%'
+    from {access.stays(farmer)} where normalize(stay.guest) ilike normalize({pattern})
     """
   tx.page<StaySummary>(rows, "id desc", wanted)
 }
