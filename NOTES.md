@@ -20,7 +20,7 @@ SPEC.md doesn't settle these. Each has the answer that the service gives today.
 7. What I bring for some nights is on those nights and no others, however the stay is reshaped.
 
 ## Other rules
-- A stay's own pitch is the one that it begins on, and after that the one that it was on the night before.
+- A stay's own pitch is the one that it begins on, and after that the one that it was on the night before. If its arrival changes, its own is that of the old night nearest to the new arrival. So a stay on two pitches that's put off altogether keeps the second.
 - If its own can't serve a stay that has yet to begin, all of it goes to one pitch that can. If there's none, or the stay has begun, the party moves on the day that it has to, and doesn't move back unless it has to again.
 - A party that moves gets the pitch that can keep it longest. Ties go to one that it's already booked on, and then to the one with the least room for hookups, dogs, people and vehicles, in that order, and then to the lowest number.
 - Each amendment or join looks again at that stay's planned moves, and drops those that are no longer needed. But a party may have made today's move already, so if that's still needed, it keeps its destination while that can serve tonight.
