@@ -7,8 +7,12 @@ SPEC.md doesn't settle these. Each has the answer that the service gives today.
 - **Does dividing a stay cost a second booking fee?** No. The first part keeps the fee, and the second has none.
 - **Which fee does a joined stay keep?** That of the stay that arrives first, or the other's if the first has none.
 - **Does cancelling give the booking fee back?** No, only the nights.
+- **Does cancelling a stay that has begun refund the nights that were slept?** Yes, all of them, and they leave the daily lists. An early departure has to be sent as a new `departure`. Cancelling could instead keep those nights, or be refused.
 - **May the past be corrected?** Yes, since the farmer may write up an early departure a day late. But a night that has been slept never changes pitch.
 - **May another party be moved to make room?** No, since its own pitch can still serve it. The change is refused.
+- **Is today's move called off if it's no longer needed?** Yes, by any amendment or join, even a corrected name. That's right if the party hasn't moved yet. If it has, it's put back on last night's pitch, which `pitch_changes` shows but the daily list doesn't. The alternative is to make it move anyway, or to let the farmer say which pitch it's on.
+- **Which pitch gets a night that's added in the past?** The service chooses as for any new night, since an amendment can't name a pitch. So it may record one that the party was never on, as when its own has since been closed, and the party then stays there. If a party that's due on pitch 2 today came last night, when 2 was taken, its whole stay can go to pitch 1. The alternative is again to let the farmer name the pitch.
+- **Does a change to `party` on the day of departure carry over to a later extension?** No. Every night has been slept, so it changes nothing, and the new nights get the old party unless `party` is sent with them. It could instead be remembered, or refused.
 
 ## Rules that must always hold
 1. A night that I keep stays at the rates that I agreed. Only new nights take current prices.
