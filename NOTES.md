@@ -3,15 +3,8 @@
 ## Open questions
 SPEC.md doesn't settle these. Each has the answer that the service gives today.
 
-- **What does a dog cost when it's added to an old night?** What it cost when that night was booked, since "only new nights take current prices". The same goes for people, vehicles and hookups.
-- **Does dividing a stay cost a second booking fee?** No. The first part keeps the fee, and the second has none.
-- **Which fee does a joined stay keep?** That of the stay that arrives first, or the other's if the first has none.
-- **Does cancelling give the booking fee back?** No, only the nights.
 - **Does cancelling a stay that has begun refund the nights that were slept?** Yes, all of them, and they leave the daily lists. An early departure has to be sent as a new `departure`. Cancelling could instead keep those nights, or be refused.
-- **May the past be corrected?** Yes, since the farmer may write up an early departure a day late. But a night that has been slept never changes pitch.
-- **May another party be moved to make room?** No, since its own pitch can still serve it. The change is refused.
 - **Is today's move called off if it's no longer needed?** Yes, by any amendment or join, even a corrected name. That's right if the party hasn't moved yet. If it has, it's put back on last night's pitch, which `pitch_changes` shows but the daily list doesn't. The alternative is to make it move anyway, or to let the farmer say which pitch it's on.
-- **Which pitch gets a night that's added in the past?** The service chooses as for any new night, since an amendment can't name a pitch. So it may record one that the party was never on, as when its own has since been closed, and the party then stays there. If a party that's due on pitch 2 today came last night, when 2 was taken, its whole stay can go to pitch 1. The alternative is again to let the farmer name the pitch.
 - **Does a change to `party` on the day of departure carry over to a later extension?** No. Every night has been slept, so it changes nothing, and the new nights get the old party unless `party` is sent with them. It could instead be remembered, or refused.
 
 ## Rules that must always hold
@@ -28,12 +21,16 @@ SPEC.md doesn't settle these. Each has the answer that the service gives today.
 - If its own can't serve a stay that has yet to begin, all of it goes to one pitch that can. If there's none, or the stay has begun, the party moves on the day that it has to, and doesn't move back unless it has to again.
 - A party that moves gets the pitch that can keep it longest. Ties go to one that it's already booked on, and then to the one with the least room for hookups, dogs, people and vehicles, in that order, and then to the lowest number.
 - Each amendment or join looks again at that stay's planned moves, and drops those that are no longer needed. But a party may have made today's move already, so if that's still needed, it keeps its destination while that can serve tonight.
+- Another party is never moved to make room. The change is refused instead.
 - A new booking may be spread over several pitches too. One that names its pitch gets it throughout, or is refused.
 - Days are those in Wales. A stay has begun from the start of its day of arrival, and a night has been slept from the midnight in it.
+- The past may be corrected, since the farmer may write up an early departure a day late. But a night that has been slept never changes pitch.
 - A change to `party` applies to the nights that haven't been slept, even those that had a different count. To correct a slept night, name it in `some_nights`. Its pitch's room isn't tested then.
 - A new night gets the party of the nearest old one, without what `some_nights` set there.
-- A night that's added in the past doesn't count as slept until it's saved. So it needs a pitch with room, and takes a `party` that's sent with it.
+- A night that's added in the past doesn't count as slept until it's saved. So it needs a pitch with room, and takes a `party` that's sent with it. The service chooses that pitch, as for any new night.
 - Where `some_nights` overlap, the last wins. If one reaches outside the stay, the change is refused.
+- A person, vehicle, dog or hookup that's added to an old night costs what it did when that night was booked.
+- When a stay is divided, the first part keeps the booking fee, and the second has none. A joined stay keeps the fee of the one that arrives first, or the other's if the first has none. Cancelling never gives the fee back.
 - A dropped night is refunded in full, at its agreed rates. If it's added again, it's a new night.
 - Only stays in the same name can be joined, ignoring case, spaces at the ends and how an accent was typed. A search ignores those too, and matches any part of a name. Accents count, so Sian isn't Siân.
 - A cancelled stay is kept, with its fee and no dates. It can't be amended, divided or joined.
