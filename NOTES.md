@@ -30,10 +30,10 @@ SPEC.md doesn't settle these. Each has the answer that the service gives today.
 - A night that's added in the past doesn't count as slept until it's saved. So it needs a pitch with room, and takes a `party` that's sent with it. The service chooses that pitch, as for any new night.
 - Where `some_nights` overlap, the last wins. If one reaches outside the stay, the change is refused.
 - A person, vehicle, dog or hookup that's added to an old night costs what it did when that night was booked.
-- When a stay is divided, the first part keeps the booking fee, and the second has none. A joined stay keeps the fee of the one that arrives first, or the other's if the first has none. Cancelling never gives the fee back.
+- When a stay is divided, the first part keeps the booking fee, and the second has none. A joined stay keeps the fee of the one that arrives first, or the other's if the first has none. Neither cancelling nor voiding gives the fee back.
 - A dropped night is refunded in full, at its agreed rates. If it's added again, it's a new night.
 - Only stays in the same name can be joined, ignoring case, spaces at the ends and how an accent was typed. A search ignores those too, and matches any part of a name. Accents count, so Sian isn't Siân.
-- A cancelled stay is kept, with its fee and no dates. It can't be amended, divided or joined.
+- A stay that has given up all of its nights is a cancelled stay. It's kept, with its fee and no dates. It can't be amended, divided or joined.
 - There's one price list, with no seasons. Nothing can be booked until it's set.
 - A pitch can't be made too small for a party that's booked on it tonight or later. To close one, give it room for no people.
 - A stay has 1 to 366 nights and at least one adult. A count is at most 99, a price at most £10,000 and a name at most 200 characters. Pitches are numbered from 1 to 100.

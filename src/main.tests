@@ -475,6 +475,40 @@ test "stays in the same name are found together, however the name was typed" {
   })
 }
 
+// ## Changes during a stay
+
+// It's the 10th, and there are three pitches for four people, of which 2 and 3 take dogs.
+fn on_the_tenth(scene: fn()) {
+  with_farm(() => {
+    for pitch in [2, 3] {
+      room = plain_room.replace(`"dogs":0`, `"dogs":2`)
+      expect farmer().put("/pitches/{pitch}", room).status() == 200
+    }
+
+    skip(24h * 9)
+    scene()
+  })
+}
+
+test "voiding gives up even slept nights, and leaves what cancelling before the first night does" {
+  on_the_tenth(() => {
+    (begun, due) = (book("Jones", 7, 14), book("Huw", 10, 12))
+    expect farmer().post("{begun}/void", "").json_at("difference.total") == "-126.00"
+    expect farmer().post("{due}/cancel", "").json_at("difference.total") == "-36.00"
+    expect [7, 10].map(comings_and_goings) == [[0, 0, 0], [0, 0, 0]]
+    for stay in [begun, due] {
+      for verb in ["cancel", "void"] {
+        expect farmer().post("{stay}/{verb}", "").json_at("difference.total") == "0.00"
+      }
+
+      expect farmer().get(stay).json_at("total") == "5.00"
+      expect refusal(leave_on(stay, 15)) == "409 cancelled"
+    }
+
+    expect farmer().post("/stays/99/void", "").status() == 404
+  })
+}
+
 // ## A model
 
 test "a fortnight of random changes agrees with a plain diary" {
@@ -513,6 +547,7 @@ test "every route needs the farmer's token" {
       ("POST", "/stays/1/divide"),
       ("POST", "/stays/1/join"),
       ("POST", "/stays/1/cancel"),
+      ("POST", "/stays/1/void"),
       ("GET", "/days/2027-03-05"),
     ]
     for (method, path) in routes {

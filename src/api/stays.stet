@@ -27,6 +27,7 @@ pub fn add_routes(edit router: http.Router<Text>) {
   router.change("POST /stays/:id/divide", divide)
   router.change("POST /stays/:id/join", join)
   router.change("POST /stays/:id/cancel", cancel)
+  router.change("POST /stays/:id/void", void)
 }
 
 type GuestName = Text
@@ -131,6 +132,13 @@ fn join(farmer: Farmer, edit tx: Tx, id: StayId, other: Joining) -> Outcome {
 fn cancel(farmer: Farmer, edit tx: Tx, id: StayId) -> Outcome {
   before = storage.load_stay(farmer, edit tx, id)
   after = reshape.cancel(before)
+  storage.save_stay(farmer, edit tx, id, after)
+  Outcome.of([before], [(id, after)])
+}
+
+fn void(farmer: Farmer, edit tx: Tx, id: StayId) -> Outcome {
+  before = storage.load_stay(farmer, edit tx, id)
+  after = reshape.void(before)
   storage.save_stay(farmer, edit tx, id, after)
   Outcome.of([before], [(id, after)])
 }

@@ -276,3 +276,10 @@ pub fn cancel(stay: Stay) -> Stay {
 
   Stay { ..stay, nights: [] }
 }
+
+// Gives up every night, even a past one, for a party that never came or a mistaken booking.
+pub fn void(stay: Stay) -> Stay {
+  claim result.nights.is_empty() and result.booking_fee == stay.booking_fee
+
+  Stay { ..stay, nights: [] }
+}
