@@ -509,6 +509,29 @@ test "voiding gives up even slept nights, and leaves what cancelling before the 
   })
 }
 
+test "cancelling a stay that has begun keeps its slept nights, and it departs today" {
+  on_the_tenth(() => {
+    stay = book("Jones", 7, 14)
+    reply = farmer().post("{stay}/cancel", "")
+    expect reply.json_at("difference.total") == "-72.00"
+    expect reply.int_at("difference.lines.size") == 8
+    for i in 0..8 {
+      expect reply.text_at("difference.lines.{i}.date") == march(10 + i / 2)
+    }
+
+    left = farmer().get(stay)
+    expect left.text_at("departure") == march(10) and left.json_at("total") == "59.00"
+    expect [7, 10, 14].map(comings_and_goings) == [[1, 0, 0], [0, 0, 1], [0, 0, 0]]
+
+    again = farmer().post("{stay}/cancel", "")
+    expect refusal(again) == "409 all_slept" and again.text_at("error").contains("void")
+    expect farmer().get(stay).body == left.body
+
+    // What's left is an ordinary stay.
+    expect leave_on(stay, 11).json_at("difference.total") == "18.00"
+  })
+}
+
 // ## A model
 
 test "a fortnight of random changes agrees with a plain diary" {
