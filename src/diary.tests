@@ -80,7 +80,7 @@ pub fn Diary.new(farmer: TestClient, seed: u64) -> Diary {
 pub fn Diary.take_a_call(edit self) {
   if @pages.size < 4 { return @book() }
   page = copy @pages[@rng.below(@pages.size)]
-  match @rng.below(17) {
+  match @rng.below(18) {
     0 | 1 => @book()
     2 | 3 | 4 => @amend(page, :redate)
     5 | 6 => @amend(page, :some_nights)
@@ -90,6 +90,7 @@ pub fn Diary.take_a_call(edit self) {
     11 => @amend(page, :party)
     12 | 13 => @amend(page, :everything)
     14 | 15 => @refit()
+    16 => @void(page)
     else => @raise_prices()
   }
 }
@@ -259,6 +260,23 @@ fn Diary.join_next(edit self, page: Page) {
 
 fn Diary.cancel(edit self, page: Page) {
   reply = @farmer.post("/stays/{page.id}/cancel", "")
+  slept = Page { ..page, nights: page.nights.filter(night => @is_slept(night)) }
+  if slept == page {
+    expect reply.text_at("code") == "all_slept"
+    @seen.add("nothing_to_cancel")
+  } else if slept.nights.is_empty() {
+    @strike_out(reply, page)
+  } else {
+    @settle("cut_short", reply, [page], [slept])
+  }
+}
+
+fn Diary.void(edit self, page: Page) {
+  @strike_out(@farmer.post("/stays/{page.id}/void", ""), page)
+  if @is_slept(page.nights[0]) { @seen.add("void_slept") }
+}
+
+fn Diary.strike_out(edit self, reply: Reply, page: Page) {
   check_difference(reply, [page], [Page { ..page, nights: [] }])
   @pages.retain(other => other != page)
 }
@@ -281,7 +299,7 @@ fn Diary.settle(edit self, kind: Str, reply: Reply, before: [Page], after: [Page
   var pitch_changes = List<Text>()
   for at, wanted in after {
     stored = @read_back(reply.int_at("stays.{at}.id"), wanted)
-    if kind == "divide" {
+    if kind is "divide" | "cut_short" {
       expect stored.nights == wanted.nights
     } else {
       @check_pitches(wanted, stored)

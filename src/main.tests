@@ -546,8 +546,8 @@ test "a fortnight of random changes agrees with a plain diary" {
     }
 
     expect model.seen.keys().sorted() == [
-      "book", "divide", "everything", "full", "in_use", "join", "listed_move", "move", "party",
-      "redate", "refit", "some_nights",
+      "book", "cut_short", "divide", "everything", "full", "in_use", "join", "listed_move", "move",
+      "nothing_to_cancel", "party", "redate", "refit", "some_nights", "void_slept",
     ]
   })
 }

@@ -9,6 +9,7 @@ import server/http { Created }
 import server/owned
 import server/verbs { Verbs }
 import /src/access { Farmer, StayId }
+import /src/calendar
 import /src/core/money { Prices }
 import /src/core/party { Counts, Party }
 import /src/core/pitch { PitchNumber }
@@ -131,7 +132,7 @@ fn join(farmer: Farmer, edit tx: Tx, id: StayId, other: Joining) -> Outcome {
 
 fn cancel(farmer: Farmer, edit tx: Tx, id: StayId) -> Outcome {
   before = storage.load_stay(farmer, edit tx, id)
-  after = reshape.cancel(before)
+  after = reshape.cancel(before, calendar.today())
   storage.save_stay(farmer, edit tx, id, after)
   Outcome.of([before], [(id, after)])
 }

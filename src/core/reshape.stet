@@ -271,8 +271,22 @@ pub fn join(first: Stay, second: Stay, site: Site) -> Stay {
 // ## Cancelling
 
 // The fee stays, or dividing a stay and cancelling its first part would get out of it.
-pub fn cancel(stay: Stay) -> Stay {
-  claim result.nights.is_empty() and result.booking_fee == stay.booking_fee
+pub fn cancel(stay: Stay, today: DayNumber) -> Stay {
+  claim succeeds == (stay.nights.is_empty() or any night in stay.nights { night.date >= today })
+  claim if succeeds {
+    result.guest == stay.guest and result.booking_fee == stay.booking_fee
+  }
+
+  claim if succeeds {
+    every night in result.nights { night.date < today and stay.nights.has(night) }
+  }
+
+  // The harm: a night that has been slept is removed or altered, and so refunded.
+  claim if succeeds {
+    every night in stay.nights {
+      if night.date < today { result.nights.has(night) }
+    }
+  }
 
   Stay { ..stay, nights: [] }
 }
