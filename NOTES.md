@@ -3,7 +3,6 @@
 ## Open questions
 SPEC.md doesn't settle these. Each has the answer that the service gives today.
 
-- **Does cancelling a stay that has begun refund the nights that were slept?** Yes, all of them, and they leave the daily lists. An early departure has to be sent as a new `departure`. Cancelling could instead keep those nights, or be refused.
 - **Is today's move called off if it's no longer needed?** Yes, by any amendment or join, even a corrected name. That's right if the party hasn't moved yet. If it has, it's put back on last night's pitch, which `pitch_changes` shows but the daily list doesn't. The alternative is to make it move anyway, or to let the farmer say which pitch it's on.
 - **Does a change to `party` on the day of departure carry over to a later extension?** No. Every night has been slept, so it changes nothing, and the new nights get the old party unless `party` is sent with them. It could instead be remembered, or refused.
 
@@ -15,6 +14,7 @@ SPEC.md doesn't settle these. Each has the answer that the service gives today.
 5. Joined stays pay one booking fee, and no change adds a fee.
 6. The lines of a price difference add up to exactly the change in what I owe.
 7. What I bring for some nights is on those nights and no others, however the stay is reshaped.
+8. Cancelling never refunds, removes or alters a night that I've slept.
 
 ## Other rules
 - A stay's own pitch is the one that it begins on, and after that the one that it was on the night before. If its arrival changes, its own is that of the old night nearest to the new arrival. So a stay on two pitches that's put off altogether keeps the second.

@@ -106,6 +106,10 @@ pub fn refuse(refusal: Refusal) -> error.Error {
     )
     :different_guests =>
       error.conflict("Those stays are in different names.", code: "different_guests")
+    :nothing_to_cancel => error.conflict(
+      "Every night of that stay has been slept. If the party never came, void it.",
+      code: "all_slept",
+    )
     :no_pitch(night) => {
       Date { year, month, day } = Date.from_day_number(night)
       error.conflict(

@@ -132,7 +132,7 @@ fn join(farmer: Farmer, edit tx: Tx, id: StayId, other: Joining) -> Outcome {
 
 fn cancel(farmer: Farmer, edit tx: Tx, id: StayId) -> Outcome {
   before = storage.load_stay(farmer, edit tx, id)
-  after = reshape.cancel(before, calendar.today())
+  after = reshape.cancel(before, calendar.today()) catch e { fail refuse(e) }
   storage.save_stay(farmer, edit tx, id, after)
   Outcome.of([before], [(id, after)])
 }

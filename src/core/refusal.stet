@@ -11,3 +11,4 @@ pub type Refusal =
   | not_in_the_middle
   | not_back_to_back
   | different_guests
+  | nothing_to_cancel

@@ -270,7 +270,8 @@ pub fn join(first: Stay, second: Stay, site: Site) -> Stay {
 
 // ## Cancelling
 
-// The fee stays, or dividing a stay and cancelling its first part would get out of it.
+// Gives up tonight and later. The fee stays, or dividing a stay and cancelling its first part would
+// get out of it.
 pub fn cancel(stay: Stay, today: DayNumber) -> Stay {
   claim succeeds == (stay.nights.is_empty() or any night in stay.nights { night.date >= today })
   claim if succeeds {
@@ -288,7 +289,9 @@ pub fn cancel(stay: Stay, today: DayNumber) -> Stay {
     }
   }
 
-  Stay { ..stay, nights: [] }
+  slept = stay.nights.filter(night => night.date < today)
+  if not slept.is_empty() and slept.size == stay.nights.size { fail Refusal.nothing_to_cancel }
+  Stay { ..stay, nights: slept }
 }
 
 // Gives up every night, even a past one, for a party that never came or a mistaken booking.
