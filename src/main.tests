@@ -532,6 +532,73 @@ test "cancelling a stay that has begun keeps its slept nights, and it departs to
   })
 }
 
+// Jones moved from pitch 1 to pitch 2 this morning, for a booking that has since been cancelled.
+fn moved_for_nothing() -> Text {
+  (stay, other) = (book("Jonse", 9, 10, pitch: 1), book("Huw", 10, 12, pitch: 1))
+  expect leave_on(stay, 12).status() == 200 and nightly(stay, "pitch") == [1, 2, 2]
+  expect farmer().post("{other}/cancel", "").status() == 200
+  stay
+}
+
+fn todays_moves() -> List<(Int, Int)> {
+  day = farmer().get("/days/{march(10)}")
+  List.filled_by(
+    day.int_at("moves.size"),
+    i => (day.int_at("moves.{i}.from"), day.int_at("moves.{i}.to")),
+  )
+}
+
+test "today's move stands, though it's no longer needed, until the stay is divided and joined" {
+  on_the_tenth(() => {
+    stay = moved_for_nothing()
+    expect farmer().patch(stay, `{"guest":"Jones"}`).json_at("pitch_changes") == "[]"
+    expect nightly(stay, "pitch") == [1, 2, 2]
+    expect leave_on(stay, 13).json_at("difference.total") == "18.00"
+    expect nightly(stay, "pitch") == [1, 2, 2, 2] and todays_moves() == [(1, 2)]
+
+    divided = divide(stay, 10, 10)
+    joined = join(stay, "/stays/{divided.int_at("stays.1.id")}")
+    for reply in [divided, joined] { expect reply.json_at("difference.total") == "0.00" }
+    expect nightly(stay, "pitch") == [1, 1, 1, 1] and todays_moves() == []
+  })
+}
+
+test "today's move stands after a join on another day, or a change that leaves tonight's party" {
+  on_the_tenth(() => {
+    stay = moved_for_nothing()
+    for other in [book("Jonse", 8, 9, pitch: 1), book("Jonse", 12, 13, pitch: 3)] {
+      expect join(stay, other).status() == 200
+    }
+
+    expect nightly(stay, "pitch") == [1, 1, 2, 2, 2]
+    for body in [
+      `{"party":{"adults":2}}`,
+      `{"some_nights":[{"first":"2027-03-11","last":"2027-03-11","party":{"children":1}}]}`,
+    ] {
+      expect farmer().patch(stay, body).json_at("pitch_changes") == "[]"
+    }
+  })
+}
+
+test "today's move is called off when the dog that it was for doesn't come" {
+  on_the_tenth(() => {
+    stay = book("Jones", 9, 12, pitch: 1)
+    dog = `{"some_nights":[{"first":"2027-03-10","last":"2027-03-11","party":{"dogs":1}}]}`
+    expect farmer().patch(stay, dog).status() == 200 and nightly(stay, "pitch") == [1, 2, 2]
+
+    reply = farmer().patch(stay, dog.replace(`"dogs":1`, `"dogs":0`))
+    expect reply.json_at("difference.total") == "-3.00" and nightly(stay, "pitch") == [1, 1, 1]
+  })
+}
+
+test "a party that came a night early, when its pitch was taken, still has that pitch tonight" {
+  on_the_tenth(() => {
+    (_, stay) = (book("Huw", 9, 10, pitch: 1), book("Jones", 10, 13, pitch: 1))
+    expect farmer().patch(stay, `{"arrival":"2027-03-09"}`).json_at("difference.total") == "18.00"
+    expect nightly(stay, "pitch") == [2, 1, 1, 1] and todays_moves() == [(2, 1)]
+  })
+}
+
 // ## A model
 
 test "a fortnight of random changes agrees with a plain diary" {
