@@ -302,7 +302,7 @@ fn Diary.settle(edit self, kind: Str, reply: Reply, before: [Page], after: [Page
     if kind is "divide" | "cut_short" {
       expect stored.nights == wanted.nights
     } else {
-      @check_pitches(wanted, stored)
+      @check_pitches(wanted, stored, @may_call_off_move(before, wanted))
     }
 
     for i, night in wanted.nights {
@@ -385,11 +385,31 @@ fn Diary.read_back(self, id: Int, wanted: Page) -> Page {
   stored
 }
 
-fn Diary.check_pitches(edit self, wanted: Page, stored: Page) {
+// Two stays that meet today are joined, or tonight's party differs from before.
+fn Diary.may_call_off_move(self, before: [Page], wanted: Page) -> Bool {
+  match before {
+    [_, second] => second.arrival() == @today
+    [page] => page.party_on(@today) != wanted.party_on(@today)
+    else => false
+  }
+}
+
+fn Page.party_on(self, day: Int) -> Text? { @nights.get(day - @arrival())?.party.shown() }
+
+fn Diary.check_pitches(edit self, wanted: Page, stored: Page, may_call_off_move: Bool) {
   pitches = stored.nights.map(night => night.pitch)
+  settled = wanted.nights.filter(night => {
+    not may_call_off_move
+      and night.day == @today
+      and night.pitch != 0
+      and @serves(night.pitch, night)
+  })
+
   for at, night in wanted.nights {
     expect @serves(pitches[at], night)
-    if at > 0 and pitches[at] != pitches[at - 1] {
+    if settled.has(night) {
+      expect pitches[at] == night.pitch
+    } else if at > 0 and pitches[at] != pitches[at - 1] {
       expect not @serves(pitches[at - 1], night)
       @seen.add("move")
     }
@@ -397,7 +417,9 @@ fn Diary.check_pitches(edit self, wanted: Page, stored: Page) {
 
   kept = wanted.nights.filter(night => night.pitch != 0)
   throughout = [1, 2, 3].filter(pitch => wanted.nights.all(night => @serves(pitch, night)))
-  if kept.first() is some(own) and throughout.has(own.pitch) {
+  if kept.first() is some(own)
+      and throughout.has(own.pitch)
+      and settled.all(night => night.pitch == own.pitch) {
     expect pitches.all(pitch => pitch == own.pitch)
   } else if not throughout.is_empty() and kept.all(night => night.day > @today) {
     expect pitches.all(pitch => pitch == pitches[0])

@@ -36,7 +36,10 @@ pub fn book(booking: Booking, prices: Prices, site: Site) -> Stay {
     terms.has_dates(result, booking.dates) and terms.is_well_placed(result, site)
   }
 
-  claim if succeeds { terms.moves_only_when_it_must([], result, site) }
+  claim if succeeds {
+    terms.moves_only_when_it_must([], result, site, may_call_off_move: false)
+  }
+
   claim if succeeds { terms.is_whole_if_it_can_be([], result, site) }
   claim if succeeds and booking.pitch is some(chosen) {
     every night in result.nights { night.pitch == chosen }
@@ -95,8 +98,16 @@ pub fn amend(stay: Stay, asked: Amendment, current: Rates, site: Site) -> Stay {
 
   claim if succeeds { terms.keeps_its_pitch(stay, result, site) }
   claim if succeeds { terms.keeps_slept_pitches(stay.nights, result, site.today) }
-  claim if succeeds { terms.keeps_tonights_pitch(stay.nights, result, site) }
-  claim if succeeds { terms.moves_only_when_it_must(stay.nights, result, site) }
+  claim if succeeds {
+    may_call_off_move = terms.changes_tonights_party(stay.nights, result, site.today)
+    terms.keeps_tonights_pitch(stay.nights, result, site, may_call_off_move)
+  }
+
+  claim if succeeds {
+    may_call_off_move = terms.changes_tonights_party(stay.nights, result, site.today)
+    terms.moves_only_when_it_must(stay.nights, result, site, may_call_off_move)
+  }
+
   claim if succeeds { terms.is_whole_if_it_can_be(stay.nights, result, site) }
   claim if succeeds {
     terms.nearest(stay, asked.dates.arrival) is some(own)
@@ -222,6 +233,7 @@ pub fn joined_dates(first: Stay, second: Stay) -> Dates {
 
 pub fn join(first: Stay, second: Stay, site: Site) -> Stay {
   spec both = first.nights + second.nights
+  spec meet_today = second.nights.first()?.date == site.today
 
   // One guest's stays in a row are joined whenever each night has a pitch, up to a year of them.
   claim succeeds
@@ -238,8 +250,11 @@ pub fn join(first: Stay, second: Stay, site: Site) -> Stay {
   }
 
   claim if succeeds { terms.keeps_slept_pitches(both, result, site.today) }
-  claim if succeeds { terms.keeps_tonights_pitch(both, result, site) }
-  claim if succeeds { terms.moves_only_when_it_must(both, result, site) }
+  claim if succeeds { terms.keeps_tonights_pitch(both, result, site, meet_today) }
+  claim if succeeds {
+    terms.moves_only_when_it_must(both, result, site, meet_today)
+  }
+
   claim if succeeds { terms.is_whole_if_it_can_be(both, result, site) }
   claim if succeeds {
     first.nights.first() is some(own) and terms.begins_on_its_own(own.pitch, both, result, site)

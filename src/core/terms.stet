@@ -109,25 +109,48 @@ pub spec fn keeps_slept_pitches(before: [Night], after: Stay, today: Int) -> Boo
   }
 }
 
-// The party packs up only when last night's pitch can't serve the next.
-pub spec fn moves_only_when_it_must(before: [Night], after: Stay, site: Site) -> Bool {
-  nights = after.nights
-  every i in 1..nights.size {
-    if nights[i].pitch != nights[i - 1].pitch {
-      not can_serve(site, before, nights[i - 1].pitch, nights[i].date, nights[i].party)
+pub spec fn changes_tonights_party(before: [Night], after: Stay, today: Int) -> Bool {
+  any night in after.nights {
+    any was in before {
+      night.date == today and was.date == today and night.party != was.party
     }
   }
 }
 
-// A party may already be on tonight's pitch, whether it arrives today or moves. While that can
-// serve tonight, the only other that it can be given is last night's, which calls the move off.
-pub spec fn keeps_tonights_pitch(before: [Night], after: Stay, site: Site) -> Bool {
+// The party packs up only when last night's pitch can't serve the next, or to go to the pitch that
+// it already had for tonight, after a change that can't call that move off.
+pub spec fn moves_only_when_it_must(
+  before: [Night],
+  after: Stay,
+  site: Site,
+  may_call_off_move: Bool,
+) -> Bool {
+  nights = after.nights
+  every i in 1..nights.size {
+    if nights[i].pitch != nights[i - 1].pitch {
+      not can_serve(site, before, nights[i - 1].pitch, nights[i].date, nights[i].party)
+        or (not may_call_off_move
+          and nights[i].date == site.today
+          and any was in before { was.date == site.today and was.pitch == nights[i].pitch })
+    }
+  }
+}
+
+// A party may already be on tonight's pitch, whether it arrives today or moves, so it keeps that
+// while it can serve tonight. A change that may call the move off can give it last night's instead.
+pub spec fn keeps_tonights_pitch(
+  before: [Night],
+  after: Stay,
+  site: Site,
+  may_call_off_move: Bool,
+) -> Bool {
   every i, night in after.nights {
     every was in before {
       if night.date == site.today
           and was.date == site.today
           and can_serve(site, before, was.pitch, night.date, night.party) {
-        night.pitch == was.pitch or (i > 0 and night.pitch == after.nights[i - 1].pitch)
+        night.pitch == was.pitch
+          or (may_call_off_move and i > 0 and night.pitch == after.nights[i - 1].pitch)
       }
     }
   }
