@@ -3,14 +3,13 @@
 ## Open questions
 SPEC.md doesn't settle these. Each has the answer that the service gives today.
 
-- **Is today's move called off if it's no longer needed?** Yes, by any amendment or join, even a corrected name. That's right if the party hasn't moved yet. If it has, it's put back on last night's pitch, which `pitch_changes` shows but the daily list doesn't. The alternative is to make it move anyway, or to let the farmer say which pitch it's on.
 - **Does a change to `party` on the day of departure carry over to a later extension?** No. Every night has been slept, so it changes nothing, and the new nights get the old party unless `party` is sent with them. It could instead be remembered, or refused.
 
 ## Rules that must always hold
 1. A night that I keep stays at the rates that I agreed. Only new nights take current prices.
 2. Nobody else is on my pitch on any of my nights.
 3. My pitch has room for my people, vehicles, dogs and hookups on each night to come.
-4. I change pitch only when my own can't serve my stay.
+4. I change pitch only when my own can't serve my stay. But if I already have a pitch for tonight, I keep it while it can serve tonight, and go on from there, unless tonight's party is changed or two stays that meet today are joined.
 5. Joined stays pay one booking fee, and no change adds a fee.
 6. The lines of a price difference add up to exactly the change in what I owe.
 7. What I bring for some nights is on those nights and no others, however the stay is reshaped.
@@ -20,7 +19,7 @@ SPEC.md doesn't settle these. Each has the answer that the service gives today.
 - A stay's own pitch is the one that it begins on, and after that the one that it was on the night before. If its arrival changes, its own is that of the old night nearest to the new arrival. So a stay on two pitches that's put off altogether keeps the second.
 - If its own can't serve a stay that has yet to begin, all of it goes to one pitch that can. If there's none, or the stay has begun, the party moves on the day that it has to, and doesn't move back unless it has to again.
 - A party that moves gets the pitch that can keep it longest. Ties go to one that it's already booked on, and then to the one with the least room for hookups, dogs, people and vehicles, in that order, and then to the lowest number.
-- Each amendment or join looks again at that stay's planned moves, and drops those that are no longer needed. But a party may have made today's move already, so if that's still needed, it keeps its destination while that can serve tonight.
+- Each amendment or join looks again at that stay's moves on later days, and drops those that are no longer needed. Today's is only dropped by the two changes in rule 4. If it's still needed after one of those, it keeps its destination while that can serve tonight.
 - Another party is never moved to make room. The change is refused instead.
 - A new booking may be spread over several pitches too. One that names its pitch gets it throughout, or is refused.
 - Days are those in Wales. A stay has begun from the start of its day of arrival, and a night has been slept from the midnight in it.

@@ -49,8 +49,14 @@ pub fn Site.serves(self, number: PitchNumber, draft: Draft) -> Bool {
   draft.booked_on == number and @pitches.any(pitch => pitch.number == number)
 }
 
-// Puts each night on a pitch. `own` is the one that the stay begins on now, if it has one.
-pub fn place(site: Site, drafts: [Draft], own: PitchNumber?) -> List<Night> {
+// Puts each night on a pitch. `own` is the one that the stay begins on now, if it has one. A party
+// keeps the pitch that it has for tonight, unless `may_call_off_move` lets it stay on last night's.
+pub fn place(
+  site: Site,
+  drafts: [Draft],
+  own: PitchNumber?,
+  may_call_off_move: Bool = false,
+) -> List<Night> {
   claim fails == any draft in drafts {
     every pitch in site.pitches { not site.serves(pitch.number, draft) }
   }
@@ -65,12 +71,15 @@ pub fn place(site: Site, drafts: [Draft], own: PitchNumber?) -> List<Night> {
   // A stay keeps its own pitch if that can serve it.
   claim if succeeds
       and own is some(number)
-      and (every draft in drafts { site.serves(number, draft) }) {
+      and (every draft in drafts { can_stay_on(site, number, draft, may_call_off_move) }) {
     every night in result { night.pitch == number }
   }
 
   // Failing that, it still begins there, unless it has yet to come and another takes all of it.
-  claim if succeeds and own is some(number) and drafts.size > 0 and site.serves(number, drafts[0]) {
+  claim if succeeds
+      and own is some(number)
+      and drafts.size > 0
+      and can_stay_on(site, number, drafts[0], may_call_off_move) {
     result[0].pitch == number
       or (not has_begun(site, drafts) and every night in result { night.pitch == result[0].pitch })
   }
@@ -80,18 +89,20 @@ pub fn place(site: Site, drafts: [Draft], own: PitchNumber?) -> List<Night> {
     every night in result { night.pitch == result[0].pitch }
   }
 
-  // A party only packs up when the pitch that it's on can't serve its next night.
+  // A party only packs up when it can't stay where it is for its next night.
   claim if succeeds {
     every i in 1..drafts.size {
-      if site.serves(result[i - 1].pitch, drafts[i]) { result[i].pitch == result[i - 1].pitch }
+      if can_stay_on(site, result[i - 1].pitch, drafts[i], may_call_off_move) {
+        result[i].pitch == result[i - 1].pitch
+      }
     }
   }
 
-  // If it has to move today, it goes where it was told to, as long as that can serve tonight.
+  // If it moves today, it goes where it was told to, as long as that can serve tonight.
   claim if succeeds {
     every i in 1..drafts.size {
       if pitch_for_tonight(site, drafts[i]) is some(booked) {
-        result[i].pitch == booked or result[i].pitch == result[i - 1].pitch
+        result[i].pitch == booked or (may_call_off_move and result[i].pitch == result[i - 1].pitch)
       }
     }
   }
@@ -108,7 +119,9 @@ pub fn place(site: Site, drafts: [Draft], own: PitchNumber?) -> List<Night> {
 
     invariant if at > 0 { current == nights[at - 1].pitch }
     invariant if at == 0 { current == first }
-    invariant if at > 0 and first is some(kept) and site.serves(kept, drafts[0]) {
+    invariant if at > 0
+        and first is some(kept)
+        and can_stay_on(site, kept, drafts[0], may_call_off_move) {
       nights[0].pitch == kept
     }
 
@@ -117,7 +130,7 @@ pub fn place(site: Site, drafts: [Draft], own: PitchNumber?) -> List<Night> {
         and every night in nights { night.pitch == nights[0].pitch }
     }
 
-    pitch = if current is some(number) and site.serves(number, draft) {
+    pitch = if current is some(number) and can_stay_on(site, number, draft, may_call_off_move) {
       number
     } else {
       pitch_for_tonight(site, draft)
@@ -164,6 +177,11 @@ fn has_begun(site: Site, drafts: [Draft]) -> Bool {
 fn pitch_for_tonight(site: Site, draft: Draft) -> PitchNumber? {
   booked = try draft.booked_on
   if draft.date == site.today and site.serves(booked, draft) { booked } else { none }
+}
+
+fn can_stay_on(site: Site, number: PitchNumber, draft: Draft, may_call_off_move: Bool) -> Bool {
+  is_due_elsewhere = pitch_for_tonight(site, draft) is some(booked) and booked != number
+  site.serves(number, draft) and (may_call_off_move or not is_due_elsewhere)
 }
 
 fn serves_all(site: Site, number: PitchNumber, drafts: [Draft]) -> Bool {

@@ -2,7 +2,12 @@ import ./pitch { Room }
 import ./samples { couple, farm, spring }
 
 // Places nights from day 10 on. Each is booked on that pitch, or is new if it's 0.
-fn placed(site: Site, booked: [Int], party: Party = couple) -> List<Int> {
+fn placed(
+  site: Site,
+  booked: [Int],
+  party: Party = couple,
+  may_call_off_move: Bool = false,
+) -> List<Int> {
   drafts = List.filled_by(booked.size, i => Draft {
     date: 10 + i,
     booked_on: PitchNumber.of(booked[i]),
@@ -11,7 +16,7 @@ fn placed(site: Site, booked: [Int], party: Party = couple) -> List<Int> {
     rates: spring.rates,
   })
 
-  place(site, drafts, drafts[0].booked_on).map(night => Int(night.pitch))
+  place(site, drafts, drafts[0].booked_on, may_call_off_move).map(night => Int(night.pitch))
 }
 
 test "a new stay gets the plainest pitch that has room" {
@@ -54,9 +59,14 @@ test "today's move keeps its destination, though tomorrow's goes to a pitch that
   expect placed(farm(taken, today: 11), [1, 2, 0]) == [1, 2, 3]
 }
 
-test "today's move changes if its destination can't serve, or last night's pitch can" {
+test "today's move changes if its destination can't serve, or it may be called off and isn't needed" {
   expect placed(farm([(3, 11)], today: 11), [3, 2], Party { adults: 2, dogs: 1 }) == [3, 1]
-  expect placed(farm(today: 11), [1, 2]) == [1, 1]
+  expect placed(farm(today: 11), [1, 2], may_call_off_move: true) == [1, 1]
+  expect placed(farm([(1, 11)], today: 11), [1, 3], may_call_off_move: true) == [1, 3]
+}
+
+test "a party goes on from tonight's pitch, and later moves are looked at again" {
+  expect placed(farm(today: 11), [1, 2, 3, 1]) == [1, 2, 2, 2]
 }
 
 test "a night that has been slept stays where it was" {
@@ -106,6 +116,10 @@ test "however three pitches are taken for four nights, a stay gets the fewest mo
     expect free.has(plan) and moves(plan) == fewest
 
     // An amendment that changes no night, such as a corrected name, moves nobody, on any day.
-    for today in 9..=14 { expect placed(Site { ..site, today }, plan) == plan }
+    for today in 9..=14 {
+      for may_call_off_move in [false, true] {
+        expect placed(Site { ..site, today }, plan, couple, may_call_off_move) == plan
+      }
+    }
   }
 }

@@ -166,7 +166,10 @@ pub fn amend(stay: Stay, asked: Amendment, current: Rates, site: Site) -> Stay {
   })
 
   prove every date in dates.arrival..dates.departure { drafts[date - dates.arrival].date == date }
-  Stay { ..stay, nights: place(site, drafts, nearest_night(stay, dates.arrival).pitch) }
+  is_party_changed = stay.night_on(site.today) is some(was)
+    and drafts.any(draft => draft.date == site.today and draft.party != was.party)
+  own = nearest_night(stay, dates.arrival).pitch
+  Stay { ..stay, nights: place(site, drafts, own, may_call_off_move: is_party_changed) }
 }
 
 fn with_counts(draft: Draft, counts: Counts) -> Draft {
@@ -279,7 +282,9 @@ pub fn join(first: Stay, second: Stay, site: Site) -> Stay {
   }
 
   _ = joined_dates(first, second)
-  nights = place(site, (first.nights + second.nights).map(Draft.of), first.nights[0].pitch)
+  drafts = (first.nights + second.nights).map(Draft.of)
+  nights =
+    place(site, drafts, first.nights[0].pitch, may_call_off_move: second.arrival() == site.today)
   Stay { guest: first.guest, booking_fee: first.booking_fee else second.booking_fee, nights }
 }
 
