@@ -599,6 +599,41 @@ test "a party that came a night early, when its pitch was taken, still has that 
   })
 }
 
+test "a change of party is refused if every night has been slept, unless it adds a night" {
+  on_the_tenth(() => {
+    stay = book("Jones", 8, 10, pitch: 1)
+    before = farmer().get(stay).body
+    reply = farmer().patch(stay, `{"party":{"dogs":1}}`)
+    expect reply.status() == 409 and reply.text_at("code") == "all_slept"
+    expect reply.text_at("error").contains("some_nights") and farmer().get(stay).body == before
+
+    longer = farmer().patch(stay, `{"party":{"dogs":1},"departure":"2027-03-11"}`)
+    expect longer.json_at("difference.total") == "19.50"
+    expect nightly(stay, "pitch") == [1, 1, 2] and nightly(stay, "party.dogs") == [0, 0, 1]
+  })
+}
+
+test "whether every night has been slept goes by the nights that the stay would have" {
+  on_the_tenth(() => {
+    stay = book("Jones", 7, 12, pitch: 2)
+    for party in [`{"dogs":1}`, `{"dogs":0}`, `{"adults":2}`] {
+      reply = farmer().patch(stay, `{"departure":"2027-03-09","party":` + party + "}")
+      expect reply.status() == 409 and reply.text_at("code") == "all_slept"
+    }
+
+    // The first gives no count, the second adds last night, and the third names a slept night.
+    for (body, total) in [
+      (`{"departure":"2027-03-09","party":{}}`, "-54.00"),
+      (`{"departure":"2027-03-10","party":{"dogs":1}}`, "19.50"),
+      (`{"some_nights":[{"first":"2027-03-07","last":"2027-03-07","party":{"dogs":1}}]}`, "1.50"),
+    ] {
+      expect farmer().patch(stay, body).json_at("difference.total") == total
+    }
+
+    expect nightly(stay, "party.dogs") == [1, 0, 1]
+  })
+}
+
 // ## A model
 
 test "a fortnight of random changes agrees with a plain diary" {
