@@ -188,7 +188,7 @@ fn Diary.book(edit self) {
 type Edit = redate | party | some_nights | everything
 
 fn Diary.amend(edit self, page: Page, kind: Edit) {
-  var changed = copy page, body = json.object()
+  var changed = copy page, body = json.object(), gives_counts = false
   if kind is :redate | :everything {
     changed.nights = @draw_nights_near(page)
     body =
@@ -204,6 +204,7 @@ fn Diary.amend(edit self, page: Page, kind: Edit) {
     }
 
     body = body.put("party", counts.named())
+    gives_counts = not counts.counts.is_empty()
   }
 
   if kind is :some_nights | :everything {
@@ -211,7 +212,13 @@ fn Diary.amend(edit self, page: Page, kind: Edit) {
     body = body.put("some_nights", @draw_some_nights(edit changed, runs))
   }
 
-  @settle(kind.name, @farmer.patch("/stays/{page.id}", body.finish()), [page], [changed])
+  reply = @farmer.patch("/stays/{page.id}", body.finish())
+  if gives_counts and changed.nights.all(night => @is_slept(night)) {
+    expect reply.text_at("code") == "all_slept"
+    @seen.add("party_too_late")
+  } else {
+    @settle(kind.name, reply, [page], [changed])
+  }
 }
 
 fn Diary.draw_nights_near(edit self, page: Page) -> List<Entry> {

@@ -649,7 +649,8 @@ test "a fortnight of random changes agrees with a plain diary" {
 
     expect model.seen.keys().sorted() == [
       "book", "cut_short", "divide", "everything", "full", "in_use", "join", "listed_move", "move",
-      "nothing_to_cancel", "party", "redate", "refit", "some_nights", "void_slept",
+      "nothing_to_cancel", "party", "party_too_late", "redate", "refit", "some_nights",
+      "void_slept",
     ]
   })
 }

@@ -84,9 +84,11 @@ pub data Amendment { dates: Dates, party: Counts = Counts {}, spells: List<Spell
 
 // Extends, shortens or shifts a stay, and changes its party.
 pub fn amend(stay: Stay, asked: Amendment, current: Rates, site: Site) -> Stay {
-  // It's accepted whenever each night has a pitch, unless the stay was cancelled.
+  // It's accepted whenever each night has a pitch, unless the stay was cancelled, or there are new
+  // counts and no night for them.
   claim succeeds
     == (terms.are_within(asked.spells, asked.dates)
+      and (asked.party == (Counts {}) or not terms.are_all_slept(stay, asked.dates, site.today))
       and every date in asked.dates.arrival..asked.dates.departure {
         terms.amended_party(stay, asked, date, site.today) is some(party)
           and terms.has_a_pitch_for(site, stay.nights, date, party)
@@ -139,6 +141,13 @@ pub fn amend(stay: Stay, asked: Amendment, current: Rates, site: Site) -> Stay {
           } else {
             terms.recounted(nearest.usual_party, asked.party)
           }
+    }
+  }
+
+  // The harm: new counts are accepted, and no night's usual party has them.
+  claim if succeeds {
+    any night in result.nights {
+      night.usual_party == terms.recounted(night.usual_party, asked.party)
     }
   }
 

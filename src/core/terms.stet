@@ -28,6 +28,13 @@ pub spec fn nearest(stay: Stay, date: Int) -> Night? {
   stay.nights.first_where(night => night.date >= date) else stay.nights.last()
 }
 
+// Each night of these dates is one that the stay already has, and is before tonight.
+pub spec fn are_all_slept(stay: Stay, dates: Dates, today: Int) -> Bool {
+  every date in dates.arrival..dates.departure {
+    date < today and any night in stay.nights { night.date == date }
+  }
+}
+
 // ## Parties
 
 pub spec fn recounted(party: Party, counts: Counts) -> Party {
