@@ -1,9 +1,7 @@
 # Notes
 
 ## Open questions
-SPEC.md doesn't settle these. Each has the answer that the service gives today.
-
-- **Does a change to `party` on the day of departure carry over to a later extension?** No. Every night has been slept, so it changes nothing, and the new nights get the old party unless `party` is sent with them. It could instead be remembered, or refused.
+There are none.
 
 ## Rules that must always hold
 1. A night that I keep stays at the rates that I agreed. Only new nights take current prices.
@@ -24,7 +22,7 @@ SPEC.md doesn't settle these. Each has the answer that the service gives today.
 - A new booking may be spread over several pitches too. One that names its pitch gets it throughout, or is refused.
 - Days are those in Wales. A stay has begun from the start of its day of arrival, and a night has been slept from the midnight in it.
 - The past may be corrected, since the farmer may write up an early departure a day late. But a night that has been slept never changes pitch.
-- A change to `party` applies to the nights that haven't been slept, even those that had a different count. To correct a slept night, name it in `some_nights`. Its pitch's room isn't tested then.
+- A change to `party` applies to the nights that haven't been slept, even those that had a different count. If it gives any count, and every night that the stay would have was already slept, the amendment gets 409 `all_slept`. To correct a slept night, name it in `some_nights`. Its pitch's room isn't tested then.
 - A new night gets the party of the nearest old one, without what `some_nights` set there.
 - A night that's added in the past doesn't count as slept until it's saved. So it needs a pitch with room, and takes a `party` that's sent with it. The service chooses that pitch, as for any new night.
 - Where `some_nights` overlap, the last wins. If one reaches outside the stay, the change is refused.

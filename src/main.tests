@@ -642,7 +642,7 @@ test "a fortnight of random changes agrees with a plain diary" {
     var model = Diary(farmer(), each(1, 2, 3))
     for today in 1..=14 {
       model.today = today
-      for _ in 0..20 { model.take_a_call() }
+      for _ in 0..25 { model.take_a_call() }
       model.audit()
       skip(24h)
     }

@@ -110,6 +110,10 @@ pub fn refuse(refusal: Refusal) -> error.Error {
       "Every night of that stay has been slept. If the party never came, void it.",
       code: "all_slept",
     )
+    :no_night_for_party => error.conflict(
+      "Every night would have been slept, so party can't change any. Name them in some_nights.",
+      code: "all_slept",
+    )
     :no_pitch(night) => {
       Date { year, month, day } = Date.from_day_number(night)
       error.conflict(

@@ -12,3 +12,4 @@ pub type Refusal =
   | not_back_to_back
   | different_guests
   | nothing_to_cancel
+  | no_night_for_party

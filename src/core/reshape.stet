@@ -175,6 +175,10 @@ pub fn amend(stay: Stay, asked: Amendment, current: Rates, site: Site) -> Stay {
   })
 
   prove every date in dates.arrival..dates.departure { drafts[date - dates.arrival].date == date }
+  if party != (Counts {}) and drafts.all(draft => draft.is_slept(site.today)) {
+    fail Refusal.no_night_for_party
+  }
+
   is_party_changed = stay.night_on(site.today) is some(was)
     and drafts.any(draft => draft.date == site.today and draft.party != was.party)
   own = nearest_night(stay, dates.arrival).pitch
