@@ -475,6 +475,19 @@ test "stays in the same name are found together, however the name was typed" {
   })
 }
 
+fn guests_found(typed: Str) -> List<Text> {
+  reply = farmer().get("/stays?guest={typed.percent_encode()}")
+  List.filled_by(reply.int_at("items.size"), i => reply.text_at("items.{i}.guest"))
+}
+
+test "a search ignores accents, but shows them, and a join still counts them" {
+  with_farm(() => {
+    (first, second, _) = (book("Siân Ŵyn", 12, 14), book("Sian Wyn", 14, 16), book("Siôn", 5, 6))
+    for typed in ["sian", "SIÂN", "wyn"] { expect guests_found(typed) == ["Sian Wyn", "Siân Ŵyn"] }
+    expect refusal(join(first, second)) == "409 different_guests"
+  })
+}
+
 // ## Changes during a stay
 
 // It's the 10th, and there are three pitches for four people, of which 2 and 3 take dogs.
