@@ -4,6 +4,8 @@ import error
 import json
 import keys { FakeKeys }
 import tasks
+import text_search
+import unicode
 import server/db { Schema }
 import server/scenarios { Reply, TestClient, anonymous, as_user, kill, start, wait }
 import server/test_db
@@ -485,6 +487,28 @@ test "a search ignores accents, but shows them, and a join still counts them" {
     (first, second, _) = (book("Siân Ŵyn", 12, 14), book("Sian Wyn", 14, 16), book("Siôn", 5, 6))
     for typed in ["sian", "SIÂN", "wyn"] { expect guests_found(typed) == ["Sian Wyn", "Siân Ŵyn"] }
     expect refusal(join(first, second)) == "409 different_guests"
+  })
+}
+
+// Every letter from A to Z that Unicode has with an accent, and those that have a stroke or no dot.
+fn accented_letters() -> List<Text> {
+  var letters = "ØøǾǿĐđĦħĿŀŁłŦŧı".char_list().map(letter => "{letter}")
+  for code in 0xc0..0x1f00 {
+    letter = "{Char.of(u32(code)) else continue}"
+    if unicode.nfd(letter).bytes[0].is_letter() { letters.push(letter) }
+  }
+
+  letters
+}
+
+test "every accented letter finds its plain one and is found by it, however it was typed" {
+  with_farm(() => {
+    for at, letters in accented_letters().chunks(50).list() {
+      name = letters.join("")
+      spellings: List<Text> = [name, unicode.nfd(name), text_search.fold(name)]
+      for spelling in spellings { _ = book(spelling, 5 + at, 6 + at) }
+      for typed in spellings { expect guests_found(typed) == spellings.reversed() }
+    }
   })
 }
 
