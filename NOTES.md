@@ -29,7 +29,8 @@ There are none.
 - A person, vehicle, dog or hookup that's added to an old night costs what it did when that night was booked.
 - When a stay is divided, the first part keeps the booking fee, and the second has none. A joined stay keeps the fee of the one that arrives first, or the other's if the first has none. Neither cancelling nor voiding gives the fee back.
 - A dropped night is refunded in full, at its agreed rates. If it's added again, it's a new night.
-- Only stays in the same name can be joined, ignoring case, spaces at the ends and how an accent was typed. A search ignores those too, and matches any part of a name. Accents count, so Sian isn't Siân.
+- Only stays in the same name can be joined, ignoring case, spaces at the ends and how an accent was typed. Accents count there, so Sian isn't Siân.
+- A search matches any part of a name, and ignores case, spaces at the ends and accents, both in the name and in what's typed. A stroke counts as an accent, so `lukasz` finds Łukasz, but æ and ß aren't ae and ss. Names are shown as they were entered.
 - A stay that has given up all of its nights is a cancelled stay. It's kept, with its fee and no dates. It can't be amended, divided or joined.
 - There's one price list, with no seasons. Nothing can be booked until it's set.
 - A pitch can't be made too small for a party that's booked on it tonight or later. To close one, give it room for no people.

@@ -487,6 +487,10 @@ test "a search ignores accents, but shows them, and a join still counts them" {
     (first, second, _) = (book("Siân Ŵyn", 12, 14), book("Sian Wyn", 14, 16), book("Siôn", 5, 6))
     for typed in ["sian", "SIÂN", "wyn"] { expect guests_found(typed) == ["Sian Wyn", "Siân Ŵyn"] }
     expect refusal(join(first, second)) == "409 different_guests"
+
+    // The last letter of a Korean syllable is no accent.
+    _ = book("한", 5, 6)
+    expect guests_found("한") == ["한"] and guests_found("하") == []
   })
 }
 
@@ -504,7 +508,7 @@ fn accented_letters() -> List<Text> {
 test "every accented letter finds its plain one and is found by it, however it was typed" {
   with_farm(() => {
     for at, letters in accented_letters().chunks(50).list() {
-      name = letters.join("")
+      name = "{at.zero_pad(2)} {letters.join("")}"
       spellings: List<Text> = [name, unicode.nfd(name), text_search.fold(name)]
       for spelling in spellings { _ = book(spelling, 5 + at, 6 + at) }
       for typed in spellings { expect guests_found(typed) == spellings.reversed() }

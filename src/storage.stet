@@ -115,8 +115,21 @@ fn add_nights(farmer: Farmer, edit tx: Tx, id: StayId, nights: [Night]) {
 // A cancelled stay has no dates.
 pub data StaySummary is Json, Row { id: StayId, guest: Text, arrival: Date?, departure: Date? }
 
-// The stays whose guest's name contains `name`, the latest booking first. As in a join, it doesn't
-// matter whether an accented letter was typed as one character or two.
+type Accented {}
+type Unaccented {}
+
+// NFD splits accents from their letters, except for a stroke or a missing dot. Normalizing again
+// puts back together what wasn't an accent, such as a Korean syllable.
+fn unaccented(text: sql.Fragment<Accented>) -> sql.Fragment<Unaccented> {
+  accent = "[\u{300}-\u{36f}]"
+  """
+    translate(normalize(regexp_replace(normalize({text}, nfd), {accent}, '', 'g')),
+      'ØøĐđĦħĿŀŁłŦŧı', 'OoDdHhLlLlTti')
+    """
+}
+
+// The stays whose guest's name contains `name`, ignoring case and accents, the latest booking
+// first.
 pub fn find_stays(
   farmer: Farmer,
   edit tx: Tx,
@@ -125,11 +138,12 @@ pub fn find_stays(
 ) -> db.Page<StaySummary> {
   nights = access.nights(farmer)
   pattern = "%{db.escape_like(unicode.trim(name))}%"
+  (guest, typed) = (unaccented("stay.guest"), unaccented("{pattern}"))
   rows: sql.Rows<StaySummary> = """
     select stay.id, stay.guest,
       (select min(night.date) from {nights} where night.stay_id = stay.id) as arrival,
       (select max(night.date) + 1 from {nights} where night.stay_id = stay.id) as departure
-    from {access.stays(farmer)} where normalize(stay.guest) ilike normalize({pattern})
+    from {access.stays(farmer)} where {guest} ilike {typed}
     """
   tx.page<StaySummary>(rows, "id desc", wanted)
 }
