@@ -573,6 +573,15 @@ test "cancelling a stay that has begun keeps its slept nights, and it departs to
   })
 }
 
+test "when a stay that has begun is cancelled twice at once, its later nights come back once" {
+  on_the_tenth(() => {
+    stay = book("Jones", 7, 14)
+    replies = tasks.map_index(2, _ => farmer().post("{stay}/cancel", ""))
+    expect replies.map(reply => reply.status()).sorted() == [200, 409]
+    expect farmer().get(stay).json_at("total") == "59.00"
+  })
+}
+
 // Jones moved from pitch 1 to pitch 2 this morning, for a booking that has since been cancelled.
 fn moved_for_nothing() -> Text {
   (stay, other) = (book("Jonse", 9, 10, pitch: 1), book("Huw", 10, 12, pitch: 1))

@@ -97,6 +97,7 @@ def largest():
         book(day(0), day(366))
     assert len(call("GET", f"/days/{day(0)}")["arrivals"]) == 100
     assert len(call("GET", "/stays")["items"]) == 100
+    assert len(call("GET", f"/stays?guest={'w' * 200}")["items"]) == 100
     assert call("PATCH", path, {"some_nights": spells})["difference"]["lines"] == []
     second = call("POST", f"{path}/divide", {"leaves": day(183)})["stays"][1]
     assert call("POST", f"{path}/join", {"stay": second["id"]})["pitch_changes"] == []
@@ -105,6 +106,20 @@ def largest():
     assert (status, reply["code"]) == (400, "too_many_nights"), reply
     set_pitch(1, hookups=0)
     assert call("POST", f"{path}/cancel")["stays"][0]["total"] == 10_000
+
+
+def longest_stay_under_way():
+    """It ends before the others begin, and about 340 of its nights have been slept."""
+    stay = book(day(-370), day(-4))
+    path = f"/stays/{stay['id']}"
+    assert call("PATCH", path, {"guest": "Siân"})["pitch_changes"] == []
+
+    left = call("POST", f"{path}/cancel")["stays"][0]
+    assert left["nights"] == [n for n in stay["nights"] if n["date"] < left["departure"]]
+    assert day(-31) <= left["departure"] <= day(-29)  # Today in Wales, from any time zone.
+    status, reply = send("PATCH", path, {"party": {"dogs": 1}})
+    assert (status, reply["code"]) == (409, "all_slept"), reply
+    assert call("POST", f"{path}/void")["difference"]["total"] == 10_000 - left["total"]
 
 
 def ends_of_the_calendar():
@@ -126,6 +141,7 @@ try:
     call("PUT", "/prices", {"booking_fee": 10_000, "rates": dict.fromkeys(ITEMS, 10_000)})
     race()
     largest()
+    longest_stay_under_way()
     ends_of_the_calendar()
 finally:
     for process in servers:
