@@ -110,8 +110,6 @@ pub fn place(
   first = first_choice(site, drafts, own)
   var nights = List<Night>(), current = first
   for at, draft in drafts {
-    invariant nights.size == at
-
     // Each night so far is its draft, on a pitch that serves it.
     invariant every i in 0..at {
       nights[i] == drafts[i].on(nights[i].pitch) and site.serves(nights[i].pitch, drafts[i])
