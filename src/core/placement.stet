@@ -11,6 +11,7 @@ pub data Site {
   today: DayNumber,
   pitches: List<Pitch>,
   taken: Set<(PitchNumber, DayNumber)>,  // The nights that other stays hold.
+  closed: Set<(PitchNumber, DayNumber)> = Set(),
 }
 
 // A night that's waiting for its pitch.
@@ -41,10 +42,15 @@ pub fn Site.has_room(self, number: PitchNumber, party: Party) -> Bool {
   @pitches.any(pitch => pitch.number == number and pitch.room.fits(party))
 }
 
-// A pitch serves a night if it's free and has room. But a night that has been slept is a record of
-// what happened, so it stays where it was, even if that pitch has since been made smaller.
+pub fn Site.is_vacant(self, number: PitchNumber, date: DayNumber) -> Bool {
+  not @taken.has((number, date)) and not @closed.has((number, date))
+}
+
+// A pitch serves a night if it's open, free and has room. But a night that has been slept is a
+// record of what happened, so it stays where it was, even if that pitch has since been made
+// smaller.
 pub fn Site.serves(self, number: PitchNumber, draft: Draft) -> Bool {
-  if @taken.has((number, draft.date)) { return false }
+  if not @is_vacant(number, draft.date) { return false }
   if not draft.is_slept(@today) { return @has_room(number, draft.party) }
   draft.booked_on == number and @pitches.any(pitch => pitch.number == number)
 }

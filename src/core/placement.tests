@@ -74,6 +74,13 @@ test "a night that has been slept stays where it was" {
   expect placed(farm(today: 11), [2, 2], Party { adults: 2, dogs: 1 }) == [2, 1]
 }
 
+test "a closed pitch can't serve that night, even one that's added in the past" {
+  closed: List<(PitchNumber, DayNumber)> = [(1, 11), (2, 11)]
+  expect placed(Site { ..farm(today: each(9, 12)), closed: Set.of(closed) }, [0, 0]) == [3, 3]
+  expect placed(Site { ..farm(today: 10), closed: Set.of(closed) }, [2, 0]) == [2, 3]
+  expect placed(Site { ..farm([(3, 11)]), closed: Set.of(closed) }, [0, 0]) fails :no_pitch(11)
+}
+
 test "a site with no pitches refuses the first night" {
   expect placed(Site { ..farm(), pitches: [] }, [0]) fails :no_pitch(10)
 }

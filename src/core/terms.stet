@@ -95,7 +95,7 @@ pub spec fn can_serve(
   date: DayNumber,
   party: Party,
 ) -> Bool {
-  if site.taken.has((number, date)) { return false }
+  if site.taken.has((number, date)) or site.closed.has((number, date)) { return false }
   if date >= site.today or (every night in before { night.date != date }) {
     return has_room(site, number, party)
   }
@@ -192,10 +192,11 @@ pub spec fn is_whole_if_it_can_be(before: [Night], after: Stay, site: Site) -> B
     or every night in after.nights { night.pitch == after.nights[0].pitch }
 }
 
-// Nobody else holds any of its nights, and each that's still to come has room for its party.
+// None of its nights is closed or someone else's, and each that's to come has room for its party.
 pub spec fn is_well_placed(stay: Stay, site: Site) -> Bool {
   every night in stay.nights {
     not site.taken.has((night.pitch, night.date))
+      and not site.closed.has((night.pitch, night.date))
       and (night.date < site.today or has_room(site, night.pitch, night.party))
   }
 }
@@ -205,7 +206,9 @@ pub spec fn keeps_its_pitch(before: Stay, after: Stay, site: Site) -> Bool {
   own = before.nights.first()?.pitch else return true
   could_stay = (every night in before.nights { night.pitch == own })
     and every night in after.nights {
-      not site.taken.has((own, night.date)) and has_room(site, own, night.party)
+      not site.taken.has((own, night.date))
+        and not site.closed.has((own, night.date))
+        and has_room(site, own, night.party)
     }
 
   not could_stay or every night in after.nights { night.pitch == own }
