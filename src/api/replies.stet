@@ -123,5 +123,11 @@ pub fn refuse(refusal: Refusal) -> error.Error {
     }
     :chosen_pitch_unavailable =>
       error.conflict("That pitch can't serve the whole stay.", code: "chosen_pitch_unavailable")
+    :closure_in_the_past =>
+      error.bad_request("A closure can't begin before today.", code: "in_the_past")
+    :closure_has_no_nights =>
+      error.bad_request("The last night can't be before the first.", code: "no_nights")
+    :closure_too_long =>
+      error.bad_request("A closure can have {max_nights} nights at most.", code: "too_many_nights")
   }
 }

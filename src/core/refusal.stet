@@ -1,4 +1,4 @@
-// The reasons why a booking or a change is refused.
+// The reasons why a booking, a change or a closure is refused.
 import time { DayNumber }
 
 pub type Refusal =
@@ -13,3 +13,6 @@ pub type Refusal =
   | different_guests
   | nothing_to_cancel
   | no_night_for_party
+  | closure_in_the_past
+  | closure_has_no_nights
+  | closure_too_long
