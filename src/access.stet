@@ -53,3 +53,17 @@ Nights is tables.Shared { name = "night" }
 pub fn nights(farmer: Farmer) -> sql.Writable<Nights, sql.Everyone> {
   Nights.whole().for_staff(farmer)
 }
+
+pub type Closures {}
+Closures is tables.Shared { name = "closure" }
+
+pub Closures is row_ids.Table {
+  Key = Int
+  fn column() -> row_ids.Column { Closures.whole().ids_in("id") }
+}
+
+pub type ClosureId = Id<Closures>
+
+pub fn closures(farmer: Farmer) -> sql.Writable<Closures, sql.Everyone> {
+  Closures.whole().for_staff(farmer)
+}

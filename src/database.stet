@@ -51,5 +51,17 @@ pub Migrations is db.Schema {
           constraint one_party_per_pitch unique (date, pitch_number))
         """,
     ),
+    db.step(
+      "create_closure",
+      """
+        create table closure (
+          id bigserial primary key,
+          pitch bigint not null references pitch,
+          first date not null,
+          last date not null,
+          reason text);
+        create index closure_by_last on closure (last)
+        """,
+    ),
   ]
 }

@@ -10,6 +10,7 @@ import server/config
 import server/db { Db }
 import server/http
 import ./access
+import ./api/closures
 import ./api/days
 import ./api/pitches
 import ./api/prices
@@ -20,6 +21,7 @@ fn add_routes(edit router: http.Router<Text>) {
   pitches.add_routes(edit router)
   prices.add_routes(edit router)
   stays.add_routes(edit router)
+  closures.add_routes(edit router)
   days.add_routes(edit router)
   router.health("/healthz", () => true)
 }

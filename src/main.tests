@@ -684,6 +684,127 @@ test "whether every night has been slept goes by the nights that the stay would 
   })
 }
 
+// ## Closures
+
+fn closure(pitch: Int, first: Int, last: Int, reason: Str? = none) -> Text {
+  json.object()
+    .put("pitch", pitch)
+    .put("first", march(first))
+    .put("last", march(last))
+    .put("reason", reason)
+    .finish()
+}
+
+fn close(pitch: Int, first: Int, last: Int, client: TestClient = farmer()) -> Reply {
+  client.post("/closures", closure(pitch, first, last))
+}
+
+// The ids of the stays that a reply says have moved.
+fn moved(reply: Reply) -> List<Int> {
+  List.filled_by(reply.int_at("moved.size"), i => reply.int_at("moved.{i}.stay"))
+}
+
+fn book_with_dog(guest: Str, arrival: Int, departure: Int, pitch: Int) -> Text {
+  body = booking(guest, arrival, departure, pitch).replace(`"adults":2`, `"adults":2,"dogs":1`)
+  "/stays/{farmer().post("/stays", body).int_at("stays.0.id")}"
+}
+
+test "a party that has yet to come goes whole to another pitch, at its agreed price" {
+  on_the_tenth(() => {
+    stay = book("Jones", 12, 16, pitch: 1)
+    set_prices(spring_prices.replace(`"pitch":10`, `"pitch":14`))
+    changes = [12, 13, 14, 15].map(day => `{"date":"` + march(day) + `","from":1,"to":2}`)
+    jones = `[{"stay":1,"guest":"Jones","pitch_changes":[` + changes.join(",") + "]}]"
+
+    reply = close(1, 14, 14)
+    expect reply.status() == 201 and reply.json_at("moved") == jones
+    expect reply.json_at("closure") == `{"id":1,"pitch":1,"first":"2027-03-14","last":"2027-03-14"}`
+    expect nightly(stay, "pitch") == [2, 2, 2, 2] and farmer().get(stay).json_at("total") == "77.00"
+  })
+}
+
+test "a party that's here moves on the day that its pitch closes" {
+  on_the_tenth(() => {
+    stay = book("Jones", 8, 15, pitch: 1)
+    expect moved(close(1, 12, 13)) == [1] and nightly(stay, "pitch") == [1, 1, 1, 1, 2, 2, 2]
+    expect comings_and_goings(12) == [0, 1, 0]
+  })
+}
+
+test "a closure with a stuck night is refused, until that stay is divided" {
+  on_the_tenth(() => {
+    (stay, _) = (book_with_dog("Jones", 12, 16, pitch: 2), book("Huw", 13, 15, pitch: 3))
+    before = farmer().get(stay).body
+    reply = close(2, 12, 15)
+    expect refusal(reply) == "409 no_pitch"
+    expect reply.text_at("error")
+      == "No other suitable pitch is free for Jones on the night of 13/3/2027."
+    expect farmer().get(stay).body == before and test_db.rows("select id from closure").is_empty()
+
+    second = "/stays/{divide(stay, 13, 15).int_at("stays.1.id")}"
+    expect moved(close(2, 12, 15)) == [1, 3]
+    expect nightly(stay, "pitch") == [3] and nightly(second, "pitch") == [3]
+  })
+}
+
+test "a refusal names the earliest stuck night's guest, whatever is in the name" {
+  on_the_tenth(() => {
+    name: Str = `Siân "{night}" {guest}`
+    _ = (book_with_dog("Jones", 13, 14, 2), book_with_dog(name, 12, 13, 2), close(3, 12, 13))
+    expect close(2, 12, 13).text_at("error")
+      == "No other suitable pitch is free for {name} on the night of 12/3/2027."
+  })
+}
+
+test "an earlier stay doesn't take the last pitch for a later one" {
+  on_the_tenth(() => {
+    (_, sian) = (book("Jones", 12, 13, pitch: 2), book_with_dog("Siân", 13, 14, pitch: 2))
+    (huw, other) = (book("Huw", 12, 13, pitch: 1), book("Mair", 12, 14, pitch: 3))
+    _ = (leave_on("/stays/1", 14), farmer().post("{other}/cancel", ""))
+    expect nightly("/stays/1", "pitch") == [2, 1]
+
+    expect moved(close(2, 12, 13)) == [1, 2]
+    expect ["/stays/1", sian, huw].map(stay => nightly(stay, "pitch")) == [[3, 1], [3], [1]]
+  })
+}
+
+test "a closed pitch serves no booking, amendment or join, even after a restart" {
+  on_the_tenth(() => {
+    _ = (close(1, 12, 13), close(1, 13, 14))
+    skip(1m)
+    expect refusal(farmer().post("/stays", booking("Huw", 11, 13, pitch: 1)))
+      == "409 chosen_pitch_unavailable"
+
+    stay = book("Jones", 10, 12, pitch: 1)
+    expect leave_on(stay, 13).status() == 200 and nightly(stay, "pitch") == [1, 1, 2]
+    expect join(stay, book("Jones", 13, 16)).status() == 200
+    expect nightly(stay, "pitch") == [1, 1, 2, 2, 2, 2]
+    expect [14, 15].map(day => nightly(book("Huw", day, day + 1), "pitch")) == [[3], [1]]
+  })
+}
+
+test "a closure needs a known pitch, from 1 to 366 nights to come, and a short reason" {
+  on_the_tenth(() => {
+    year = closure(1, 10, 9).replace(march(9), "2028-03-09")
+    path = "/closures"
+    expect refusal(farmer().post(path, closure(1, 9, 11))) == "400 in_the_past"
+    expect refusal(farmer().post(path, closure(1, 12, 11))) == "400 no_nights"
+    expect refusal(farmer().post(path, year.replace("03-09", "03-10"))) == "400 too_many_nights"
+    for pitch in [9, 0, 101] {
+      expect farmer().post(path, closure(pitch, 12, 13)).status() == 404
+    }
+
+    for reason in ["ŵ".repeat(201), "a\u{0}b"] {
+      expect farmer().post(path, closure(1, 12, 13, reason)).status() == 400
+    }
+
+    for body in [year, closure(1, 12, 13, "ŵ".repeat(200))] {
+      reply = farmer().post("/closures", body)
+      expect reply.status() == 201 and moved(reply) == []
+    }
+  })
+}
+
 // ## A model
 
 test "a fortnight of random changes agrees with a plain diary" {
@@ -724,6 +845,7 @@ test "every route needs the farmer's token" {
       ("POST", "/stays/1/join"),
       ("POST", "/stays/1/cancel"),
       ("POST", "/stays/1/void"),
+      ("POST", "/closures"),
       ("GET", "/days/2027-03-05"),
     ]
     for (method, path) in routes {

@@ -2,12 +2,13 @@
 import error
 import json { AsText, Json }
 import sql { Row }
-import time { Date }
+import time { Date, DayNumber }
 import unicode
 import server/db { Tx }
 import server/row
-import ./access { Farmer, StayId }
+import ./access { ClosureId, Farmer, StayId }
 import ./calendar
+import ./core/closing { Closure }
 import ./core/money { Price, Prices, Rates }
 import ./core/party { Party }
 import ./core/pitch { Pitch, PitchNumber }
@@ -85,6 +86,23 @@ pub fn load_stay(farmer: Farmer, edit tx: Tx, id: StayId) -> Stay {
   Stay { guest: found.guest, booking_fee: found.booking_fee, nights: nights.map(NightRow.night) }
 }
 
+// The stays with these ids, in the same order. There may be thousands, so they're read together.
+pub fn load_stays(farmer: Farmer, edit tx: Tx, ids: [StayId]) -> List<Stay> {
+  rows = tx.all<StayRow>("select * from {access.stays(farmer)} where id = any({ids})")
+  var stays = Map.of(rows, found => (found.id, (copy found, List<Night>())))
+  for night in tx.all<NightRow>(
+    "select * from {access.nights(farmer)} where stay_id = any({ids}) order by date"
+  ) {
+    edit stay = stays.get(night.stay_id) else panic("a night has a stay")
+    stay.1.push(night.night())
+  }
+
+  ids.map(id => {
+    (found, nights) = error.found(stays.get(id))
+    Stay { guest: found.guest, booking_fee: found.booking_fee, nights }
+  })
+}
+
 pub fn add_stay(farmer: Farmer, edit tx: Tx, stay: Stay) -> StayId {
   id = row.required(tx.execute_one<StayId>("""
     insert into {access.stays(farmer)} (guest, booking_fee)
@@ -101,6 +119,14 @@ pub fn save_stay(farmer: Farmer, edit tx: Tx, id: StayId, stay: Stay) {
     """)
   tx.execute("delete from {access.nights(farmer)} where stay_id = {id}")
   add_nights(farmer, edit tx, id, stay.nights)
+}
+
+// Saves only the nights. All of the old ones go first, as a stay may have taken another's pitch.
+pub fn save_nights(farmer: Farmer, edit tx: Tx, stays: [(StayId, Stay)]) {
+  ids = stays.map(((id, _)) => id)
+  tx.execute("delete from {access.nights(farmer)} where stay_id = any({ids})")
+  rows = stays.flat_map(((id, stay)) => stay.nights.map(night => NightRow.of(id, night)))
+  _ = tx.insert_all(access.nights(farmer), rows)
 }
 
 // Its nights go with it.
@@ -148,22 +174,74 @@ pub fn find_stays(
   tx.page<StaySummary>(rows, "id desc", wanted)
 }
 
+// ## Closures
+
+pub data SavedClosure is Json, Row {
+  id: ClosureId,
+  pitch: PitchNumber,
+  first: Date,
+  last: Date,
+  reason: Text?,
+}
+
+pub fn add_closure(farmer: Farmer, edit tx: Tx, new: Closure, reason: Str?) -> SavedClosure {
+  (first, last) = (Date.from_day_number(new.first), Date.from_day_number(new.last))
+  row.required(tx.execute_one<SavedClosure>("""
+    insert into {access.closures(farmer)} (pitch, first, last, reason)
+    values ({new.pitch}, {first}, {last}, {reason}) returning *
+    """))
+}
+
+// The stays that have a closure's pitch on one of its nights, lowest id first.
+pub fn stays_in_the_way(farmer: Farmer, edit tx: Tx, closure: Closure) -> List<StayId> {
+  (first, last) = (Date.from_day_number(closure.first), Date.from_day_number(closure.last))
+  tx.all<StayId>("""
+    select distinct stay_id from {access.nights(farmer)}
+    where pitch_number = {closure.pitch} and date between {first} and {last} order by stay_id
+    """)
+}
+
 // ## Who is where
 
-data Taken is Row { pitch_number: PitchNumber, date: Date }
+data PitchNight is Row { pitch_number: PitchNumber, date: Date }
+
+fn PitchNight.key(self) -> (PitchNumber, DayNumber) { (@pitch_number, @date.day_number()) }
 
 // The campsite on these dates, without the stays that are being changed.
 pub fn site(farmer: Farmer, edit tx: Tx, dates: Dates, without: [StayId]) -> Site {
-  taken = tx.all<Taken>("""
+  site_between(farmer, edit tx, dates.arrival, dates.departure - 1, without, calendar.today())
+}
+
+// The campsite on all the nights of these stays, with them on it.
+pub fn site_around(farmer: Farmer, edit tx: Tx, stays: [Stay], today: DayNumber) -> Site {
+  dates = stays.flat_map(stay => stay.nights.map(night => night.date))
+  site_between(farmer, edit tx, dates.min() else today, dates.max() else today, [], today)
+}
+
+fn site_between(
+  farmer: Farmer,
+  edit tx: Tx,
+  first_night: DayNumber,
+  last_night: DayNumber,
+  without: [StayId],
+  today: DayNumber,
+) -> Site {
+  (first, last) = (Date.from_day_number(first_night), Date.from_day_number(last_night))
+  taken = tx.all<PitchNight>("""
     select pitch_number, date from {access.nights(farmer)}
-    where date >= {Date.from_day_number(dates.arrival)}
-      and date < {Date.from_day_number(dates.departure)}
-      and stay_id <> all({without})
+    where date between {first} and {last} and stay_id <> all({without})
+    """)
+  closed = tx.all<PitchNight>("""
+    select distinct pitch as pitch_number, first + n as date
+    from {access.closures(farmer)},
+      generate_series(greatest(first, {first}) - first, least(last, {last}) - first) as n
+    where last >= {first} and first <= {last}
     """)
   Site {
-    today: calendar.today(),
+    today,
     pitches: pitches(farmer, edit tx),
-    taken: Set.of(taken.map(night => (night.pitch_number, night.date.day_number()))),
+    taken: Set.of(taken.map(PitchNight.key)),
+    closed: Set.of(closed.map(PitchNight.key)),
   }
 }
 

@@ -2,6 +2,7 @@
 import error
 import json { Json }
 import time { Date }
+import server/http
 import /src/access { StayId }
 import /src/core/bill { Item }
 import /src/core/money { Pounds, Rates }
@@ -52,7 +53,7 @@ pub data DifferenceView { lines: List<LineView>, booking_fee: Pounds, total: Pou
 
 pub data PitchChange { date: Date, from: PitchNumber, to: PitchNumber }
 
-fn pitch_changes(before: [Stay], after: [Stay]) -> List<PitchChange> {
+pub fn pitch_changes(before: [Stay], after: [Stay]) -> List<PitchChange> {
   after.flat_map(stay => stay.nights).filter_map(night => {
     from = try before.filter_map(stay => stay.night_on(night.date)?.pitch).first()
     if from == night.pitch { return none }
@@ -130,4 +131,22 @@ pub fn refuse(refusal: Refusal) -> error.Error {
     :closure_too_long =>
       error.bad_request("A closure can have {max_nights} nights at most.", code: "too_many_nights")
   }
+}
+
+// An error's own message is logged, so a guest's name goes in a sentence that only the client sees.
+pub fn no_pitch_for(guest: Str, night: Date) -> error.Error {
+  error.with_sentence(
+    refuse(:no_pitch(night.day_number())),
+    `No other suitable pitch is free for {guest} on the night of {night}.`,
+    // The name is filled in last, as it may have braces of its own.
+    [("night", "{night.day}/{night.month}/{night.year}"), ("guest", guest)],
+  )
+}
+
+// Replies as for any error, but with its sentence in place of its message.
+pub fn error_with_sentence(_: http.Request, e: error.Error) -> http.Response {
+  (sentence, values) = e.sentence() else fail e
+  var message = copy sentence
+  for (name, value) in values { message = message.replace("\{{name}}", value) }
+  http.json(e.status, json.object().put("error", message).put("code", e.client_code()).finish())
 }

@@ -1,0 +1,80 @@
+// The routes that close a pitch for some nights. Each loads what it needs, asks the core, and saves
+// the answer, all in one transaction.
+import error
+import json { Json }
+import time { Date }
+import server/db { Tx }
+import server/http { Created }
+import server/verbs { Verbs }
+import /src/access { Farmer, StayId }
+import /src/calendar
+import /src/core/closing { Closure }
+import /src/core/stay { Stay }
+import /src/storage { SavedClosure }
+import ./replies { PitchChange, refuse }
+
+pub fn add_routes(edit router: http.Router<Text>) {
+  router.with_errors(replies.error_with_sentence, group => group.change("POST /closures", close))
+}
+
+type Reason = Text where it.char_count() <= 200
+
+// `pitch` is any number, so that 101 is as unknown as 9.
+data NewClosure is Json { pitch: Int, first: Date, last: Date, reason: Reason? }
+
+data Moved { stay: StayId, guest: Text, pitch_changes: List<PitchChange> }
+data ClosureOutcome is Json { closure: SavedClosure, moved: List<Moved> }
+data StuckNight { date: Date, stay: StayId, guest: Text }
+
+// A stay whose pitches change.
+data Rehoused { id: StayId, before: Stay, after: Stay }
+
+fn Rehoused.moved(self) -> Moved {
+  Moved {
+    stay: @id,
+    guest: @after.guest,
+    pitch_changes: replies.pitch_changes([@before], [@after]),
+  }
+}
+
+fn rehoused(ids: [StayId], before: [Stay], after: [Stay]) -> List<Rehoused> {
+  List
+    .filled_by(ids.size, i => Rehoused { id: ids[i], before: before[i], after: after[i] })
+    .filter(stay => stay.after != stay.before)
+}
+
+// What closing would do. If any night is stuck, nobody is rehoused.
+data Proposal { closure: Closure, rehoused: List<Rehoused> = [], stuck: List<StuckNight> = [] }
+
+fn propose(farmer: Farmer, edit tx: Tx, new: NewClosure) -> Proposal {
+  pitch =
+    error.found(storage.pitches(farmer, edit tx).first_where(each => each.number == new.pitch))
+  today = calendar.today()
+  closure = Closure(pitch.number, new.first.day_number(), new.last.day_number(), today) catch e {
+    fail refuse(e)
+  }
+
+  ids = storage.stays_in_the_way(farmer, edit tx, closure)
+  stays = storage.load_stays(farmer, edit tx, ids)
+  site = storage.site_around(farmer, edit tx, stays, today)
+  plan = closing.close(closure, stays, site) catch e { fail refuse(e) }
+  match plan {
+    :rehoused(after) => Proposal { closure, rehoused: rehoused(ids, stays, after) }
+    :stuck(nights) => Proposal {
+      closure,
+      stuck: nights.map(each => StuckNight {
+        date: Date.from_day_number(each.night.date),
+        stay: ids[each.stay],
+        guest: stays[each.stay].guest,
+      }),
+    }
+  }
+}
+
+fn close(farmer: Farmer, edit tx: Tx, new: NewClosure) -> Created<ClosureOutcome> {
+  proposal = propose(farmer, edit tx, new)
+  if proposal.stuck.first() is some(night) { fail replies.no_pitch_for(night.guest, night.date) }
+  closure = storage.add_closure(farmer, edit tx, proposal.closure, new.reason)
+  storage.save_nights(farmer, edit tx, proposal.rehoused.map(stay => (stay.id, stay.after)))
+  Created(ClosureOutcome { closure, moved: proposal.rehoused.map(Rehoused.moved) })
+}
