@@ -699,6 +699,10 @@ fn close(pitch: Int, first: Int, last: Int, client: TestClient = farmer()) -> Re
   client.post("/closures", closure(pitch, first, last))
 }
 
+fn preview(pitch: Int, first: Int, last: Int, client: TestClient = farmer()) -> Reply {
+  client.post("/closures/preview", closure(pitch, first, last))
+}
+
 // The ids of the stays that a reply says have moved.
 fn moved(reply: Reply) -> List<Int> {
   List.filled_by(reply.int_at("moved.size"), i => reply.int_at("moved.{i}.stay"))
@@ -715,6 +719,11 @@ test "a party that has yet to come goes whole to another pitch, at its agreed pr
     set_prices(spring_prices.replace(`"pitch":10`, `"pitch":14`))
     changes = [12, 13, 14, 15].map(day => `{"date":"` + march(day) + `","from":1,"to":2}`)
     jones = `[{"stay":1,"guest":"Jones","pitch_changes":[` + changes.join(",") + "]}]"
+
+    looked = preview(1, 14, 14)
+    expect looked.status() == 200 and looked.body == `{"moved":` + jones + `,"stuck":[]}`
+    expect nightly(stay, "pitch") == [1, 1, 1, 1]
+      and test_db.rows("select id from closure").is_empty()
 
     reply = close(1, 14, 14)
     expect reply.status() == 201 and reply.json_at("moved") == jones
@@ -735,6 +744,11 @@ test "a closure with a stuck night is refused, until that stay is divided" {
   on_the_tenth(() => {
     (stay, _) = (book_with_dog("Jones", 12, 16, pitch: 2), book("Huw", 13, 15, pitch: 3))
     before = farmer().get(stay).body
+    expect preview(2, 12, 15).body
+      == `{"moved":[],"stuck":[`
+        + `{"date":"2027-03-13","stay":1,"guest":"Jones"},`
+        + `{"date":"2027-03-14","stay":1,"guest":"Jones"}]}`
+
     reply = close(2, 12, 15)
     expect refusal(reply) == "409 no_pitch"
     expect reply.text_at("error")
@@ -786,7 +800,7 @@ test "a closed pitch serves no booking, amendment or join, even after a restart"
 test "a closure needs a known pitch, from 1 to 366 nights to come, and a short reason" {
   on_the_tenth(() => {
     year = closure(1, 10, 9).replace(march(9), "2028-03-09")
-    path = "/closures"
+    path = each("/closures", "/closures/preview")
     expect refusal(farmer().post(path, closure(1, 9, 11))) == "400 in_the_past"
     expect refusal(farmer().post(path, closure(1, 12, 11))) == "400 no_nights"
     expect refusal(farmer().post(path, year.replace("03-09", "03-10"))) == "400 too_many_nights"
@@ -846,6 +860,7 @@ test "every route needs the farmer's token" {
       ("POST", "/stays/1/cancel"),
       ("POST", "/stays/1/void"),
       ("POST", "/closures"),
+      ("POST", "/closures/preview"),
       ("GET", "/days/2027-03-05"),
     ]
     for (method, path) in routes {

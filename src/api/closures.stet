@@ -15,9 +15,11 @@ import ./replies { PitchChange, refuse }
 
 pub fn add_routes(edit router: http.Router<Text>) {
   router.with_errors(replies.error_with_sentence, group => group.change("POST /closures", close))
+  router.query("POST /closures/preview", preview)
 }
 
-type Reason = Text where it.char_count() <= 200
+// Postgres can't store a NUL. It's refused here, so that a preview refuses it too.
+type Reason = Text where it.char_count() <= 200, not it.has(0), "can't have a NUL"
 
 // `pitch` is any number, so that 101 is as unknown as 9.
 data NewClosure is Json { pitch: Int, first: Date, last: Date, reason: Reason? }
@@ -77,4 +79,11 @@ fn close(farmer: Farmer, edit tx: Tx, new: NewClosure) -> Created<ClosureOutcome
   closure = storage.add_closure(farmer, edit tx, proposal.closure, new.reason)
   storage.save_nights(farmer, edit tx, proposal.rehoused.map(stay => (stay.id, stay.after)))
   Created(ClosureOutcome { closure, moved: proposal.rehoused.map(Rehoused.moved) })
+}
+
+data Preview is Json { moved: List<Moved>, stuck: List<StuckNight> }
+
+fn preview(farmer: Farmer, edit tx: Tx, new: NewClosure) -> Preview {
+  proposal = propose(farmer, edit tx, new)
+  Preview { moved: proposal.rehoused.map(Rehoused.moved), stuck: proposal.stuck }
 }
