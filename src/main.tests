@@ -708,6 +708,12 @@ fn moved(reply: Reply) -> List<Int> {
   List.filled_by(reply.int_at("moved.size"), i => reply.int_at("moved.{i}.stay"))
 }
 
+// The ids of the closures on a day's list.
+fn closed_on(day: Int) -> List<Int> {
+  reply = farmer().get("/days/{march(day)}")
+  List.filled_by(reply.int_at("closed.size"), i => reply.int_at("closed.{i}.id"))
+}
+
 fn book_with_dog(guest: Str, arrival: Int, departure: Int, pitch: Int) -> Text {
   body = booking(guest, arrival, departure, pitch).replace(`"adults":2`, `"adults":2,"dogs":1`)
   "/stays/{farmer().post("/stays", body).int_at("stays.0.id")}"
@@ -722,13 +728,13 @@ test "a party that has yet to come goes whole to another pitch, at its agreed pr
 
     looked = preview(1, 14, 14)
     expect looked.status() == 200 and looked.body == `{"moved":` + jones + `,"stuck":[]}`
-    expect nightly(stay, "pitch") == [1, 1, 1, 1]
-      and test_db.rows("select id from closure").is_empty()
+    expect nightly(stay, "pitch") == [1, 1, 1, 1] and farmer().get("/closures").body == "[]"
 
     reply = close(1, 14, 14)
     expect reply.status() == 201 and reply.json_at("moved") == jones
     expect reply.json_at("closure") == `{"id":1,"pitch":1,"first":"2027-03-14","last":"2027-03-14"}`
     expect nightly(stay, "pitch") == [2, 2, 2, 2] and farmer().get(stay).json_at("total") == "77.00"
+    expect [13, 14, 15].map(closed_on) == [[], [1], []]
   })
 }
 
@@ -753,7 +759,7 @@ test "a closure with a stuck night is refused, until that stay is divided" {
     expect refusal(reply) == "409 no_pitch"
     expect reply.text_at("error")
       == "No other suitable pitch is free for Jones on the night of 13/3/2027."
-    expect farmer().get(stay).body == before and test_db.rows("select id from closure").is_empty()
+    expect farmer().get(stay).body == before and farmer().get("/closures").body == "[]"
 
     second = "/stays/{divide(stay, 13, 15).int_at("stays.1.id")}"
     expect moved(close(2, 12, 15)) == [1, 3]
@@ -794,6 +800,28 @@ test "a closed pitch serves no booking, amendment or join, even after a restart"
     expect join(stay, book("Jones", 13, 16)).status() == 200
     expect nightly(stay, "pitch") == [1, 1, 2, 2, 2, 2]
     expect [14, 15].map(day => nightly(book("Huw", day, day + 1), "pitch")) == [[3], [1]]
+  })
+}
+
+test "closures are listed by their first night, and on a day's list by pitch" {
+  on_the_tenth(() => {
+    _ = (close(2, 13, 14), close(3, 12, 13), close(1, 13, 13), close(2, 10, 13))
+    reply = farmer().get("/closures")
+    expect List.filled_by(reply.int_at("size"), i => reply.int_at("{i}.id")) == [4, 2, 1, 3]
+    expect closed_on(13) == [3, 1, 4, 2]
+  })
+}
+
+test "a closure that's over is still on its day's list, and still keeps that night empty" {
+  on_the_tenth(() => {
+    shown = farmer().post("/closures", closure(1, 10, 10, "Flooded")).json_at("closure")
+    expect shown == `{"id":1,"pitch":1,"first":"2027-03-10","last":"2027-03-10","reason":"Flooded"}`
+    expect farmer().get("/closures").body == "[{shown}]"
+
+    skip(24h)
+    expect farmer().get("/closures").body == "[]"
+    expect farmer().get("/days/{march(10)}").json_at("closed") == "[{shown}]"
+    expect nightly(book("Jones", 10, 12), "pitch") == [2, 2]
   })
 }
 
@@ -859,6 +887,7 @@ test "every route needs the farmer's token" {
       ("POST", "/stays/1/join"),
       ("POST", "/stays/1/cancel"),
       ("POST", "/stays/1/void"),
+      ("GET", "/closures"),
       ("POST", "/closures"),
       ("POST", "/closures/preview"),
       ("GET", "/days/2027-03-05"),

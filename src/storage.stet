@@ -192,6 +192,20 @@ pub fn add_closure(farmer: Farmer, edit tx: Tx, new: Closure, reason: Str?) -> S
     """))
 }
 
+// Those that cover this date's night or a later one.
+pub fn closures_from(farmer: Farmer, edit tx: Tx, date: Date) -> List<SavedClosure> {
+  tx.all<SavedClosure>(
+    "select * from {access.closures(farmer)} where last >= {date} order by first, id"
+  )
+}
+
+pub fn closures_on(farmer: Farmer, edit tx: Tx, date: Date) -> List<SavedClosure> {
+  tx.all<SavedClosure>("""
+    select * from {access.closures(farmer)} where first <= {date} and last >= {date}
+    order by pitch, id
+    """)
+}
+
 // The stays that have a closure's pitch on one of its nights, lowest id first.
 pub fn stays_in_the_way(farmer: Farmer, edit tx: Tx, closure: Closure) -> List<StayId> {
   (first, last) = (Date.from_day_number(closure.first), Date.from_day_number(closure.last))

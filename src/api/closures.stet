@@ -16,6 +16,7 @@ import ./replies { PitchChange, refuse }
 pub fn add_routes(edit router: http.Router<Text>) {
   router.with_errors(replies.error_with_sentence, group => group.change("POST /closures", close))
   router.query("POST /closures/preview", preview)
+  router.query("GET /closures", list)
 }
 
 // Postgres can't store a NUL. It's refused here, so that a preview refuses it too.
@@ -86,4 +87,8 @@ data Preview is Json { moved: List<Moved>, stuck: List<StuckNight> }
 fn preview(farmer: Farmer, edit tx: Tx, new: NewClosure) -> Preview {
   proposal = propose(farmer, edit tx, new)
   Preview { moved: proposal.rehoused.map(Rehoused.moved), stuck: proposal.stuck }
+}
+
+fn list(farmer: Farmer, edit tx: Tx) -> List<SavedClosure> {
+  storage.closures_from(farmer, edit tx, Date.from_day_number(calendar.today()))
 }

@@ -1,5 +1,5 @@
-// The daily list of who arrives, who moves and who leaves. It's worked out from the nights, so it
-// follows every change.
+// The daily list of who arrives, who moves, who leaves and what's closed. It's worked out from the
+// nights, so it follows every change.
 import json { Json }
 import time { Date }
 import server/db { Tx }
@@ -8,7 +8,7 @@ import server/verbs { Verbs }
 import /src/access { Farmer, StayId }
 import /src/core/party { Party }
 import /src/core/pitch { PitchNumber }
-import /src/storage { Occupant }
+import /src/storage { Occupant, SavedClosure }
 
 pub fn add_routes(edit router: http.Router<Text>) { router.query("GET /days/:date", show_day) }
 
@@ -21,6 +21,7 @@ data DayList is Json {
   arrivals: List<Arrival> = [],
   moves: List<Move> = [],
   departures: List<Departure> = [],
+  closed: List<SavedClosure>,
 }
 
 fn show_day(farmer: Farmer, edit tx: Tx, date: Date) -> DayList {
@@ -28,7 +29,7 @@ fn show_day(farmer: Farmer, edit tx: Tx, date: Date) -> DayList {
   last_night = occupants.filter(occupant => occupant.date < date)
   tonight = occupants.filter(occupant => occupant.date == date)
 
-  var list = DayList { date }
+  var list = DayList { date, closed: storage.closures_on(farmer, edit tx, date) }
   for Occupant { stay, guest, pitch, party, .. } in tonight {
     match last_night.first_where(earlier => earlier.stay == stay)?.pitch {
       none => list.arrivals.push(Arrival { stay, guest, pitch, party: party.value })
