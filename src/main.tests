@@ -703,6 +703,10 @@ fn preview(pitch: Int, first: Int, last: Int, client: TestClient = farmer()) -> 
   client.post("/closures/preview", closure(pitch, first, last))
 }
 
+fn reopen(id: Int, client: TestClient = farmer()) -> Reply {
+  client.post("/closures/{id}/reopen", "")
+}
+
 // The ids of the stays that a reply says have moved.
 fn moved(reply: Reply) -> List<Int> {
   List.filled_by(reply.int_at("moved.size"), i => reply.int_at("moved.{i}.stay"))
@@ -735,14 +739,74 @@ test "a party that has yet to come goes whole to another pitch, at its agreed pr
     expect reply.json_at("closure") == `{"id":1,"pitch":1,"first":"2027-03-14","last":"2027-03-14"}`
     expect nightly(stay, "pitch") == [2, 2, 2, 2] and farmer().get(stay).json_at("total") == "77.00"
     expect [13, 14, 15].map(closed_on) == [[], [1], []]
+
+    expect moved(reopen(1)) == [] and nightly(stay, "pitch") == [2, 2, 2, 2] and closed_on(14) == []
   })
 }
 
-test "a party that's here moves on the day that its pitch closes" {
+test "a party that's here moves on the day that its pitch closes, unless it's reopened" {
   on_the_tenth(() => {
     stay = book("Jones", 8, 15, pitch: 1)
     expect moved(close(1, 12, 13)) == [1] and nightly(stay, "pitch") == [1, 1, 1, 1, 2, 2, 2]
     expect comings_and_goings(12) == [0, 1, 0]
+
+    reply = reopen(1)
+    changes = [12, 13, 14].map(day => `{"date":"` + march(day) + `","from":2,"to":1}`)
+    expect reply.status() == 200
+      and reply.body
+        == `{"closure":{"id":1,"pitch":1,"first":"2027-03-12","last":"2027-03-13"},`
+          + `"moved":[{"stay":1,"guest":"Jones","pitch_changes":[`
+          + changes.join(",")
+          + "]}]}"
+    expect nightly(stay, "pitch") == [1, 1, 1, 1, 1, 1, 1] and comings_and_goings(12) == [0, 0, 0]
+    expect reopen(1).status() == 404
+  })
+}
+
+test "today's move stands when its closure is removed" {
+  on_the_tenth(() => {
+    stay = book("Jones", 8, 13, pitch: 1)
+    expect moved(close(1, 10, 11)) == [1] and nightly(stay, "pitch") == [1, 1, 2, 2, 2]
+    expect todays_moves() == [(1, 2)]
+    expect moved(reopen(1)) == [] and todays_moves() == [(1, 2)]
+  })
+}
+
+test "reopening leaves closed the nights that another closure covers" {
+  on_the_tenth(() => {
+    _ = (close(1, 12, 13), close(1, 13, 14))
+    stay = book("Jones", 10, 12, pitch: 1)
+    expect leave_on(stay, 13).status() == 200 and nightly(stay, "pitch") == [1, 1, 2]
+    expect moved(reopen(1)) == [1] and nightly(stay, "pitch") == [1, 1, 1]
+    expect nightly(book("Huw", 13, 14), "pitch") == [2]
+  })
+}
+
+test "reopening looks again only at a stay that moves after today, on one of the closure's dates" {
+  on_the_tenth(() => {
+    // Jones moves from 1 to 2 today and back on the 13th, and neither move is needed any more.
+    stay = moved_for_nothing()
+    other = book("Mair", 13, 14, pitch: 2)
+    _ = (leave_on(stay, 14), farmer().post("{other}/cancel", ""))
+    (first, last, final_pitch) = each((10, 12, 1), (14, 15, 1), (10, 13, 2), (13, 13, 2))
+    expect moved(close(3, first, last)) == [] and nightly(stay, "pitch") == [1, 2, 2, 2, 1]
+    expect reopen(1).status() == 200 and nightly(stay, "pitch") == [1, 2, 2, 2, final_pitch]
+  })
+}
+
+test "a closure or a reopening that's sent again gets its first reply" {
+  on_the_tenth(() => {
+    _ = book("Jones", 8, 15, pitch: 1)
+    client = farmer().with_header("idempotency-key", "close")
+    expect preview(1, 12, 13, client).status() == 200
+    closed = close(1, 12, 13, client)
+    expect moved(closed) == [1] and close(1, 12, 13, client).body == closed.body
+    expect closed_on(12) == [1]
+
+    reopener = farmer().with_header("idempotency-key", "reopen")
+    reopened = reopen(1, reopener)
+    expect moved(reopened) == [1] and reopen(1, reopener).body == reopened.body
+    expect close(1, 12, 13, client).body == closed.body and closed_on(12) == []
   })
 }
 
@@ -890,6 +954,7 @@ test "every route needs the farmer's token" {
       ("GET", "/closures"),
       ("POST", "/closures"),
       ("POST", "/closures/preview"),
+      ("POST", "/closures/1/reopen"),
       ("GET", "/days/2027-03-05"),
     ]
     for (method, path) in routes {

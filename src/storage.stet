@@ -192,6 +192,15 @@ pub fn add_closure(farmer: Farmer, edit tx: Tx, new: Closure, reason: Str?) -> S
     """))
 }
 
+// Returns what it was, or fails with 404 if there's no such closure.
+pub fn delete_closure(farmer: Farmer, edit tx: Tx, id: ClosureId) -> SavedClosure {
+  error.found(
+    tx.execute_one<SavedClosure>(
+      "delete from {access.closures(farmer)} where id = {id} returning *"
+    )
+  )
+}
+
 // Those that cover this date's night or a later one.
 pub fn closures_from(farmer: Farmer, edit tx: Tx, date: Date) -> List<SavedClosure> {
   tx.all<SavedClosure>(
@@ -212,6 +221,23 @@ pub fn stays_in_the_way(farmer: Farmer, edit tx: Tx, closure: Closure) -> List<S
   tx.all<StayId>("""
     select distinct stay_id from {access.nights(farmer)}
     where pitch_number = {closure.pitch} and date between {first} and {last} order by stay_id
+    """)
+}
+
+// The stays that change pitch on one of a closure's dates that's after today, lowest id first.
+// Those are the ones that have several pitches, from the night before the first such date to the
+// last.
+pub fn stays_due_to_move(
+  farmer: Farmer,
+  edit tx: Tx,
+  closure: SavedClosure,
+  today: DayNumber,
+) -> List<StayId> {
+  tx.all<StayId>("""
+    select stay_id from {access.nights(farmer)}
+    where date between {closure.first}::date - 1 and {closure.last}
+      and date >= {Date.from_day_number(today)}
+    group by stay_id having min(pitch_number) <> max(pitch_number) order by stay_id
     """)
 }
 

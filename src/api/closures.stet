@@ -1,12 +1,13 @@
-// The routes that close a pitch for some nights. Each loads what it needs, asks the core, and saves
-// the answer, all in one transaction.
+// The routes that close a pitch for some nights, and reopen it. Each loads what it needs, asks the
+// core, and saves the answer, all in one transaction.
 import error
 import json { Json }
 import time { Date }
 import server/db { Tx }
 import server/http { Created }
+import server/row_ids
 import server/verbs { Verbs }
-import /src/access { Farmer, StayId }
+import /src/access { ClosureId, Farmer, StayId }
 import /src/calendar
 import /src/core/closing { Closure }
 import /src/core/stay { Stay }
@@ -17,6 +18,7 @@ pub fn add_routes(edit router: http.Router<Text>) {
   router.with_errors(replies.error_with_sentence, group => group.change("POST /closures", close))
   router.query("POST /closures/preview", preview)
   router.query("GET /closures", list)
+  router.change("POST /closures/:id/reopen", reopen)
 }
 
 // Postgres can't store a NUL. It's refused here, so that a preview refuses it too.
@@ -26,8 +28,11 @@ type Reason = Text where it.char_count() <= 200, not it.has(0), "can't have a NU
 data NewClosure is Json { pitch: Int, first: Date, last: Date, reason: Reason? }
 
 data Moved { stay: StayId, guest: Text, pitch_changes: List<PitchChange> }
-data ClosureOutcome is Json { closure: SavedClosure, moved: List<Moved> }
 data StuckNight { date: Date, stay: StayId, guest: Text }
+data ClosureOutcome is Json { closure: SavedClosure, moved: List<Moved> }
+
+// A retry gets its first reply though the closure's row is gone, as it always is after reopening.
+ClosureOutcome is row_ids.Searchable { skip closure }
 
 // A stay whose pitches change.
 data Rehoused { id: StayId, before: Stay, after: Stay }
@@ -91,4 +96,16 @@ fn preview(farmer: Farmer, edit tx: Tx, new: NewClosure) -> Preview {
 
 fn list(farmer: Farmer, edit tx: Tx) -> List<SavedClosure> {
   storage.closures_from(farmer, edit tx, Date.from_day_number(calendar.today()))
+}
+
+fn reopen(farmer: Farmer, edit tx: Tx, id: ClosureId) -> ClosureOutcome {
+  closure = storage.delete_closure(farmer, edit tx, id)
+  today = calendar.today()
+  ids = storage.stays_due_to_move(farmer, edit tx, closure, today)
+  before = storage.load_stays(farmer, edit tx, ids)
+  site = storage.site_around(farmer, edit tx, before, today)
+  after = closing.place_in_turn(before, site) catch e { fail refuse(e) }
+  changed = rehoused(ids, before, after)
+  storage.save_nights(farmer, edit tx, changed.map(stay => (stay.id, stay.after)))
+  ClosureOutcome { closure, moved: changed.map(Rehoused.moved) }
 }
