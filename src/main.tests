@@ -911,6 +911,29 @@ test "a closure needs a known pitch, from 1 to 366 nights to come, and a short r
   })
 }
 
+test "a booking that's sent just as its pitch closes is moved or refused" {
+  on_the_tenth(() => {
+    replies = simulate(only: [], () => tasks.map_index(2, i => {
+      if i == 0 { close(1, 13, 13) } else { farmer().post("/stays", booking("Jones", 12, 14, 1)) }
+    }))
+
+    if replies[1].status() == 201 {
+      stay = replies[1].int_at("stays.0.id")
+      expect moved(replies[0]) == [stay] and nightly("/stays/{stay}", "pitch") == [2, 2]
+    } else {
+      expect moved(replies[0]) == [] and refusal(replies[1]) == "409 chosen_pitch_unavailable"
+    }
+  })
+}
+
+test "when both pitches that take a party's dog are closed at once, only one of them is" {
+  on_the_tenth(() => {
+    stay = book_with_dog("Jones", 12, 13, pitch: 2)
+    statuses = simulate(only: [], () => tasks.map_index(2, i => close(2 + i, 12, 12).status()))
+    expect (statuses, nightly(stay, "pitch")) is ([201, 409], [3]) | ([409, 201], [2])
+  })
+}
+
 // ## A model
 
 test "a fortnight of random changes agrees with a plain diary" {
@@ -986,5 +1009,15 @@ test "whatever fails, a join loses no night, and gives one fee back" {
     expect test_db.rows("select date from night").size == 2
     expect join(first, second, client).json_at("difference.total") == "-5.00"
     expect farmer().get(first).json_at("total") == "41.00"
+  })
+}
+
+test "whatever fails, a pitch is closed once, and only together with its party's move" {
+  set_time_limit(5m)
+  with_farm(() => {
+    (stay, client) = (book("Siân", 5, 7, pitch: 1), farmer().with_header("idempotency-key", "k"))
+    _ = simulate(() => close(1, 6, 6, client))
+    expect (closed_on(6).size, nightly(stay, "pitch")) is (0, [1, 1]) | (1, [2, 2])
+    expect moved(close(1, 6, 6, client)) == [1] and closed_on(6).size == 1
   })
 }

@@ -37,7 +37,8 @@ def send(method, path, body=None, server=0):
 
 def call(method, path, body=None):
     status, reply = send(method, path, body)
-    assert status == (201 if (method, path) == ("POST", "/stays") else 200), (path, status, reply)
+    creates = method == "POST" and path in ("/stays", "/closures")
+    assert status == (201 if creates else 200), (path, status, reply)
     return reply
 
 
@@ -75,6 +76,28 @@ def race():
     assert [arrival["pitch"] for arrival in arrivals] == [1, 2, 3, 4, 5], arrivals
     for path in paths:
         call("POST", f"{path}/cancel")
+
+
+def race_closures():
+    """Each of ten nights is booked through one server, as the other closes its first pitch."""
+
+    def book_or_close(n):
+        night = 40 + n // 2
+        if n % 2:
+            return send("POST", "/closures", {"pitch": 1, "first": day(night), "last": day(night)})
+        stay = {"guest": "Huw", "arrival": day(night), "departure": day(night + 1)}
+        return send("POST", "/stays", {**stay, "party": {"adults": 1}}, server=1)
+
+    with ThreadPoolExecutor(20) as pool:
+        replies = list(pool.map(book_or_close, range(20)))
+
+    assert [status for status, _ in replies] == [201] * 20, replies
+    for night in range(40, 50):
+        listed = call("GET", f"/days/{day(night)}")
+        [arrival], [closure] = listed["arrivals"], listed["closed"]
+        assert (arrival["pitch"], closure["pitch"]) == (2, 1), listed
+        call("POST", f"/stays/{arrival['stay']}/cancel")
+        call("POST", f"/closures/{closure['id']}/reopen")
 
 
 def largest():
@@ -140,6 +163,7 @@ try:
         wait_until_up(server)
     call("PUT", "/prices", {"booking_fee": 10_000, "rates": dict.fromkeys(ITEMS, 10_000)})
     race()
+    race_closures()
     largest()
     longest_stay_under_way()
     ends_of_the_calendar()
