@@ -59,6 +59,10 @@ fn Page.total(self) -> Int { @fee + @nights.sum(Entry.cost) }
 fn Page.arrival(self) -> Int { @nights[0].day }
 fn Page.departure(self) -> Int { @arrival() + @nights.size }
 
+data Shut { id: Int = 0, pitch: Int, first: Int, last: Int }
+
+fn Shut.covers(self, pitch: Int, day: Int) -> Bool { pitch == @pitch and @first <= day <= @last }
+
 pub type Diary {
   farmer: TestClient,
   rng: random.Rng,
@@ -66,6 +70,9 @@ pub type Diary {
   pub today: Int = 1,
   level: Int = 0,
   pages: List<Page> = [],
+  closures: List<Shut> = [],
+  // The pitches and days that are left for a party yet to be rehoused.
+  spared: List<(Int, Int)> = [],
   pub readonly seen: Set<Text> = Set(),  // The kinds of thing that have happened.
 }
 
@@ -93,6 +100,10 @@ pub fn Diary.take_a_call(edit self) {
     16 => @void(page)
     else => @raise_prices()
   }
+}
+
+pub fn Diary.close_or_reopen(edit self) {
+  if @closures.size > @rng.below(4) { @reopen() } else { @close() }
 }
 
 // ## Requests
@@ -288,7 +299,76 @@ fn Diary.strike_out(edit self, reply: Reply, page: Page) {
   @pages.retain(other => other != page)
 }
 
+fn Diary.close(edit self) {
+  first = @today + @rng.below(6)
+  shut = Shut { pitch: 1 + @rng.below(3), first, last: first + @rng.below(8) }
+  body = json.object()
+    .put("pitch", shut.pitch)
+    .put("first", march(first))
+    .put("last", march(shut.last))
+    .finish()
+  (preview, reply) = (@farmer.post("/closures/preview", body), @farmer.post("/closures", body))
+
+  var stuck = List<Text>()
+  for page in @pages {
+    for night in page.nights {
+      if shut.covers(night.pitch, night.day) and not [1, 2, 3].any(other => @serves(other, night)) {
+        stuck.push("{march(night.day)} {page.id} {page.guest}")
+      }
+    }
+  }
+
+  expect rows(preview, "stuck", ["date", "stay", "guest"]) == stuck.sorted()
+  if not stuck.is_empty() {
+    expect preview.json_at("moved") == "[]" and reply.text_at("code") == "no_pitch"
+    @seen.add("stuck")
+    return
+  }
+
+  expect preview.json_at("moved") == reply.json_at("moved")
+  @closures.push(Shut { ..shut, id: reply.int_at("closure.id") })
+  in_the_way = @pages.filter(page => page.nights.any(night => shut.covers(night.pitch, night.day)))
+  @rehouse("close", reply, in_the_way)
+}
+
+fn Diary.reopen(edit self) {
+  shut = @closures.remove(@rng.below(@closures.size))
+  due_to_move = @pages.filter(page => page.nights.any(night => {
+    night.day > @today
+      and shut.first <= night.day <= shut.last
+      and page.nights.any(eve => eve.day == night.day - 1 and eve.pitch != night.pitch)
+  }))
+
+  @rehouse("reopen", @farmer.post("/closures/{shut.id}/reopen", ""), due_to_move)
+}
+
 // ## Rules
+
+// Checks that these pages were placed again in turn, and that the reply lists those that changed.
+fn Diary.rehouse(edit self, kind: Str, reply: Reply, pages: [Page]) {
+  in_turn = pages.sorted_by(page => page.id)
+  var moved = List<Text>()
+  for at, page in in_turn {
+    @pages.retain(other => other != page)
+    for night in in_turn[at + 1..].flat_map(later => later.nights) {
+      left = [1, 2, 3].filter(pitch => @serves(pitch, night))
+      if @is_closed(night.pitch, night.day) and left is [last] { @spared.push((last, night.day)) }
+    }
+
+    stored = @read_back(page.id, page)
+    @check_pitches(page, stored, may_call_off_move: false)
+    @spared.clear()
+    @pages.push(stored)
+    if stored == page { continue }
+
+    expect rows(reply, "moved.{moved.size}.pitch_changes", ["date", "from", "to"])
+      == pitch_changes(page, stored)
+    moved.push("{page.id} {page.guest}")
+    @seen.add(if moved.size > 1 { "{kind}_moves_several" } else { "{kind}_moves" })
+  }
+
+  expect rows(reply, "moved", ["stay", "guest"]) == moved
+}
 
 // Checks the reply to a request that would turn the pages `before` into `after`, and records it.
 fn Diary.settle(edit self, kind: Str, reply: Reply, before: [Page], after: [Page]) {
@@ -303,7 +383,7 @@ fn Diary.settle(edit self, kind: Str, reply: Reply, before: [Page], after: [Page
   }
 
   check_difference(reply, before, after)
-  var pitch_changes = List<Text>()
+  var changes = List<Text>()
   for at, wanted in after {
     stored = @read_back(reply.int_at("stays.{at}.id"), wanted)
     if kind is "divide" | "cut_short" {
@@ -312,17 +392,23 @@ fn Diary.settle(edit self, kind: Str, reply: Reply, before: [Page], after: [Page
       @check_pitches(wanted, stored, @may_call_off_move(before, wanted))
     }
 
-    for i, night in wanted.nights {
-      to = stored.nights[i].pitch
-      if night.pitch == 0 or night.pitch == to { continue }
-      pitch_changes.push("{march(night.day)} {night.pitch} {to}")
-    }
-
+    changes.append(pitch_changes(wanted, stored))
     @pages.push(stored)
   }
 
-  expect rows(reply, "pitch_changes", ["date", "from", "to"]) == pitch_changes
+  expect rows(reply, "pitch_changes", ["date", "from", "to"]) == changes
   @seen.add(kind)
+}
+
+fn pitch_changes(wanted: Page, stored: Page) -> List<Text> {
+  var changes = List<Text>()
+  for i, night in wanted.nights {
+    to = stored.nights[i].pitch
+    if night.pitch == 0 or night.pitch == to { continue }
+    changes.push("{march(night.day)} {night.pitch} {to}")
+  }
+
+  changes
 }
 
 // Each object in one of a reply's lists, as these fields with spaces between.
@@ -364,7 +450,12 @@ fn Page.count_into(self, edit counts: Map<(Int, Text, Int), Int>, sign: Int) {
 
 fn Diary.is_slept(self, night: Entry) -> Bool { night.pitch != 0 and night.day < @today }
 
+fn Diary.is_closed(self, pitch: Int, day: Int) -> Bool {
+  @closures.any(shut => shut.covers(pitch, day))
+}
+
 fn Diary.serves(self, pitch: Int, night: Entry) -> Bool {
+  if @is_closed(pitch, night.day) or @spared.has((pitch, night.day)) { return false }
   if @is_slept(night) { return pitch == night.pitch }
   is_free =
     @pages.all(page => page.nights.all(held => (held.day, held.pitch) != (night.day, pitch)))
@@ -458,5 +549,9 @@ fn Diary.check_list(edit self, day: Int) {
   expect rows(reply, "arrivals", ["stay", "guest", "pitch", "party"]).sorted() == arrivals.sorted()
   expect rows(reply, "moves", ["stay", "guest", "from", "to", "party"]).sorted() == moves.sorted()
   expect rows(reply, "departures", ["stay", "guest", "pitch"]).sorted() == departures.sorted()
+  closed = @closures
+    .filter(shut => shut.first <= day <= shut.last)
+    .sorted_by(shut => (shut.pitch, shut.id))
+  expect rows(reply, "closed", ["id"]) == closed.map(shut => "{shut.id}")
   if not moves.is_empty() { @seen.add("listed_move") }
 }

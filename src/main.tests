@@ -955,6 +955,27 @@ test "a fortnight of random changes agrees with a plain diary" {
   })
 }
 
+test "random closures among random changes agree with the diary too" {
+  set_time_limit(5m)
+  on_the_tenth(() => {
+    var model = Diary(farmer(), each(1, 2, 3))
+    for today in 10..=16 {
+      model.today = today
+      for _ in 0..25 {
+        model.take_a_call()
+        for _ in 0..2 { model.close_or_reopen() }
+      }
+
+      model.audit()
+      skip(24h)
+    }
+
+    for kind in ["close_moves", "close_moves_several", "join", "redate", "reopen_moves", "stuck"] {
+      expect model.seen.has(kind)
+    }
+  })
+}
+
 // ## Strangers and failures
 
 test "every route needs the farmer's token" {
