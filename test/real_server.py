@@ -131,6 +131,32 @@ def largest():
     assert call("POST", f"{path}/cancel")["stays"][0]["total"] == 10_000
 
 
+def largest_closures():
+    """On the pitches that `largest` left, 98 parties need a dog and a hookup in turn for a year."""
+    year = {"first": day(400), "last": day(765), "reason": "ŵ" * 200}
+    for n in range(98):
+        spells = [
+            {"first": day(d), "last": day(d), "party": {["dogs", "hookups"][(n + d) % 2]: 1}}
+            for d in range(400, 766)
+        ]
+        stay = {"guest": "ŵ" * 200, "arrival": day(400), "departure": day(766)}
+        call("POST", "/stays", {**stay, "party": {"adults": 1}, "some_nights": spells})
+
+    preview = call("POST", "/closures/preview", {**year, "pitch": 1})
+    closed = call("POST", "/closures", {**year, "pitch": 1})
+    assert preview == {"moved": closed["moved"], "stuck": []}
+    changes = [change for stay in closed["moved"] for change in stay["pitch_changes"]]
+    assert [(change["from"], change["to"]) for change in changes] == [(1, 99)] * 366
+
+    stuck = call("POST", "/closures/preview", {**year, "pitch": 3})["stuck"]
+    assert [night["date"] for night in stuck] == [day(d) for d in range(400, 766)]
+    status, reply = send("POST", "/closures", {**year, "pitch": 3})
+    assert (status, reply["code"]) == (409, "no_pitch"), reply
+
+    # Every party is due to move on these dates, so all are placed again.
+    assert call("POST", f"/closures/{closed['closure']['id']}/reopen")["moved"] == []
+
+
 def longest_stay_under_way():
     """It ends before the others begin, and about 340 of its nights have been slept."""
     stay = book(day(-370), day(-4))
@@ -151,6 +177,11 @@ def ends_of_the_calendar():
         assert len(call("GET", f"/days/{arrival}")["arrivals"]) == 1
         assert len(call("GET", f"/days/{departure}")["departures"]) == 1
 
+    closed = call("POST", "/closures", {"pitch": 1, "first": "9999-12-30", "last": "9999-12-31"})
+    assert len(closed["moved"]) == 1
+    assert call("GET", "/days/9999-12-31")["closed"] == [closed["closure"]]
+    assert call("POST", f"/closures/{closed['closure']['id']}/reopen")["moved"] == []
+
 
 servers = [
     subprocess.Popen(
@@ -165,6 +196,7 @@ try:
     race()
     race_closures()
     largest()
+    largest_closures()
     longest_stay_under_way()
     ends_of_the_calendar()
 finally:

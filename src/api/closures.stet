@@ -15,10 +15,14 @@ import /src/storage { SavedClosure }
 import ./replies { PitchChange, refuse }
 
 pub fn add_routes(edit router: http.Router<Text>) {
-  router.with_errors(replies.error_with_sentence, group => group.change("POST /closures", close))
-  router.query("POST /closures/preview", preview)
   router.query("GET /closures", list)
-  router.change("POST /closures/:id/reopen", reopen)
+
+  // On the largest site, placing every stay again takes a few seconds.
+  router.with(http.Options { cpu: 20s }, slow => {
+    slow.with_errors(replies.error_with_sentence, group => group.change("POST /closures", close))
+    slow.query("POST /closures/preview", preview)
+    slow.change("POST /closures/:id/reopen", reopen)
+  })
 }
 
 // Postgres can't store a NUL. It's refused here, so that a preview refuses it too.
