@@ -7,6 +7,7 @@ import ./pitch { Pitch, PitchNumber }
 import ./placement { Draft, Site, place }
 import ./refusal { Refusal }
 import ./stay { Night, Stay }
+import ./terms
 import ./wishes { max_nights }
 
 pub data Closure { pitch: PitchNumber, first: DayNumber, last: DayNumber }
@@ -18,6 +19,11 @@ pub fn Closure.new(
   last: DayNumber,
   today: DayNumber,
 ) -> Closure {
+  claim succeeds == (today <= first <= last and last - first + 1 <= 366)
+  claim if succeeds {
+    result.pitch == pitch and result.first == first and result.last == last
+  }
+
   if first < today { fail Refusal.closure_in_the_past }
   if last < first { fail Refusal.closure_has_no_nights }
   if last - first >= max_nights { fail Refusal.closure_too_long }
@@ -30,22 +36,89 @@ pub data Displaced { stay: Size, night: Night }
 // The stays as they would be, or else the nights that have nowhere to go, by date.
 pub type Plan = rehoused(List<Stay>) | stuck(List<Displaced>)
 
-pub fn close(closure: Closure, stays: [Stay], take site: Site) -> Plan {
-  for date in closure.first..=closure.last { site.closed.add((closure.pitch, date)) }
-  stuck = displaced(stays, site).filter(each => {
-    not site.pitches.any(pitch => can_take(site, pitch, each.night))
+pub fn close(closure: Closure, stays: [Stay], site: Site) -> Plan {
+  spec is_sound = closure.first >= site.today and terms.are_booked(stays, site)
+
+  // It lists every stuck night and no other, and if there's none, every stay is rehoused.
+  claim if is_sound { succeeds }
+  claim if is_sound and succeeds and result is :stuck(listed) {
+    not listed.is_empty() and every each in listed {
+      each.stay < stays.size
+        and stays[each.stay].nights.has(each.night)
+        and terms.is_stuck(each.night, closure, site)
+    }
+  }
+
+  claim if succeeds {
+    every at, stay in stays {
+      every night in stay.nights {
+        if terms.is_stuck(night, closure, site) {
+          result is :stuck(listed)
+            and any each in listed { each.stay == at and each.night == night }
+        }
+      }
+    }
+  }
+
+  claim if succeeds and result is :rehoused(after) { terms.are_rehoused(stays, after, site) }
+
+  // The harm: a party is left on the pitch that's being closed.
+  claim if succeeds and result is :rehoused(after) {
+    every stay in after {
+      every night in stay.nights { not terms.covers(closure, night.pitch, night.date) }
+    }
+  }
+
+  shut = with_closure(site, closure)
+  stuck = displaced(stays, shut).filter(each => {
+    not shut.pitches.any(pitch => can_take(shut, pitch, each.night))
   })
 
   if not stuck.is_empty() { return :stuck(stuck.sorted_by(each => each.night.date)) }
-  :rehoused(place_in_turn(stays, site))
+  :rehoused(place_in_turn(stays, shut))
+}
+
+fn with_closure(site: Site, closure: Closure) -> Site {
+  claim identical(result, Site { ..site, closed: result.closed })
+  claim every number: PitchNumber {
+    every date: DayNumber {
+      result.closed.has((number, date))
+        == (site.closed.has((number, date)) or terms.covers(closure, number, date))
+    }
+  }
+
+  var closed = site.closed
+  for date in closure.first..closure.last + 1 {
+    invariant every spot: Spot {
+      closed.has(spot)
+        == (site.closed.has(spot) or (spot.0 == closure.pitch and closure.first <= spot.1 < date))
+    }
+
+    closed.add((closure.pitch, date))
+  }
+
+  Site { ..site, closed }
 }
 
 fn displaced(stays: [Stay], site: Site) -> List<Displaced> {
+  claim every each in result {
+    each.stay < stays.size
+      and stays[each.stay].nights.has(each.night)
+      and site.closed.has((each.night.pitch, each.night.date))
+  }
+
+  claim every at, stay in stays {
+    every night in stay.nights {
+      if site.closed.has((night.pitch, night.date)) {
+        any each in result { each.stay == at and each.night == night }
+      }
+    }
+  }
+
   var found = List<Displaced>()
   for at, stay in stays {
-    for night in stay.nights {
-      if site.closed.has((night.pitch, night.date)) { found.push(Displaced { stay: at, night }) }
-    }
+    closed = stay.nights.filter(night => site.closed.has((night.pitch, night.date)))
+    found.append(closed.map(night => Displaced { stay: at, night }))
   }
 
   found
@@ -55,13 +128,56 @@ fn can_take(site: Site, pitch: Pitch, night: Night) -> Bool {
   site.is_vacant(pitch.number, night.date) and pitch.room.fits(night.party)
 }
 
+// A night can be placed again if it can stay where it is, or has yet to be slept and can go
+// somewhere else.
+spec fn has_a_place(site: Site, night: Night) -> Bool {
+  terms.is_booked(site, night)
+    or (site.closed.has((night.pitch, night.date))
+      and night.date >= site.today
+      and terms.has_somewhere_to_go(site, night))
+}
+
+// No two of them have to leave a closed pitch on the same night, and so compete for another.
+spec fn are_displaced_singly(stays: [Stay], site: Site) -> Bool {
+  every j in 0..stays.size {
+    every i in 0..j {
+      every a in stays[i].nights {
+        every b in stays[j].nights {
+          a.date != b.date
+            or not site.closed.has((a.pitch, a.date))
+            or not site.closed.has((b.pitch, b.date))
+        }
+      }
+    }
+  }
+}
+
 // Places each stay again, around the earlier ones as they now are and the later ones as they were.
-pub fn place_in_turn(stays: [Stay], take site: Site) -> List<Stay> {
+pub fn place_in_turn(stays: [Stay], site: Site) -> List<Stay> {
+  spec can_all_be_placed = terms.are_apart(stays)
+    and are_displaced_singly(stays, site)
+    and every stay in stays {
+      every night in stay.nights { has_a_place(site, night) }
+    }
+
+  claim if can_all_be_placed { succeeds }
+  claim if terms.are_booked(stays, site) { succeeds }
+  claim if succeeds { terms.are_rehoused(stays, result, site) }
+
   waiting = displaced(stays, site)
-  var placed = List<Stay>()
+  var placed = List<Stay>(), now = site
   for at, stay in stays {
+    invariant identical(now, Site { ..site, taken: now.taken })
+    invariant placed.size == at
+      and every i in 0..at { terms.is_rehoused(stays[i], placed[i], site) }
+    invariant if can_all_be_placed {
+      every j in at..stays.size {
+        every night in stays[j].nights { has_a_place(now, night) }
+      }
+    }
+
     later = waiting.filter(each => each.stay > at).map(each => each.night)
-    placed.push(take_turn(edit site, stay, later))
+    placed.push(take_turn(edit now, stay, later))
   }
 
   placed
@@ -70,17 +186,111 @@ pub fn place_in_turn(stays: [Stay], take site: Site) -> List<Stay> {
 // Places a stay again, but not on the last pitch that's left for one of the `waiting` nights. The
 // stay lets go of its own pitches first, since one that it moves off is left for the others.
 fn take_turn(edit site: Site, stay: Stay, waiting: [Night]) -> Stay {
-  for night in stay.nights { site.taken.swap_remove((night.pitch, night.date)) }
-  reserved = waiting.filter_map(night => (try last_pitch_for(site, night), night.date))
+  claim identical(site, Site { ..old site, taken: site.taken })
+  claim if succeeds { terms.is_rehoused(stay, result, old site) }
+  claim if (every night in stay.nights { has_a_place(old site, night) })
+      and (every other in waiting {
+        terms.has_somewhere_to_go(old site, other) and every night in stay.nights {
+          night.date != other.date or not (old site).closed.has((night.pitch, night.date))
+        }
+      }) {
+    succeeds
+  }
+
+  // Other stays keep their pitches, and a night that's waiting still has somewhere to go.
+  claim if succeeds {
+    every spot in (old site).taken {
+      site.taken.has(spot) or any night in stay.nights { spot == (night.pitch, night.date) }
+    }
+  }
+
+  claim if succeeds {
+    every night in waiting {
+      if terms.has_somewhere_to_go(old site, night) { terms.has_somewhere_to_go(site, night) }
+    }
+  }
+
+  release(edit site.taken, spots(stay))
+  spec released = site
+  prove every night in waiting + stay.nights {
+    every pitch in site.pitches {
+      if terms.could_go_to(old site, pitch, night) { terms.could_go_to(released, pitch, night) }
+    }
+  }
+
+  reserved = last_pitches(site, waiting)
   site.taken.extend(reserved)
   placed = place_again(stay, site)
-  for spot in reserved { site.taken.swap_remove(spot) }
-  for night in placed.nights { site.taken.add((night.pitch, night.date)) }
+  release(edit site.taken, reserved)
+  site.taken.extend(spots(placed))
+  prove every night in waiting {
+    if terms.has_somewhere_to_go(released, night) { terms.has_somewhere_to_go(site, night) }
+  } by {
+    one_is_left(released, site, placed, night)
+  }
+
   placed
+}
+
+// A stay takes only one pitch a night, so unless that was the last, there's still another.
+proof fn one_is_left(before: Site, after: Site, stay: Stay, waiting: Night) {
+  require identical(after, Site { ..before, taken: after.taken })
+  require every spot in after.taken {
+    before.taken.has(spot) or any night in stay.nights { spot == (night.pitch, night.date) }
+  }
+
+  require every night in stay.nights {
+    night.date != waiting.date or not is_last_pitch(before, night.pitch, waiting)
+  }
+
+  claim if terms.has_somewhere_to_go(before, waiting) { terms.has_somewhere_to_go(after, waiting) }
+
+  spec own = stay.night_on(waiting.date)?.pitch
+  prove every pitch in before.pitches {
+    if terms.could_go_to(before, pitch, waiting) and own != pitch.number {
+      terms.could_go_to(after, pitch, waiting)
+    }
+  }
+}
+
+type Spot = (PitchNumber, DayNumber)
+
+fn spots(stay: Stay) -> List<Spot> {
+  claim every spot: Spot {
+    result.has(spot) == any night in stay.nights { spot == (night.pitch, night.date) }
+  }
+
+  stay.nights.map(night => (night.pitch, night.date))
+}
+
+// `remove_all` would visit every night that's taken, for each of thousands of stays.
+fn release(edit taken: Set<Spot>, gone: [Spot]) {
+  claim every spot: Spot {
+    taken.has(spot) == ((old taken).has(spot) and not gone.has(spot))
+  }
+
+  for spot in gone { taken.swap_remove(spot) }
+}
+
+spec fn is_last_pitch(site: Site, number: PitchNumber, night: Night) -> Bool {
+  terms.has_somewhere_to_go(site, night) and every pitch in site.pitches {
+    if terms.could_go_to(site, pitch, night) { pitch.number == number }
+  }
+}
+
+fn last_pitches(site: Site, nights: [Night]) -> List<Spot> {
+  claim every spot: Spot {
+    result.has(spot)
+      == any night in nights { night.date == spot.1 and is_last_pitch(site, spot.0, night) }
+  }
+
+  nights.filter_map(night => (try last_pitch_for(site, night), night.date))
 }
 
 // The pitch that can take this night, if only one can.
 fn last_pitch_for(site: Site, night: Night) -> PitchNumber? {
+  claim every number: PitchNumber { (result == number) == is_last_pitch(site, number, night) }
+
   found = try site.pitches.first_where(pitch => can_take(site, pitch, night))?.number
   if site.pitches.any(pitch => pitch.number != found and can_take(site, pitch, night)) {
     return none
@@ -91,5 +301,13 @@ fn last_pitch_for(site: Site, night: Night) -> PitchNumber? {
 
 // Does what an amendment that changes nothing would.
 fn place_again(stay: Stay, site: Site) -> Stay {
+  claim succeeds == every night in stay.nights {
+    any pitch in site.pitches { site.serves(pitch.number, Draft.of(night)) }
+  }
+
+  claim if succeeds {
+    terms.is_rehoused(stay, result, site) and terms.is_well_placed(result, site)
+  }
+
   Stay { ..stay, nights: place(site, stay.nights.map(Draft.of), stay.nights.first()?.pitch) }
 }

@@ -2,9 +2,10 @@
 // none of its functions, so that one slip can't change both a rule and its claim. Keep them apart.
 import time { DayNumber }
 import ./bill { Item, Line }
+import ./closing { Closure }
 import ./money { Price }
 import ./party { Counts, Party }
-import ./pitch { PitchNumber, Room }
+import ./pitch { Pitch, PitchNumber, Room }
 import ./placement { Site }
 import ./reshape { Amendment }
 import ./stay { Night, Stay }
@@ -212,6 +213,74 @@ pub spec fn keeps_its_pitch(before: Stay, after: Stay, site: Site) -> Bool {
     }
 
   not could_stay or every night in after.nights { night.pitch == own }
+}
+
+// ## Closures
+
+pub spec fn covers(closure: Closure, number: PitchNumber, date: Int) -> Bool {
+  number == closure.pitch and closure.first <= date <= closure.last
+}
+
+pub spec fn is_stuck(night: Night, closure: Closure, site: Site) -> Bool {
+  covers(closure, night.pitch, night.date) and every pitch in site.pitches {
+    pitch.number == closure.pitch or not could_go_to(site, pitch, night)
+  }
+}
+
+// The pitch is open, free and big enough for this night's party.
+pub spec fn could_go_to(site: Site, pitch: Pitch, night: Night) -> Bool {
+  not site.closed.has((pitch.number, night.date))
+    and not site.taken.has((pitch.number, night.date))
+    and not is_too_small(pitch.room, night.party)
+}
+
+pub spec fn has_somewhere_to_go(site: Site, night: Night) -> Bool {
+  any pitch in site.pitches { could_go_to(site, pitch, night) }
+}
+
+// The night is taken, on an open pitch that exists, and that has room unless it has been slept.
+pub spec fn is_booked(site: Site, night: Night) -> Bool {
+  site.taken.has((night.pitch, night.date))
+    and not site.closed.has((night.pitch, night.date))
+    and (any pitch in site.pitches { pitch.number == night.pitch })
+    and (night.date < site.today or has_room(site, night.pitch, night.party))
+}
+
+pub spec fn are_booked(stays: [Stay], site: Site) -> Bool {
+  are_apart(stays) and every stay in stays {
+    every night in stay.nights { is_booked(site, night) }
+  }
+}
+
+// No two of them have the same pitch on the same night.
+pub spec fn are_apart(stays: [Stay]) -> Bool {
+  every j in 0..stays.size {
+    every i in 0..j {
+      every a in stays[i].nights {
+        every b in stays[j].nights { a.date != b.date or a.pitch != b.pitch }
+      }
+    }
+  }
+}
+
+// Nothing differs but pitches for tonight and later, and those are open and have room.
+pub spec fn is_rehoused(before: Stay, after: Stay, site: Site) -> Bool {
+  after.guest == before.guest
+    and after.booking_fee == before.booking_fee
+    and after.nights.size == before.nights.size
+    and every i, night in after.nights {
+      night == Night { ..before.nights[i], pitch: night.pitch }
+        and not site.closed.has((night.pitch, night.date))
+        and if night.date < site.today {
+          night.pitch == before.nights[i].pitch
+        } else {
+          has_room(site, night.pitch, night.party)
+        }
+    }
+}
+
+pub spec fn are_rehoused(before: [Stay], after: [Stay], site: Site) -> Bool {
+  after.size == before.size and every i in 0..before.size { is_rehoused(before[i], after[i], site) }
 }
 
 // ## Bills
