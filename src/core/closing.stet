@@ -62,6 +62,10 @@ pub fn close(closure: Closure, stays: [Stay], site: Site) -> Plan {
 
   claim if succeeds and result is :rehoused(after) { terms.are_rehoused(stays, after, site) }
 
+  claim if is_sound and succeeds and result is :rehoused(after) {
+    terms.share_no_pitch(stays, after, site)
+  }
+
   // The harm: a party is left on the pitch that's being closed.
   claim if succeeds and result is :rehoused(after) {
     every stay in after {
@@ -137,6 +141,16 @@ spec fn has_a_place(site: Site, night: Night) -> Bool {
       and terms.has_somewhere_to_go(site, night))
 }
 
+spec fn is_held(site: Site, stay: Stay) -> Bool {
+  every night in stay.nights { site.taken.has((night.pitch, night.date)) }
+}
+
+spec fn share_a_pitch(first: Stay, second: Stay) -> Bool {
+  any a in first.nights {
+    any b in second.nights { a.date == b.date and a.pitch == b.pitch }
+  }
+}
+
 // No two of them have to leave a closed pitch on the same night, and so compete for another.
 spec fn are_displaced_singly(stays: [Stay], site: Site) -> Bool {
   every j in 0..stays.size {
@@ -154,6 +168,7 @@ spec fn are_displaced_singly(stays: [Stay], site: Site) -> Bool {
 
 // Places each stay again, around the earlier ones as they now are and the later ones as they were.
 pub fn place_in_turn(stays: [Stay], site: Site) -> List<Stay> {
+  spec are_held = terms.are_apart(stays) and every stay in stays { is_held(site, stay) }
   spec can_all_be_placed = terms.are_apart(stays)
     and are_displaced_singly(stays, site)
     and every stay in stays {
@@ -163,6 +178,7 @@ pub fn place_in_turn(stays: [Stay], site: Site) -> List<Stay> {
   claim if can_all_be_placed { succeeds }
   claim if terms.are_booked(stays, site) { succeeds }
   claim if succeeds { terms.are_rehoused(stays, result, site) }
+  claim if succeeds and are_held { terms.share_no_pitch(stays, result, site) }
 
   waiting = displaced(stays, site)
   var placed = List<Stay>(), now = site
@@ -173,6 +189,27 @@ pub fn place_in_turn(stays: [Stay], site: Site) -> List<Stay> {
     invariant if can_all_be_placed {
       every j in at..stays.size {
         every night in stays[j].nights { has_a_place(now, night) }
+      }
+    }
+
+    invariant if are_held {
+      every j in at..stays.size { is_held(now, stays[j]) }
+    }
+
+    invariant if are_held {
+      every i in 0..at { is_held(now, placed[i]) }
+    }
+
+    invariant if are_held {
+      every i in 0..at {
+        every j in at..stays.size { not share_a_pitch(placed[i], stays[j]) }
+      }
+    }
+
+    invariant if are_held { terms.share_no_pitch(stays, placed, site) }
+    invariant every spot in site.taken {
+      now.taken.has(spot) or any own in stays {
+        any night in own.nights { spot == (night.pitch, night.date) }
       }
     }
 
@@ -195,6 +232,11 @@ fn take_turn(edit site: Site, stay: Stay, waiting: [Night]) -> Stay {
         }
       }) {
     succeeds
+  }
+
+  claim if succeeds { is_held(site, result) }
+  claim if succeeds {
+    every night in result.nights { not terms.is_someone_elses(night, [stay], old site) }
   }
 
   // Other stays keep their pitches, and a night that's waiting still has somewhere to go.

@@ -1,5 +1,7 @@
 import ./party { Party }
-import ./samples { farm, stay_on }
+import ./reshape { Amendment, amend }
+import ./samples { farm, stay_on, summer }
+import ./wishes { Dates }
 
 fn with_dog(stay: Stay) -> Stay {
   nights = stay.nights.map(night => Night { ..night, party: Party { ..night.party, dogs: 1 } })
@@ -62,4 +64,19 @@ test "a stay is placed around the earlier ones as they now are, and the later on
   closure = Closure { pitch: 1, first: 10, last: 12 }
   expect rehoused(closure, [first, second], [(3, 10)]) == [[2, 2], [3, 3]]
   expect rehoused(closure, [second, first], [(3, 10)]) == [[2, 2], [2, 3]]
+}
+
+test "a stay on its own is placed just as an amendment that changes nothing would place it" {
+  (pitch, notice) = (each(1, 2, 3), each(0, 1, 2))
+  unchanged = Amendment { dates: Dates(10, 14) }
+  for plan in 0..81 {
+    stay = stay_on(10, List.filled_by(4, i => 1 + plan / 3.pow(i) % 3))
+    for today in 9..=13 {
+      closure = Closure(pitch, today + notice, today + 2, today)
+      :rehoused([after]) =
+        close(closure, [stay], farm_with([stay], [], today)) else panic("there's room")
+      site = with_closure(farm(today: today), closure)
+      expect after == amend(stay, unchanged, summer.rates, site)
+    }
+  }
 }

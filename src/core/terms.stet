@@ -263,6 +263,20 @@ pub spec fn are_apart(stays: [Stay]) -> Bool {
   }
 }
 
+// On this night, the pitch is taken by a stay that isn't one of these.
+pub spec fn is_someone_elses(night: Night, stays: [Stay], site: Site) -> Bool {
+  site.taken.has((night.pitch, night.date)) and every stay in stays {
+    every own in stay.nights { own.date != night.date or own.pitch != night.pitch }
+  }
+}
+
+// None of the stays, as they are `after`, shares a pitch with another or with anyone else.
+pub spec fn share_no_pitch(before: [Stay], after: [Stay], site: Site) -> Bool {
+  are_apart(after) and every stay in after {
+    every night in stay.nights { not is_someone_elses(night, before, site) }
+  }
+}
+
 // Nothing differs but pitches for tonight and later, and those are open and have room.
 pub spec fn is_rehoused(before: Stay, after: Stay, site: Site) -> Bool {
   after.guest == before.guest
