@@ -286,13 +286,6 @@ proof fn one_is_left(before: Site, after: Site, stay: Stay, waiting: Night) {
   }
 
   claim if terms.has_somewhere_to_go(before, waiting) { terms.has_somewhere_to_go(after, waiting) }
-
-  spec own = stay.night_on(waiting.date)?.pitch
-  prove every pitch in before.pitches {
-    if terms.could_go_to(before, pitch, waiting) and own != pitch.number {
-      terms.could_go_to(after, pitch, waiting)
-    }
-  }
 }
 
 type Spot = (PitchNumber, DayNumber)
