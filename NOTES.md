@@ -1,7 +1,7 @@
 # Notes
 
 ## Open questions
-- Should reopening also look at a move on the day after the closure's `last`? A party that has yet to come can be put on another pitch for the closed nights, and move when they end. The ticket names only `first` to `last`, so that move stays. An amendment that changes nothing looks at it again.
+- Should reopening also look at a move on the day after the closure's `last`? A party that has yet to come can be put on another pitch for the closed nights, and move when they end. The ticket names only `first` to `last`, so that move stays.
 
 ## Rules that must always hold
 1. A night that I keep stays at the rates that I agreed. Only new nights take current prices.
@@ -43,3 +43,4 @@
 - None of those may take the last pitch left for a later one's closed night. The pitch that it would give up that night counts as left, so it may take the only free one if the later party fits on the one that it leaves.
 - Reopening removes the closure altogether, even from past days' lists. It places again, in the same way, each stay that's due to move after today on a date from its `first` to its `last`, whichever pitches the move is between, and no other.
 - A closure has 1 to 366 nights, from tonight on, and a reason of at most 200 characters. One that has no reason is shown without that field. Any whole number that isn't a pitch's gets 404, which comes before a refusal of the dates.
+- A retry of closing or reopening gets its first reply, even if the closure has since been removed.
