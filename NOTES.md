@@ -1,7 +1,7 @@
 # Notes
 
 ## Open questions
-- Should reopening also look at a move on the day after the closure's `last`? A party that has yet to come can be put on another pitch for the closed nights, and move when they end. The ticket names only `first` to `last`, so that move stays.
+- Should the nights that a stay keeps be priced again when a change makes it long, or no longer long? The long-stay ticket gives a long stay that rate "whether I'm booking it or changing it", but SPEC.md and rule 1 keep a night's agreed rate, and the ticket doesn't lift that. So only new nights are priced. With a pitch at £10, or £9 from seven nights, four nights extended to seven cost 4 × £10 and 3 × £9, and two short stays that are joined get nothing off. Seven nights cut to two keep £9.
 
 ## Rules that must always hold
 1. A night that I keep stays at the rates that I agreed. Only new nights take current prices.
@@ -15,6 +15,8 @@
 9. No party has a pitch on a night when it's closed, even if a booking and a closure are sent at the same moment.
 10. Closing and reopening change nothing in my stay but its pitches for tonight and later, so my bill doesn't change.
 11. A closure is refused for lack of room only if one of its nights is stuck. That's a night that has a party, when no other pitch is open, free and big enough for that night's party, as the bookings stand.
+12. A new booking of at least the long-stay number of nights has the long-stay rate for its pitch on every night, and a shorter one has it on none.
+13. If the farmer never sets a long-stay rate, every bill is as it was before there could be one.
 
 ## Other rules
 - A stay's own pitch is the one that it begins on, and after that the one that it was on the night before. If its arrival changes, its own is that of the old night nearest to the new arrival. So a stay on two pitches that's put off altogether keeps the second.
@@ -36,11 +38,13 @@
 - A search matches any part of a name, and ignores case, spaces at the ends and accents, both in the name and in what's typed. A stroke counts as an accent, so `lukasz` finds Łukasz, but æ and ß aren't ae and ss. Names are shown as they were entered.
 - A stay that has given up all of its nights is a cancelled stay. It's kept, with its fee and no dates. It can't be amended, divided or joined.
 - There's one price list, with no seasons. Nothing can be booked until it's set.
+- The list may have one long-stay rate, which begins at 2 to 366 nights. It takes the place of the usual pitch rate even if it's higher, and changes no other price. A `long_stay` of null gets 400.
+- A night that an amendment adds gets the long-stay rate if the stay is long enough after that amendment. All of that stay's nights count, slept or not and on whichever pitches, and none of the guest's other stays, even one that was divided off it.
 - A pitch can't be made too small for a party that's booked on it tonight or later. To close one for every date, give it room for no people.
 - A stay has 1 to 366 nights and at least one adult. A count is at most 99, a price at most £10,000 and a name at most 200 characters. Pitches are numbered from 1 to 100.
 - A night is closed while any closure of its pitch covers it, and they may overlap. A closed pitch can't serve that night, even if the night is added in the past.
 - Closing places again each stay that has the pitch on a closed night, and no other, even if its booking named that pitch. They go one at a time, lowest id first, each as an amendment that changes nothing would place it.
 - None of those may take the last pitch left for a later one's closed night. The pitch that it would give up that night counts as left, so it may take the only free one if the later party fits on the one that it leaves.
-- Reopening removes the closure altogether, even from past days' lists. It places again, in the same way, each stay that's due to move after today on a date from its `first` to its `last`, whichever pitches the move is between, and no other.
+- Reopening removes the closure altogether, even from past days' lists. It places again, in the same way, each stay that's due to move after today on a date from its `first` to the day after its `last`, whichever pitches the move is between, and no other.
 - A closure has 1 to 366 nights, from tonight on, and a reason of at most 200 characters. One that has no reason is shown without that field. Any whole number that isn't a pitch's gets 404, which comes before a refusal of the dates.
 - A retry of closing or reopening gets its first reply, even if the closure has since been removed.
