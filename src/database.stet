@@ -63,5 +63,15 @@ pub Migrations is db.Schema {
         create index closure_by_last on closure (last)
         """,
     ),
+    db.step(
+      "add_long_stay_rate",
+      """
+        alter table price_list
+          add column long_stay_nights bigint,
+          add column long_stay_pitch numeric(7, 2),
+          add constraint long_stay_is_whole
+            check ((long_stay_nights is null) = (long_stay_pitch is null))
+        """,
+    ),
   ]
 }

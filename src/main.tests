@@ -3,6 +3,7 @@
 import error
 import json
 import keys { FakeKeys }
+import sql
 import tasks
 import text_search
 import unicode
@@ -931,6 +932,72 @@ test "when both pitches that take a party's dog are closed at once, only one of 
     stay = book_with_dog("Jones", 12, 13, pitch: 2)
     statuses = simulate(only: [], () => tasks.map_index(2, i => close(2 + i, 12, 12).status()))
     expect (statuses, nightly(stay, "pitch")) is ([201, 409], [3]) | ([409, 201], [2])
+  })
+}
+
+// ## Long stays
+
+const weekly_rate: Str = `{"nights":7,"pitch":9}`
+
+fn with_long_stay(list: Str, long_stay: Str) -> Text {
+  list.replace(`"rates"`, `"long_stay":` + long_stay + `,"rates"`)
+}
+
+// It's the 10th, and a pitch costs 9 and not 10 in a stay of a week or more.
+fn with_weekly_rate(scene: fn()) {
+  on_the_tenth(() => {
+    set_prices(with_long_stay(spring_prices, weekly_rate))
+    scene()
+  })
+}
+
+test "a long-stay rate is shown and outlasts a restart, until a list is sent without it" {
+  with_server(() => {
+    for rate in [`{"nights":2,"pitch":0.00}`, `{"nights":366,"pitch":10000.00}`] {
+      reply = farmer().put("/prices", with_long_stay(spring_prices, rate))
+      skip(1m)
+      expect reply.json_at("long_stay") == rate and farmer().get("/prices").body == reply.body
+    }
+
+    reply = farmer().put("/prices", spring_prices)
+    expect reply.status() == 200 and not reply.contains("long_stay")
+    expect farmer().get("/prices").body == reply.body
+  })
+}
+
+test "a list with a bad long-stay rate changes nothing" {
+  with_weekly_rate(() => {
+    before = farmer().get("/prices")
+    expect before.json_at("long_stay") == `{"nights":7,"pitch":9.00}`
+    for bad in [
+      `{"nights":1,"pitch":9}`,
+      `{"nights":367,"pitch":9}`,
+      `{"nights":7.5,"pitch":9}`,
+      `{"nights":7,"pitch":-1}`,
+      `{"nights":7,"pitch":9.001}`,
+      `{"nights":7,"pitch":10000.01}`,
+      `{"nights":7,"pitch":9,"adult":3}`,
+      `{"nights":7}`,
+      `{"pitch":9}`,
+      `{}`,
+      "9",
+      "null",
+    ] {
+      status = farmer().put("/prices", with_long_stay(summer_prices, bad)).status()
+      expect (bad, status) == (bad, 400)
+    }
+
+    expect farmer().get("/prices").body == before.body
+  })
+}
+
+test "a database from before long-stay rates keeps its prices" {
+  old_list: Sql = "insert into price_list values (true, 5, 10, 4, 2, 1, 1.50, 3)"
+  test_db.run(main, database.Migrations.steps[..6], inserts: [old_list], () => {
+    expect farmer().get("/prices").body
+      == `{"booking_fee":5.00,"rates":`
+        + `{"pitch":10.00,"adult":4.00,"child":2.00,"vehicle":1.00,"dog":1.50,"hookup":3.00}}`
+    set_prices(with_long_stay(spring_prices, weekly_rate))
   })
 }
 

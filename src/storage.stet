@@ -9,7 +9,7 @@ import server/row
 import ./access { ClosureId, Farmer, StayId }
 import ./calendar
 import ./core/closing { Closure }
-import ./core/money { Price, Prices, Rates }
+import ./core/money { LongStay, LongStayNights, Price, Prices, Rates }
 import ./core/party { Party }
 import ./core/pitch { Pitch, PitchNumber }
 import ./core/placement { Site }
@@ -32,14 +32,35 @@ pub fn save_pitch(farmer: Farmer, edit tx: Tx, pitch: Pitch) {
     """)
 }
 
+data PricesRow is Row {
+  booking_fee: Price,
+  rates: Rates,
+  long_stay_nights: LongStayNights?,
+  long_stay_pitch: Price?,
+}
+
+fn PricesRow.of(list: Prices) -> PricesRow {
+  PricesRow {
+    booking_fee: list.booking_fee,
+    rates: list.rates,
+    long_stay_nights: list.long_stay?.nights,
+    long_stay_pitch: list.long_stay?.pitch,
+  }
+}
+
+fn PricesRow.long_stay(self) -> LongStay? {
+  LongStay { nights: try @long_stay_nights, pitch: try @long_stay_pitch }
+}
+
 // Returns none until the farmer has set them.
 pub fn prices(farmer: Farmer, edit tx: Tx) -> Prices? {
-  tx.one<Prices>("select * from {access.price_list(farmer)}")
+  found = try tx.one<PricesRow>("select * from {access.price_list(farmer)}")
+  Prices { booking_fee: found.booking_fee, rates: found.rates, long_stay: found.long_stay() }
 }
 
 pub fn save_prices(farmer: Farmer, edit tx: Tx, new: Prices) {
   tx.execute("delete from {access.price_list(farmer)}")
-  tx.insert(access.price_list(farmer), new)
+  tx.insert(access.price_list(farmer), PricesRow.of(new))
 }
 
 // ## Stays

@@ -1,6 +1,7 @@
 // Amounts of money, and the price list.
 import json { Json }
 import sql { Row }
+import ./wishes { max_nights }
 
 pub type Pounds = Decimal(2)
 pub type Price = Pounds where 0 <= it <= 10_000
@@ -17,4 +18,10 @@ pub data Rates is Row {
 
 pub Rates is Json { is_saved = true }
 
-pub data Prices is Json, Row { booking_fee: Price, rates: Rates }
+pub type LongStayNights = Int where 2 <= it <= max_nights
+
+// What a pitch costs for one night, in a stay of at least this many.
+pub data LongStay { nights: LongStayNights, pitch: Price }
+
+pub data Prices { booking_fee: Price, rates: Rates, long_stay: LongStay? = none }
+pub Prices is Json { null_is_none = false }
