@@ -1001,6 +1001,111 @@ test "a database from before long-stay rates keeps its prices" {
   })
 }
 
+fn pitch_rates(stay: Str) -> List<Text> {
+  reply = farmer().get(stay)
+  List.filled_by(reply.int_at("nights.size"), i => reply.json_at("nights.{i}.rates.pitch"))
+}
+
+fn times(count: Size, pounds: Int) -> List<Text> { List.filled(count, "{pounds}.00") }
+
+// The amount on each of a difference's pitch lines.
+fn pitch_lines(reply: Reply) -> List<Text> {
+  List
+    .filled_by(reply.int_at("difference.lines.size"), i => "difference.lines.{i}")
+    .filter(line => reply.text_at("{line}.item") == "pitch")
+    .map(line => reply.json_at("{line}.amount"))
+}
+
+fn total(stay: Str) -> Text { farmer().get(stay).json_at("total") }
+
+test "a booking of a week has the long-stay rate on every night, and one of six nights on none" {
+  with_weekly_rate(() => {
+    jones = farmer().post("/stays", booking("Jones", 12, 19))
+    expect jones.json_at("difference.total") == "124.00" and pitch_lines(jones) == times(7, 9)
+    expect pitch_rates("/stays/1") == times(7, 9)
+
+    huw = farmer().post("/stays", booking("Huw", 12, 18))
+    expect huw.json_at("difference.total") == "113.00" and pitch_lines(huw) == times(6, 10)
+
+    set_prices(spring_prices)
+    expect total(book("Mair", 12, 19)) == "131.00" and total("/stays/1") == "124.00"
+  })
+}
+
+test "a long stay's dog costs the same, and its new nights have the long-stay rate" {
+  with_weekly_rate(() => {
+    dog = `"some_nights":[{"first":"2027-03-13","last":"2027-03-13","party":{"dogs":1}}],"guest"`
+    booked = farmer().post("/stays", booking("Jones", 12, 19).replace(`"guest"`, dog))
+    expect booked.json_at("difference.total") == "125.50"
+
+    reply = leave_on("/stays/1", 21)
+    expect reply.json_at("difference.total") == "34.00" and pitch_lines(reply) == times(2, 9)
+    expect total("/stays/1") == "159.50"
+  })
+}
+
+test "a long stay is shortened and shifted at the long-stay rate" {
+  with_weekly_rate(() => {
+    stay = book("Jones", 12, 22)
+    expect total(stay) == "175.00" and leave_on(stay, 20).json_at("difference.total") == "-34.00"
+
+    reply = farmer().patch(stay, `{"arrival":"2027-03-13","departure":"2027-03-21"}`)
+    expect reply.json_at("difference.total") == "0.00"
+      and reply.int_at("difference.lines.size") == 4
+    expect reply.json_at("difference.lines.0")
+      == `{"date":"2027-03-12","item":"pitch","quantity":-1,"rate":9.00,"amount":-9.00}`
+    expect reply.json_at("difference.lines.2")
+      == `{"date":"2027-03-20","item":"pitch","quantity":1,"rate":9.00,"amount":9.00}`
+  })
+}
+
+test "a guest's separate stays don't add up to a long one" {
+  with_weekly_rate(() => {
+    stay = book("Jones", 12, 14)
+    expect total(stay) == "41.00"
+    reply = leave_on(stay, 16)
+    expect reply.json_at("difference.total") == "36.00" and pitch_lines(reply) == times(2, 10)
+    expect total(book("Jones", 20, 24)) == "77.00"
+  })
+}
+
+test "a week on two pitches is a long stay" {
+  with_weekly_rate(() => {
+    _ = (close(1, 15, 18), close(2, 12, 14), close(3, 12, 14))
+    stay = book("Jones", 12, 19)
+    expect nightly(stay, "pitch") == [1, 1, 1, 2, 2, 2, 2] and total(stay) == "124.00"
+  })
+}
+
+test "a stay that becomes long, counting its slept nights, has the long-stay rate on new ones alone" {
+  with_weekly_rate(() => {
+    stay = book("Jones", 8, 12)
+    reply = leave_on(stay, 15)
+    expect reply.json_at("difference.total") == "51.00" and pitch_lines(reply) == times(3, 9)
+    expect pitch_rates(stay) == times(4, 10) + times(3, 9)
+  })
+}
+
+test "a stay that's no longer long keeps its agreed rates, but its new nights have the usual one" {
+  with_weekly_rate(() => {
+    stay = book("Jones", 12, 19)
+    reply = farmer().patch(stay, `{"arrival":"2027-03-14","departure":"2027-03-20"}`)
+    expect pitch_lines(reply) == times(2, -9) + times(1, 10)
+    expect pitch_rates(stay) == times(5, 9) + times(1, 10)
+  })
+}
+
+test "dividing a long stay, cancelling it or joining two short ones changes no night's rate" {
+  with_weekly_rate(() => {
+    (long, begun, short) = (book("Jones", 12, 19), book("Mair", 8, 15), book("Huw", 12, 16))
+    expect divide(long, 15, 15).json_at("difference.lines") == "[]"
+    expect pitch_lines(farmer().post("{begun}/cancel", "")) == times(5, -9)
+    expect join(short, book("Huw", 16, 20)).json_at("difference.lines") == "[]"
+    expect [long, begun, short].map(stay => pitch_rates(stay))
+      == [times(3, 9), times(2, 9), times(8, 10)]
+  })
+}
+
 // ## A model
 
 test "a fortnight of random changes agrees with a plain diary" {

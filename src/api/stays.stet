@@ -95,9 +95,9 @@ fn amend(farmer: Farmer, edit tx: Tx, id: StayId, asked: StayChanges) -> Outcome
   dates = asked.dates_for(before) catch e { fail refuse(e) }
   spells = asked.some_nights.map(SomeNights.spell)
   amendment = reshape.Amendment { dates, party: asked.party, spells }
-  rates = current_prices(farmer, edit tx).rates
+  prices = current_prices(farmer, edit tx)
   site = storage.site(farmer, edit tx, dates, without: [id])
-  var after = reshape.amend(before, amendment, rates, site) catch e { fail refuse(e) }
+  var after = reshape.amend(before, amendment, prices, site) catch e { fail refuse(e) }
   if asked.guest is some(name) { after.guest = name }
   storage.save_stay(farmer, edit tx, id, after)
   Outcome.of([before], [(id, after)])

@@ -76,7 +76,7 @@ test "a stay on its own is placed just as an amendment that changes nothing woul
       :rehoused([after]) =
         close(closure, [stay], farm_with([stay], [], today)) else panic("there's room")
       site = with_closure(farm(today: today), closure)
-      expect after == amend(stay, unchanged, summer.rates, site)
+      expect after == amend(stay, unchanged, summer, site)
     }
   }
 }

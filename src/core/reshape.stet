@@ -47,6 +47,11 @@ pub fn book(booking: Booking, prices: Prices, site: Site) -> Stay {
 
   claim if succeeds { result.booking_fee == prices.booking_fee }
   claim if succeeds {
+    every night in result.nights { terms.are_rates_for(night.rates, prices, result.nights.size) }
+  }
+
+  // The harm: a bill changes though no long-stay rate was set.
+  claim if succeeds and prices.long_stay is none {
     every night in result.nights { night.rates == prices.rates }
   }
 
@@ -60,8 +65,9 @@ pub fn book(booking: Booking, prices: Prices, site: Site) -> Stay {
 
   Booking { guest, dates, party, spells, pitch } = booking
   check_spells(spells, dates)
+  rates = prices.rates_for(dates.night_count())
   drafts = List.filled_by(dates.night_count(), i => {
-    with_spells(Draft(dates.arrival + i, party, prices.rates), spells)
+    with_spells(Draft(dates.arrival + i, party, rates), spells)
   })
 
   prove every date in dates.arrival..dates.departure { drafts[date - dates.arrival].date == date }
@@ -83,7 +89,7 @@ fn with_spells(draft: Draft, spells: [Spell]) -> Draft {
 pub data Amendment { dates: Dates, party: Counts = Counts {}, spells: List<Spell> = [] }
 
 // Extends, shortens or shifts a stay, and changes its party.
-pub fn amend(stay: Stay, asked: Amendment, current: Rates, site: Site) -> Stay {
+pub fn amend(stay: Stay, asked: Amendment, prices: Prices, site: Site) -> Stay {
   // It's accepted whenever each night has a pitch, unless the stay was cancelled, or there are new
   // counts and no night for them.
   claim succeeds
@@ -118,10 +124,21 @@ pub fn amend(stay: Stay, asked: Amendment, current: Rates, site: Site) -> Stay {
 
   claim if succeeds { result.booking_fee == stay.booking_fee }
 
-  // A night that survives keeps its rates, and only a new one takes the current ones.
+  // A night that survives keeps its rates, however long the stay becomes. Only a new one takes the
+  // current ones, for a stay of the new length.
   claim if succeeds {
     every night in result.nights {
-      night.rates == (stay.night_on(night.date)?.rates else current)
+      match stay.night_on(night.date) {
+        some(kept) => night.rates == kept.rates
+        none => terms.are_rates_for(night.rates, prices, result.nights.size)
+      }
+    }
+  }
+
+  // The harm: a bill changes though no long-stay rate was set.
+  claim if succeeds and prices.long_stay is none {
+    every night in result.nights {
+      night.rates == (stay.night_on(night.date)?.rates else prices.rates)
     }
   }
 
@@ -169,6 +186,7 @@ pub fn amend(stay: Stay, asked: Amendment, current: Rates, site: Site) -> Stay {
   if stay.nights.is_empty() { fail Refusal.cancelled }
   Amendment { dates, party, spells } = asked
   check_spells(spells, dates)
+  current = prices.rates_for(dates.night_count())
   drafts = List.filled_by(dates.night_count(), i => {
     draft = draft_for(stay, dates.arrival + i, current)
     with_spells(if draft.is_slept(site.today) { draft } else { with_counts(draft, party) }, spells)

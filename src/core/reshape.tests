@@ -1,3 +1,4 @@
+import ./money { LongStay, Price }
 import ./samples { couple, farm, spring, stay_on, summer }
 
 // ## Booking
@@ -28,7 +29,7 @@ test "a stay has from 1 to 366 nights" {
 // ## Amending
 
 fn redated(stay: Stay, arrival: DayNumber, departure: DayNumber, site: Site = farm()) -> Stay {
-  amend(stay, Amendment { dates: Dates(arrival, departure) }, summer.rates, site)
+  amend(stay, Amendment { dates: Dates(arrival, departure) }, summer, site)
 }
 
 fn pitch_rates(stay: Stay) -> Text { stay.nights.map(night => "{night.rates.pitch}").join(" ") }
@@ -40,6 +41,18 @@ test "nights that are added at either end take the current rates" {
 
 test "a night that's dropped and added again is a new one" {
   expect pitch_rates(redated(redated(stay_on(10, [2, 2]), 10, 11), 10, 12)) == "10.00 20.00"
+}
+
+test "a long-stay rate takes the usual one's place from its number of nights, even if it's higher" {
+  (nights, pitch) = (each(2, 7, 366), Price(each(0, 9, 11)))
+  prices = Prices { ..spring, long_stay: LongStay { nights, pitch } }
+  short = book(Booking { ..two_nights, dates: Dates(10, 9 + nights) }, prices, farm())
+  long = book(Booking { ..two_nights, dates: Dates(10, 10 + nights) }, prices, farm())
+  expect short.nights.all(night => night.rates == spring.rates)
+  expect long.nights.all(night => night.rates == Rates { ..spring.rates, pitch })
+
+  extended = amend(short, Amendment { dates: Dates(10, 10 + nights) }, prices, farm())
+  expect extended.nights == short.nights + long.nights.last_items(1)
 }
 
 test "a stay that's put off altogether keeps its pitch and its fee" {
@@ -74,7 +87,7 @@ test "a dog that came for some nights doesn't spread to new ones, even if it was
 
 test "a dog that an amendment adds for a weekend doesn't spread at the next extension" {
   asked = Amendment { dates: Dates(10, 13), spells: [dog_on(11, 12)] }
-  stay = amend(stay_on(10, [1, 1]), asked, summer.rates, farm())
+  stay = amend(stay_on(10, [1, 1]), asked, summer, farm())
   expect dogs(redated(stay, 9, 14)) == [0, 0, 1, 1, 0]
 }
 
@@ -94,7 +107,7 @@ test "spells that overlap both count, and the last wins where they disagree" {
 
 test "a dog that joins the party isn't put on the nights already slept" {
   asked = Amendment { dates: Dates(10, 13), party: Counts { dogs: 1 } }
-  stay = amend(stay_on(10, [2, 2, 2]), asked, summer.rates, farm(today: 11))
+  stay = amend(stay_on(10, [2, 2, 2]), asked, summer, farm(today: 11))
   expect dogs(stay) == [0, 1, 1] and pitches(stay) == [2, 1, 1]
   expect dogs(redated(stay, 10, 14, farm(today: 11))) == [0, 1, 1, 1]
 }
@@ -103,7 +116,7 @@ test "a spell has to be within the stay, and the right way round" {
   spell = each(dog_on(9, 10), dog_on(11, 12), dog_on(11, 10))
   expect book(Booking { ..two_nights, spells: [spell] }, spring, farm()) fails :nights_outside_stay
   asked = Amendment { dates: Dates(10, 12), spells: [spell] }
-  expect amend(stay_on(9, [1, 1, 1, 1]), asked, summer.rates, farm()) fails :nights_outside_stay
+  expect amend(stay_on(9, [1, 1, 1, 1]), asked, summer, farm()) fails :nights_outside_stay
 }
 
 // ## Dividing and joining

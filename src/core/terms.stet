@@ -3,7 +3,7 @@
 import time { DayNumber }
 import ./bill { Item, Line }
 import ./closing { Closure }
-import ./money { Price }
+import ./money { Price, Prices, Rates }
 import ./party { Counts, Party }
 import ./pitch { Pitch, PitchNumber, Room }
 import ./placement { Site }
@@ -295,6 +295,18 @@ pub spec fn is_rehoused(before: Stay, after: Stay, site: Site) -> Bool {
 
 pub spec fn are_rehoused(before: [Stay], after: [Stay], site: Site) -> Bool {
   after.size == before.size and every i in 0..before.size { is_rehoused(before[i], after[i], site) }
+}
+
+// ## Prices
+
+// The pitch has the long-stay rate just if there is one and the stay is long enough, and all else
+// has its usual rate.
+pub spec fn are_rates_for(rates: Rates, prices: Prices, night_count: Int) -> Bool {
+  Rates { ..rates, pitch: prices.rates.pitch } == prices.rates
+    and rates.pitch == match prices.long_stay {
+      none => prices.rates.pitch
+      some(long) => if night_count < long.nights { prices.rates.pitch } else { long.pitch }
+    }
 }
 
 // ## Bills
