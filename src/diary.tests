@@ -7,8 +7,9 @@ import server/scenarios { Reply, TestClient }
 
 pub fn march(day: Int) -> Text { "2027-03-{day.zero_pad(2)}" }
 
-// At a price level of n, each thing costs n times its rate, the pitch 10n and the booking fee 3n.
-// No two rates are equal, so a mix-up shows. Requests have counts from `least` to `most`.
+// At a price level of n, each thing costs n times its rate, the booking fee 3n and the pitch 10n,
+// or 8n in a long stay. No two rates are equal, so a mix-up shows. Requests have counts from
+// `least` to `most`.
 table Thing | item: Str | rate: Int | least: Int | most: Int {
   adults    | "adult"   | 2         | 1          | 3
   children  | "child"   | 4         | 0          | 3
@@ -38,10 +39,10 @@ fn Tally.shown(self) -> Text {
 data SomeNights is json.Json { first: Text, last: Text, party: Map<Text, Int> }
 
 // A new night is on pitch 0.
-data Entry { day: Int, level: Int, party: Tally, usual: Tally, pitch: Int = 0 }
+data Entry { day: Int, level: Int, pitch_rate: Int, party: Tally, usual: Tally, pitch: Int = 0 }
 
 fn Entry.cost(self) -> Int {
-  @level * (10 + Thing.all.sum(thing => thing.rate * @party.count(thing)))
+  @pitch_rate + @level * Thing.all.sum(thing => thing.rate * @party.count(thing))
 }
 
 data Space is json.Json { people: Int, vehicles: Int, dogs: Int, hookups: Int }
@@ -69,6 +70,7 @@ pub type Diary {
   spaces: List<Space>,  // Pitch 1 is first.
   pub today: Int = 1,
   level: Int = 0,
+  long_from: Int? = none,  // How many nights make a stay long, if the list has such a rate.
   pages: List<Page> = [],
   closures: List<Shut> = [],
   // The pitches and days that are left for a party yet to be rehoused.
@@ -106,13 +108,23 @@ pub fn Diary.close_or_reopen(edit self) {
   if @closures.size > @rng.below(4) { @reopen() } else { @close() }
 }
 
+// Sets new prices, most of the time with a long-stay rate.
+pub fn Diary.change_long_stay(edit self) {
+  @long_from = if @rng.below(5) == 0 { none } else { 2 + @rng.below(5) }
+  @raise_prices()
+}
+
 // ## Requests
 
 fn Diary.raise_prices(edit self) {
   @level += 1
   var rates = json.object().put("pitch", 10 * @level)
   for thing in Thing.all { rates = rates.put(thing.item, thing.rate * @level) }
-  body = json.object().put("booking_fee", 3 * @level).object("rates", rates)
+  var body = json.object().put("booking_fee", 3 * @level).object("rates", rates)
+  if @long_from is some(nights) {
+    body = body.object("long_stay", json.object().put("nights", nights).put("pitch", 8 * @level))
+  }
+
   expect @farmer.put("/prices", body.finish()).status() == 200
 }
 
@@ -176,12 +188,8 @@ fn Diary.book(edit self) {
   var party = Tally {}
   party.counts[:adults] = 2
   party.set(@draw_counts())
-  nights = List.filled_by(1 + @rng.below(5), i => Entry {
-    day: arrival + i,
-    level: @level,
-    party,
-    usual: party,
-  })
+  length = 1 + @rng.below(5)
+  nights = List.filled_by(length, i => @new_night(arrival + i, party, length))
 
   guest = ["Jones", "JONES", "jones"][@rng.below(3)]  // These can be joined, and told apart.
   var page = Page { guest, fee: 3 * @level, nights }
@@ -239,7 +247,7 @@ fn Diary.draw_nights_near(edit self, page: Page) -> List<Entry> {
     day = arrival + i
     nearest = page.nights.min_by(night => (night.day - day).abs()) else panic("a page has nights")
     if nearest.day == day { return nearest }
-    Entry { day, level: @level, party: nearest.usual, usual: nearest.usual }
+    @new_night(day, nearest.usual, departure - arrival)
   })
 }
 
@@ -344,6 +352,18 @@ fn Diary.reopen(edit self) {
 
 // ## Rules
 
+// A night at today's prices, for a stay that will have `length` nights.
+fn Diary.new_night(self, day: Int, party: Tally, length: Int) -> Entry {
+  is_long = @long_from is some(least) and length >= least
+  Entry {
+    day,
+    level: @level,
+    pitch_rate: @level * if is_long { 8 } else { 10 },
+    party,
+    usual: party,
+  }
+}
+
 // Checks that these pages were placed again in turn, and that the reply lists those that changed.
 fn Diary.rehouse(edit self, kind: Str, reply: Reply, pages: [Page]) {
   in_turn = pages.sorted_by(page => page.id)
@@ -390,6 +410,11 @@ fn Diary.settle(edit self, kind: Str, reply: Reply, before: [Page], after: [Page
       expect stored.nights == wanted.nights
     } else {
       @check_pitches(wanted, stored, @may_call_off_move(before, wanted))
+    }
+
+    long_nights = stored.nights.count(night => night.pitch_rate == 8 * night.level)
+    if long_nights > 0 {
+      @seen.add(if long_nights == stored.nights.size { "long_{kind}" } else { "part_long_{kind}" })
     }
 
     changes.append(pitch_changes(wanted, stored))
@@ -440,8 +465,8 @@ fn check_difference(reply: Reply, before: [Page], after: [Page]) {
 
 // Adds or subtracts all that's on this page, by its day, item and rate.
 fn Page.count_into(self, edit counts: Map<(Int, Text, Int), Int>, sign: Int) {
-  for Entry { day, level, party, .. } in @nights {
-    counts.get_or_insert((day, "pitch", 10 * level), 0) += sign
+  for Entry { day, level, pitch_rate, party, .. } in @nights {
+    counts.get_or_insert((day, "pitch", pitch_rate), 0) += sign
     for thing, count in party.counts {
       counts.get_or_insert((day, thing.item, thing.rate * level), 0) += sign * count
     }
@@ -471,7 +496,7 @@ fn Diary.read_back(self, id: Int, wanted: Page) -> Page {
   var stored = Page { ..wanted, id }
   for at, edit night in stored.nights {
     expect reply.text_at("nights.{at}.date") == march(night.day)
-    expect reply.json_at("nights.{at}.rates.pitch") == "{10 * night.level}.00"
+    expect reply.json_at("nights.{at}.rates.pitch") == "{night.pitch_rate}.00"
     for thing in Thing.all {
       expect reply.json_at("nights.{at}.rates.{thing.item}") == "{thing.rate * night.level}.00"
       expect reply.int_at("nights.{at}.party.{thing}") == night.party.count(thing)

@@ -1148,6 +1148,27 @@ test "random closures among random changes agree with the diary too" {
   })
 }
 
+test "random long-stay rates among random changes agree with the diary too" {
+  set_time_limit(5m)
+  on_the_tenth(() => {
+    var model = Diary(farmer(), each(1, 2, 3))
+    for today in 10..=16 {
+      model.today = today
+      for _ in 0..3 {
+        model.change_long_stay()
+        for _ in 0..10 { model.take_a_call() }
+      }
+
+      model.audit()
+      skip(24h)
+    }
+
+    for kind in ["long_book", "long_redate", "part_long_redate", "part_long_join"] {
+      expect model.seen.has(kind)
+    }
+  })
+}
+
 // ## Strangers and failures
 
 test "every route needs the farmer's token" {
