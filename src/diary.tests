@@ -104,6 +104,13 @@ pub fn Diary.take_a_call(edit self) {
   }
 }
 
+// Joins two stays in a row, if there are any. A stay that's drawn at random seldom has a neighbour.
+pub fn Diary.join_any(edit self) {
+  page =
+    @pages.first_where(page => @pages.any(next => next.arrival() == page.departure())) else return
+  @join_next(page)
+}
+
 pub fn Diary.close_or_reopen(edit self) {
   if @closures.size > @rng.below(4) { @reopen() } else { @close() }
 }
@@ -343,7 +350,7 @@ fn Diary.reopen(edit self) {
   shut = @closures.remove(@rng.below(@closures.size))
   due_to_move = @pages.filter(page => page.nights.any(night => {
     night.day > @today
-      and shut.first <= night.day <= shut.last
+      and shut.first <= night.day <= shut.last + 1
       and page.nights.any(eve => eve.day == night.day - 1 and eve.pitch != night.pitch)
   }))
 

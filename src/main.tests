@@ -99,6 +99,8 @@ fn nightly(stay: Str, field: Str) -> List<Int> {
   List.filled_by(reply.int_at("nights.size"), i => reply.int_at("nights.{i}.{field}"))
 }
 
+fn total(stay: Str) -> Text { farmer().get(stay).json_at("total") }
+
 fn refusal(reply: Reply) -> Text { "{reply.status()} {reply.text_at("code")}" }
 
 test "a booking is itemized and kept" {
@@ -783,15 +785,50 @@ test "reopening leaves closed the nights that another closure covers" {
   })
 }
 
-test "reopening looks again only at a stay that moves after today, on one of the closure's dates" {
+test "reopening looks again only at a stay that moves after today, on its dates or the next" {
   on_the_tenth(() => {
     // Jones moves from 1 to 2 today and back on the 13th, and neither move is needed any more.
     stay = moved_for_nothing()
     other = book("Mair", 13, 14, pitch: 2)
     _ = (leave_on(stay, 14), farmer().post("{other}/cancel", ""))
-    (first, last, final_pitch) = each((10, 12, 1), (14, 15, 1), (10, 13, 2), (13, 13, 2))
+    (first, last, final_pitch) =
+      each((10, 11, 1), (14, 15, 1), (10, 12, 2), (10, 13, 2), (13, 13, 2))
     expect moved(close(3, first, last)) == [] and nightly(stay, "pitch") == [1, 2, 2, 2, 1]
     expect reopen(1).status() == 200 and nightly(stay, "pitch") == [1, 2, 2, 2, final_pitch]
+  })
+}
+
+test "reopening drops a move on the day after the closure's last night" {
+  on_the_tenth(() => {
+    _ = (book("Huw", 12, 18, pitch: 3), book("Siân", 14, 18, pitch: 2))
+    stay = book("Jones", 12, 18, pitch: 1)
+    expect total(stay) == "113.00"
+    expect moved(close(1, 12, 13)) == [3] and nightly(stay, "pitch") == [2, 2, 1, 1, 1, 1]
+    expect comings_and_goings(14) == [1, 1, 0] and total(stay) == "113.00"
+
+    reply = reopen(1)
+    changes = [12, 13].map(day => `{"date":"` + march(day) + `","from":2,"to":1}`)
+    expect moved(reply) == [3]
+    expect reply.json_at("moved.0.pitch_changes") == "[{changes.join(",")}]"
+    expect nightly(stay, "pitch") == [1, 1, 1, 1, 1, 1]
+    expect comings_and_goings(14) == [1, 0, 0] and total(stay) == "113.00"
+  })
+}
+
+test "reopening looks at the day after the closure's last night only if that's after today" {
+  on_the_tenth(() => {
+    // Jones moves from 1 to 2 on the 11th and back on the 13th, and neither move is needed any
+    // more.
+    (stay, huw) = (book("Jones", 10, 11, pitch: 1), book("Huw", 11, 13, pitch: 1))
+    _ = (book("Dai", 11, 13, pitch: 3), leave_on(stay, 13))
+    mair = book("Mair", 13, 14, pitch: 2)
+    _ = leave_on(stay, 14)
+    for other in [huw, mair] { _ = farmer().post("{other}/cancel", "") }
+    expect moved(close(3, 10, 10)) == [] and nightly(stay, "pitch") == [1, 2, 2, 1]
+
+    (days, expected) = each((0, [1, 1, 1, 1]), (1, [1, 2, 2, 1]))
+    skip(24h * days)
+    expect reopen(1).status() == 200 and nightly(stay, "pitch") == expected
   })
 }
 
@@ -1016,8 +1053,6 @@ fn pitch_lines(reply: Reply) -> List<Text> {
     .map(line => reply.json_at("{line}.amount"))
 }
 
-fn total(stay: Str) -> Text { farmer().get(stay).json_at("total") }
-
 test "a booking of a week has the long-stay rate on every night, and one of six nights on none" {
   with_weekly_rate(() => {
     jones = farmer().post("/stays", booking("Jones", 12, 19))
@@ -1138,6 +1173,7 @@ test "random closures among random changes agree with the diary too" {
         for _ in 0..2 { model.close_or_reopen() }
       }
 
+      model.join_any()
       model.audit()
       skip(24h)
     }

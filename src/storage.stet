@@ -245,9 +245,9 @@ pub fn stays_in_the_way(farmer: Farmer, edit tx: Tx, closure: Closure) -> List<S
     """)
 }
 
-// The stays that change pitch on one of a closure's dates that's after today, lowest id first.
-// Those are the ones that have several pitches, from the night before the first such date to the
-// last.
+// The stays that change pitch after today, on one of a closure's dates or the day after its last,
+// lowest id first. Those are the ones that have several pitches, from the night before the first
+// such date to the last.
 pub fn stays_due_to_move(
   farmer: Farmer,
   edit tx: Tx,
@@ -256,7 +256,7 @@ pub fn stays_due_to_move(
 ) -> List<StayId> {
   tx.all<StayId>("""
     select stay_id from {access.nights(farmer)}
-    where date between {closure.first}::date - 1 and {closure.last}
+    where date between {closure.first}::date - 1 and {closure.last}::date + 1
       and date >= {Date.from_day_number(today)}
     group by stay_id having min(pitch_number) <> max(pitch_number) order by stay_id
     """)
