@@ -15,6 +15,7 @@ TOKEN = "the-token-for-this-script"
 PORTS = [int(os.environ["PORT"]), int(os.environ["PORT"]) + 1]
 START = date.today() + timedelta(days=30)
 ITEMS = ["pitch", "adult", "child", "vehicle", "dog", "hookup"]
+PRICES = {"booking_fee": 10_000, "rates": dict.fromkeys(ITEMS, 10_000)}
 
 
 def day(offset):
@@ -171,6 +172,21 @@ def longest_stay_under_way():
     assert call("POST", f"{path}/void")["difference"]["total"] == 10_000 - left["total"]
 
 
+def longest_long_stay():
+    """The long-stay rate begins at the most nights that a stay can have."""
+    long_stay = {"nights": 366, "pitch": 9_999}
+    assert call("PUT", "/prices", {**PRICES, "long_stay": long_stay})["long_stay"] == long_stay
+    assert call("GET", "/prices")["long_stay"] == long_stay
+
+    def pitch_rates(stay):
+        return [night["rates"]["pitch"] for night in stay["nights"]]
+
+    assert pitch_rates(book(day(800), day(1166))) == [9_999] * 366
+    stay = book(day(800), day(1165))
+    [extended] = call("PATCH", f"/stays/{stay['id']}", {"departure": day(1166)})["stays"]
+    assert pitch_rates(extended) == [10_000] * 365 + [9_999]
+
+
 def ends_of_the_calendar():
     for arrival, departure in [("0001-01-01", "0001-01-02"), ("9999-12-30", "9999-12-31")]:
         assert book(arrival, departure)["departure"] == departure
@@ -192,12 +208,13 @@ servers = [
 try:
     for server in range(len(servers)):
         wait_until_up(server)
-    call("PUT", "/prices", {"booking_fee": 10_000, "rates": dict.fromkeys(ITEMS, 10_000)})
+    call("PUT", "/prices", PRICES)
     race()
     race_closures()
     largest()
     largest_closures()
     longest_stay_under_way()
+    longest_long_stay()
     ends_of_the_calendar()
 finally:
     for process in servers:
