@@ -1,7 +1,7 @@
 # Notes
 
 ## Open questions
-- Should the nights that a stay keeps be priced again when a change makes it long, or no longer long? The long-stay ticket gives a long stay that rate "whether I'm booking it or changing it", but SPEC.md and rule 1 keep a night's agreed rate, and the ticket doesn't lift that. So only new nights are priced. With a pitch at £10, or £9 from seven nights, four nights extended to seven cost 4 × £10 and 3 × £9, and two short stays that are joined get nothing off. Seven nights cut to two keep £9.
+None.
 
 ## Rules that must always hold
 1. A night that I keep stays at the rates that I agreed. Only new nights take current prices.
@@ -17,6 +17,7 @@
 11. A closure is refused for lack of room only if one of its nights is stuck. That's a night that has a party, when no other pitch is open, free and big enough for that night's party, as the bookings stand.
 12. A new booking of at least the long-stay number of nights has the long-stay rate for its pitch on every night, and a shorter one has it on none.
 13. If the farmer never sets a long-stay rate, every bill is as it was before there could be one.
+14. The nights that I keep aren't priced again when my stay becomes long, or stops being long.
 
 ## Other rules
 - A stay's own pitch is the one that it begins on, and after that the one that it was on the night before. If its arrival changes, its own is that of the old night nearest to the new arrival. So a stay on two pitches that's put off altogether keeps the second.
