@@ -1,6 +1,6 @@
 // A plain model of the farmer's diary for March, which uses none of the server's code. It makes
-// random requests, and knows which should succeed and what each should cost. It leaves the choice
-// of pitches to the server, and checks that choice against the rules.
+// random requests, and knows which should succeed, what each should cost and which pitches it
+// should give.
 import json
 import random
 import server/scenarios { Reply, TestClient }
@@ -59,6 +59,10 @@ data Page { id: Int = 0, guest: Text, fee: Int, nights: List<Entry> }
 fn Page.total(self) -> Int { @fee + @nights.sum(Entry.cost) }
 fn Page.arrival(self) -> Int { @nights[0].day }
 fn Page.departure(self) -> Int { @arrival() + @nights.size }
+
+fn Page.nearest(self, day: Int) -> Entry {
+  @nights.min_by(night => (night.day - day).abs()) else panic("a page has nights")
+}
 
 data Shut { id: Int = 0, pitch: Int, first: Int, last: Int }
 
@@ -252,7 +256,7 @@ fn Diary.draw_nights_near(edit self, page: Page) -> List<Entry> {
   departure = (page.departure() + @rng.below(5) - 1).clamp(arrival + 1, 31)
   List.filled_by(departure - arrival, i => {
     day = arrival + i
-    nearest = page.nights.min_by(night => (night.day - day).abs()) else panic("a page has nights")
+    nearest = page.nearest(day)
     if nearest.day == day { return nearest }
     @new_night(day, nearest.usual, departure - arrival)
   })
@@ -382,8 +386,8 @@ fn Diary.rehouse(edit self, kind: Str, reply: Reply, pages: [Page]) {
       if @is_closed(night.pitch, night.day) and left is [last] { @spared.push((last, night.day)) }
     }
 
-    stored = @read_back(page.id, page)
-    @check_pitches(page, stored, may_call_off_move: false)
+    stored = @place(page, page.nights[0].pitch, may_call_off_move: false)
+    @check_stored(stored)
     @spared.clear()
     @pages.push(stored)
     if stored == page { continue }
@@ -412,13 +416,13 @@ fn Diary.settle(edit self, kind: Str, reply: Reply, before: [Page], after: [Page
   check_difference(reply, before, after)
   var changes = List<Text>()
   for at, wanted in after {
-    stored = @read_back(reply.int_at("stays.{at}.id"), wanted)
-    if kind is "divide" | "cut_short" {
-      expect stored.nights == wanted.nights
-    } else {
-      @check_pitches(wanted, stored, @may_call_off_move(before, wanted))
+    var stored = Page { ..wanted, id: reply.int_at("stays.{at}.id") }
+    if kind is not "divide" | "cut_short" {
+      own = if before.is_empty() { 0 } else { before[0].nearest(wanted.arrival()).pitch }
+      stored = @place(stored, own, @may_call_off_move(before, wanted))
     }
 
+    @check_stored(stored)
     long_nights = stored.nights.count(night => night.pitch_rate == 8 * night.level)
     if long_nights > 0 {
       @seen.add(if long_nights == stored.nights.size { "long_{kind}" } else { "part_long_{kind}" })
@@ -494,25 +498,53 @@ fn Diary.serves(self, pitch: Int, night: Entry) -> Bool {
   is_free and @spaces[pitch - 1].takes(night.party)
 }
 
-// Returns the page with the id and the pitches that the server gave it.
-fn Diary.read_back(self, id: Int, wanted: Page) -> Page {
-  reply = @farmer.get("/stays/{id}")
-  expect reply.json_at("total") == "{wanted.total()}.00"
-  expect reply.int_at("nights.size") == wanted.nights.size
+fn Diary.check_stored(self, page: Page) {
+  reply = @farmer.get("/stays/{page.id}")
+  expect reply.json_at("total") == "{page.total()}.00"
+  expect reply.int_at("nights.size") == page.nights.size
 
-  var stored = Page { ..wanted, id }
-  for at, edit night in stored.nights {
+  for at, night in page.nights {
     expect reply.text_at("nights.{at}.date") == march(night.day)
+    expect reply.int_at("nights.{at}.pitch") == night.pitch
     expect reply.json_at("nights.{at}.rates.pitch") == "{night.pitch_rate}.00"
     for thing in Thing.all {
       expect reply.json_at("nights.{at}.rates.{thing.item}") == "{thing.rate * night.level}.00"
       expect reply.int_at("nights.{at}.party.{thing}") == night.party.count(thing)
     }
+  }
+}
 
-    night.pitch = reply.int_at("nights.{at}.pitch")
+// Gives a page that's out of the diary its pitches, as NOTES.md says. `own` is 0 for a new one.
+fn Diary.place(edit self, wanted: Page, own: Int, may_call_off_move: Bool) -> Page {
+  has_begun = wanted.nights.any(night => night.pitch != 0 and night.day <= @today)
+  throughout = [1, 2, 3].filter(pitch => wanted.nights.all(night => @serves(pitch, night)))
+  goes_whole = not has_begun and not throughout.is_empty() and not throughout.has(own)
+
+  var placed = copy wanted, pitch = if goes_whole { @best_pitch(wanted.nights) } else { own }
+  for at, night in wanted.nights {
+    can_stay = pitch != 0 and @serves(pitch, night)
+    has_tonight = night.day == @today and night.pitch != 0 and @serves(night.pitch, night)
+    if has_tonight and not (can_stay and may_call_off_move) {
+      pitch = night.pitch
+    } else if not can_stay {
+      pitch = @best_pitch(wanted.nights[at..])
+    }
+
+    placed.nights[at].pitch = pitch
   }
 
-  stored
+  @check_pitches(wanted, placed, may_call_off_move)
+  placed
+}
+
+// The one that can keep a party longest, then one that it's booked on, and then the plainest.
+fn Diary.best_pitch(self, nights: [Entry]) -> Int {
+  [1, 2, 3].sorted_by(pitch => {
+    lasts = nights.find_where(night => not @serves(pitch, night)) else nights.size
+    booked = nights[..lasts].count(night => night.pitch == pitch)
+    Space { hookups, dogs, people, vehicles } = @spaces[pitch - 1]
+    (-lasts, -booked, (hookups, dogs, people, vehicles))
+  })[0]
 }
 
 // Two stays that meet today are joined, or tonight's party differs from before.
@@ -559,7 +591,7 @@ fn Diary.check_pitches(edit self, wanted: Page, stored: Page, may_call_off_move:
 // Checks that no stay was changed by a request about another, and that the lists are right from
 // yesterday to a week ahead.
 pub fn Diary.audit(edit self) {
-  for page in @pages { expect @read_back(page.id, page) == page }
+  for page in @pages { @check_stored(page) }
   for day in max(@today - 1, 1)..=@today + 7 { @check_list(day) }
 }
 
