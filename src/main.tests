@@ -1141,6 +1141,116 @@ test "dividing a long stay, cancelling it or joining two short ones changes no n
   })
 }
 
+// ## Needless moves
+
+// Each of a reply's `moved`, as its guest and then its changes of pitch.
+fn whom_to_tell(reply: Reply) -> List<Text> {
+  List.filled_by(reply.int_at("moved.size"), i => {
+    changes = List.filled_by(reply.int_at("moved.{i}.pitch_changes.size"), j => {
+      change = "moved.{i}.pitch_changes.{j}"
+      day = reply.text_at("{change}.date").last_bytes(2).to_int() else panic("a date has a day")
+      "{reply.int_at("{change}.from")} to {reply.int_at("{change}.to")} on {day}"
+    })
+
+    "{reply.text_at("moved.{i}.guest")}: {changes.join(", ")}"
+  })
+}
+
+// Jones is on 1, 1, 2, 2 from the 10th, because Huw has pitch 1 from the 12th.
+fn jones_and_huw(huw_departs: Int = 14) -> (Text, Text) {
+  (jones, huw) = (book("Jones", 10, 12, pitch: 1), book("Huw", 12, huw_departs, pitch: 1))
+  expect leave_on(jones, 14).status() == 200 and nightly(jones, "pitch") == [1, 1, 2, 2]
+  (jones, huw)
+}
+
+test "a cancellation drops the move that made way for it, and says whom to tell" {
+  on_the_tenth(() => {
+    (jones, huw) = jones_and_huw()
+    reply = farmer().post("{huw}/cancel", "")
+    expect nightly(jones, "pitch") == [1, 1, 1, 1] and comings_and_goings(12) == [0, 0, 0]
+    expect reply.json_at("difference.total") == "-36.00" and total(jones) == "77.00"
+    expect reply.json_at("moved")
+      == `[{"stay":1,"guest":"Jones","pitch_changes":[`
+        + `{"date":"2027-03-12","from":2,"to":1},{"date":"2027-03-13","from":2,"to":1}]}]`
+    expect leave_on(jones, 15).json_at("moved") == "[]"
+  })
+}
+
+test "a later arrival puts off the move that made way for it" {
+  on_the_tenth(() => {
+    (jones, huw) = jones_and_huw()
+    reply = farmer().patch(huw, `{"arrival":"2027-03-13"}`)
+    expect nightly(jones, "pitch") == [1, 1, 1, 2] and reply.json_at("difference.total") == "-18.00"
+    expect whom_to_tell(reply) == ["Jones: 2 to 1 on 12"]
+  })
+}
+
+test "a move that's dropped can make an earlier stay's needless" {
+  on_the_tenth(() => {
+    (jones, sian) = (book("Jones", 10, 12, pitch: 2), book("Siân", 10, 12, pitch: 1))
+    huw = book("Huw", 12, 14, pitch: 1)
+    _ = (leave_on(sian, 14), leave_on(jones, 14))
+    expect [jones, sian].map(stay => nightly(stay, "pitch")) == [[2, 2, 3, 3], [1, 1, 2, 2]]
+
+    reply = farmer().post("{huw}/void", "")
+    expect [jones, sian].map(stay => nightly(stay, "pitch")) == [[2, 2, 2, 2], [1, 1, 1, 1]]
+    expect whom_to_tell(reply)
+      == ["Jones: 3 to 2 on 12, 3 to 2 on 13", "Siân: 2 to 1 on 12, 2 to 1 on 13"]
+  })
+}
+
+test "reopening drops a move that it makes needless after that stay's turn" {
+  on_the_tenth(() => {
+    (jones, _) = (book("Jones", 12, 14, pitch: 1), book("Siân", 12, 14, pitch: 2))
+    huw = book("Huw", 12, 16, pitch: 3)
+    _ = (close(3, 14, 15), leave_on(jones, 16))
+    expect [jones, huw].map(stay => nightly(stay, "pitch")) == [[1, 1, 2, 2], [3, 3, 1, 1]]
+
+    reply = reopen(1)
+    expect [jones, huw].map(stay => nightly(stay, "pitch")) == [[1, 1, 1, 1], [3, 3, 3, 3]]
+    expect whom_to_tell(reply)
+      == ["Jones: 2 to 1 on 14, 2 to 1 on 15", "Huw: 1 to 3 on 14, 1 to 3 on 15"]
+    expect comings_and_goings(14) == [0, 0, 1]
+  })
+}
+
+test "closing drops a move that its rehousing makes needless, and its preview says so" {
+  on_the_tenth(() => {
+    (jones, huw) = jones_and_huw(huw_departs: 16)
+    looked = preview(1, 15, 15)
+    expect whom_to_tell(looked) == [
+      "Jones: 2 to 1 on 12, 2 to 1 on 13",
+      "Huw: 1 to 3 on 12, 1 to 3 on 13, 1 to 3 on 14, 1 to 3 on 15",
+    ]
+    expect [jones, huw].map(stay => nightly(stay, "pitch")) == [[1, 1, 2, 2], [1, 1, 1, 1]]
+
+    expect close(1, 15, 15).json_at("moved") == looked.json_at("moved")
+    expect [jones, huw].map(stay => nightly(stay, "pitch")) == [[1, 1, 1, 1], [3, 3, 3, 3]]
+  })
+}
+
+// Jones is on 1, 1, 2, 2 from the 10th, and has a dog on pitch 2.
+fn jones_with_a_dog() -> Text {
+  (jones, huw) = (book("Jones", 10, 12, pitch: 1), book("Huw", 12, 14, pitch: 1))
+  dog = `"some_nights":[{"first":"2027-03-12","last":"2027-03-13","party":{"dogs":1}}]`
+  expect farmer().patch(jones, `{"departure":"2027-03-14",` + dog + "}").status() == 200
+  expect whom_to_tell(farmer().post("{huw}/cancel", "")) == []
+  jones
+}
+
+test "a move off an empty pitch stands if that has no room for the party" {
+  on_the_tenth(() => { expect nightly(jones_with_a_dog(), "pitch") == [1, 1, 2, 2] })
+}
+
+test "a move off an empty pitch stands if it's today" {
+  on_the_tenth(() => {
+    (jones, huw) = (book("Jones", 9, 10, pitch: 1), book("Huw", 10, 12, pitch: 1))
+    expect whom_to_tell(leave_on(jones, 12)) == []
+    expect whom_to_tell(farmer().post("{huw}/cancel", "")) == []
+    expect nightly(jones, "pitch") == [1, 2, 2] and todays_moves() == [(1, 2)]
+  })
+}
+
 // ## A model
 
 test "a fortnight of random changes agrees with a plain diary" {
