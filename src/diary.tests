@@ -316,6 +316,7 @@ fn Diary.void(edit self, page: Page) {
 fn Diary.strike_out(edit self, reply: Reply, page: Page) {
   check_difference(reply, [page], [Page { ..page, nights: [] }])
   @pages.retain(other => other != page)
+  @conclude("strike_out", reply, copy @pages)
 }
 
 fn Diary.close(edit self) {
@@ -375,10 +376,10 @@ fn Diary.new_night(self, day: Int, party: Tally, length: Int) -> Entry {
   }
 }
 
-// Checks that these pages were placed again in turn, and that the reply lists those that changed.
+// Places these pages again in turn, and checks the reply.
 fn Diary.rehouse(edit self, kind: Str, reply: Reply, pages: [Page]) {
+  before = copy @pages
   in_turn = pages.sorted_by(page => page.id)
-  var moved = List<Text>()
   for at, page in in_turn {
     @pages.retain(other => other != page)
     for night in in_turn[at + 1..].flat_map(later => later.nights) {
@@ -386,19 +387,52 @@ fn Diary.rehouse(edit self, kind: Str, reply: Reply, pages: [Page]) {
       if @is_closed(night.pitch, night.day) and left is [last] { @spared.push((last, night.day)) }
     }
 
-    stored = @place(page, page.nights[0].pitch, may_call_off_move: false)
-    @check_stored(stored)
+    placed = @place(page, page.nights[0].pitch, may_call_off_move: false)
     @spared.clear()
-    @pages.push(stored)
-    if stored == page { continue }
-
-    expect rows(reply, "moved.{moved.size}.pitch_changes", ["date", "from", "to"])
-      == pitch_changes(page, stored)
-    moved.push("{page.id} {page.guest}")
-    @seen.add(if moved.size > 1 { "{kind}_moves_several" } else { "{kind}_moves" })
+    @pages.push(placed)
   }
 
-  expect rows(reply, "moved", ["stay", "guest"]) == moved
+  moved = in_turn.count(page => not @pages.has(page))
+  if moved > 0 { @seen.add("{kind}_moves") }
+  if moved > 1 { @seen.add("{kind}_moves_several") }
+  @conclude(kind, reply, before)
+  for page in in_turn { @check_stored(@page(page.id)) }
+}
+
+fn Diary.has_needless_move(self, page: Page) -> Bool {
+  page.nights.any(
+    night => night.day > @today and page.nights.any(eve => {
+      eve.day == night.day - 1 and eve.pitch != night.pitch and @serves(eve.pitch, night)
+    })
+  )
+}
+
+// Ends an accepted request by dropping needless moves, until there are none. `others` are the pages
+// that the reply's `moved` has to list if they've changed, as they were before the request.
+fn Diary.conclude(edit self, kind: Str, reply: Reply, others: [Page]) {
+  loop {
+    page = copy @pages.filter(page => @has_needless_move(page)).min_by(page => page.id) else break
+    @pages.retain(other => other != page)
+    placed = @place(page, page.nights[0].pitch, may_call_off_move: false)
+    @pages.push(placed)
+    @seen.add("{kind}_drops")
+
+    // The harm: a party's bill changes, or where it is today.
+    expect placed.total() == page.total()
+    expect page.nights.all(night => night.day > @today or placed.nights.has(night))
+  }
+
+  moved = others.filter(page => not @pages.has(page)).sorted_by(page => page.id)
+  for page in moved { @check_stored(@page(page.id)) }
+  expect rows(reply, "moved", ["stay", "guest"]) == moved.map(page => "{page.id} {page.guest}")
+  for at, page in moved {
+    expect rows(reply, "moved.{at}.pitch_changes", ["date", "from", "to"])
+      == pitch_changes(page, @page(page.id))
+  }
+}
+
+fn Diary.page(self, id: Int) -> Page {
+  @pages.first_where(page => page.id == id) else panic("the diary has that page")
 }
 
 // Checks the reply to a request that would turn the pages `before` into `after`, and records it.
@@ -414,22 +448,31 @@ fn Diary.settle(edit self, kind: Str, reply: Reply, before: [Page], after: [Page
   }
 
   check_difference(reply, before, after)
-  var changes = List<Text>()
+  others = copy @pages
   for at, wanted in after {
-    var stored = Page { ..wanted, id: reply.int_at("stays.{at}.id") }
+    var placed = Page { ..wanted, id: reply.int_at("stays.{at}.id") }
     if kind is not "divide" | "cut_short" {
       own = if before.is_empty() { 0 } else { before[0].nearest(wanted.arrival()).pitch }
-      stored = @place(stored, own, @may_call_off_move(before, wanted))
+      placed = @place(placed, own, @may_call_off_move(before, wanted))
     }
 
+    @pages.push(placed)
+  }
+
+  @conclude(kind, reply, others)
+  var changes = List<Text>()
+  for at, wanted in after {
+    stored = @page(reply.int_at("stays.{at}.id"))
     @check_stored(stored)
+    expect rows(reply, "stays.{at}.nights", ["pitch"])
+      == stored.nights.map(night => "{night.pitch}")
+
     long_nights = stored.nights.count(night => night.pitch_rate == 8 * night.level)
     if long_nights > 0 {
       @seen.add(if long_nights == stored.nights.size { "long_{kind}" } else { "part_long_{kind}" })
     }
 
     changes.append(pitch_changes(wanted, stored))
-    @pages.push(stored)
   }
 
   expect rows(reply, "pitch_changes", ["date", "from", "to"]) == changes
