@@ -18,12 +18,15 @@ None.
 12. A new booking of at least the long-stay number of nights has the long-stay rate for its pitch on every night, and a shorter one has it on none.
 13. If the farmer never sets a long-stay rate, every bill is as it was before there could be one.
 14. The nights that I keep aren't priced again when my stay becomes long, or stops being long.
+15. After a booking, a change to a stay, a closing or a reopening, no party has a needless move. That's one on a day after today, off a pitch that can serve that night.
+16. Dropping another party's move changes only its pitches after today, never its bill, and the reply tells the farmer of it.
 
 ## Other rules
 - A stay's own pitch is the one that it begins on, and after that the one that it was on the night before. If its arrival changes, its own is that of the old night nearest to the new arrival. So a stay on two pitches that's put off altogether keeps the second.
 - If its own can't serve a stay that has yet to begin, all of it goes to one pitch that can. If there's none, or the stay has begun, the party moves on the day that it has to, and doesn't move back unless it has to again.
 - A party that moves gets the pitch that can keep it longest. Ties go to one that it's already booked on, and then to the one with the least room for hookups, dogs, people and vehicles, in that order, and then to the lowest number.
 - Each amendment or join looks again at that stay's moves on later days, and drops those that are no longer needed. Today's is only dropped by the two changes in rule 4. If it's still needed after one of those, it keeps its destination while that can serve tonight.
+- At the end of each accepted booking, change to a stay, closing or reopening, the stay with the lowest id that has a needless move is placed again, as an amendment that changes nothing would place it. That's repeated until no stay has one. A move that's needless because a pitch was given more room waits for the next of those.
 - Another party is never moved to make room. The change is refused instead.
 - A new booking may be spread over several pitches too. One that names its pitch gets it throughout, or is refused.
 - Days are those in Wales. A stay has begun from the start of its day of arrival, and a night has been slept from the midnight in it.
@@ -44,8 +47,8 @@ None.
 - A pitch can't be made too small for a party that's booked on it tonight or later. To close one for every date, give it room for no people.
 - A stay has 1 to 366 nights and at least one adult. A count is at most 99, a price at most £10,000 and a name at most 200 characters. Pitches are numbered from 1 to 100.
 - A night is closed while any closure of its pitch covers it, and they may overlap. A closed pitch can't serve that night, even if the night is added in the past.
-- Closing places again each stay that has the pitch on a closed night, and no other, even if its booking named that pitch. They go one at a time, lowest id first, each as an amendment that changes nothing would place it.
+- Closing places again each stay that has the pitch on a closed night, even if its booking named that pitch. They go one at a time, lowest id first, each as an amendment that changes nothing would place it. Any other stay is only placed again for a needless move.
 - None of those may take the last pitch left for a later one's closed night. The pitch that it would give up that night counts as left, so it may take the only free one if the later party fits on the one that it leaves.
-- Reopening removes the closure altogether, even from past days' lists. It places again, in the same way, each stay that's due to move after today on a date from its `first` to the day after its `last`, whichever pitches the move is between, and no other.
+- Reopening removes the closure altogether, even from past days' lists. It places again, in the same way, each stay that's due to move after today on a date from its `first` to the day after its `last`, whichever pitches the move is between. Any other stay is only placed again for a needless move.
 - A closure has 1 to 366 nights, from tonight on, and a reason of at most 200 characters. One that has no reason is shown without that field. Any whole number that isn't a pitch's gets 404, which comes before a refusal of the dates.
 - A retry of closing or reopening gets its first reply, even if the closure has since been removed.

@@ -79,7 +79,8 @@ pub type Diary {
   closures: List<Shut> = [],
   // The pitches and days that are left for a party yet to be rehoused.
   spared: List<(Int, Int)> = [],
-  pub readonly seen: Set<Text> = Set(),  // The kinds of thing that have happened.
+  pub readonly seen: Set<Text> = Set(),           // The kinds of thing that have happened.
+  pub readonly dropped_after: Set<Text> = Set(),  // The kinds of request that have dropped a move.
 }
 
 pub fn Diary.new(farmer: TestClient, seed: u64) -> Diary {
@@ -113,6 +114,49 @@ pub fn Diary.join_any(edit self) {
   page =
     @pages.first_where(page => @pages.any(next => next.arrival() == page.departure())) else return
   @join_next(page)
+}
+
+// Tries to cancel a stay that's over, if there is one. Random calls seldom do.
+pub fn Diary.cancel_too_late(edit self) {
+  @cancel(@pages.first_where(page => page.departure() <= @today) else return)
+}
+
+// Adds a night or two to a stay whose pitch can't keep it any longer, which often gives it a move.
+pub fn Diary.overstay(edit self) {
+  hemmed_in = @pages.filter(page => {
+    last = page.nearest(page.departure())
+    @today <= last.day < 28 and not @serves(last.pitch, Entry { ..last, day: last.day + 1 })
+  })
+
+  page = @rng.choice(hemmed_in) else return
+  length = page.nights.size + 1 + @rng.below(2)
+  var longer = copy page
+  while longer.nights.size < length {
+    longer.nights.push(@new_night(longer.departure(), page.nearest(page.departure()).usual, length))
+  }
+
+  body = json.object().put("departure", march(longer.departure())).finish()
+  @settle("redate", @farmer.patch("/stays/{page.id}", body), [page], [longer])
+}
+
+// Changes a stay that has a pitch on the day that another party has to leave it, if there is one.
+pub fn Diary.disturb(edit self) {
+  in_the_way = @pages.filter(page => page.nights.any(night => {
+    night.day > @today and @pages.any(other => {
+      other != page
+        and other.arrival() < night.day < other.departure()
+        and other.nearest(night.day - 1).pitch == night.pitch
+    })
+  }))
+
+  page = copy @rng.choice(in_the_way) else return
+  match @rng.below(6) {
+    0 => @cancel(page)
+    1 => @divide(page)
+    2 => @join_next(page)
+    3 => @amend(page, :party)
+    else => @amend(page, :redate)
+  }
 }
 
 pub fn Diary.close_or_reopen(edit self) {
@@ -411,11 +455,12 @@ fn Diary.has_needless_move(self, page: Page) -> Bool {
 // that the reply's `moved` has to list if they've changed, as they were before the request.
 fn Diary.conclude(edit self, kind: Str, reply: Reply, others: [Page]) {
   loop {
-    page = copy @pages.filter(page => @has_needless_move(page)).min_by(page => page.id) else break
-    @pages.retain(other => other != page)
+    id = @pages.filter(page => @has_needless_move(page)).map(page => page.id).min() else break
+    at = @pages.find_where(page => page.id == id) else panic("that page was just found")
+    page = @pages.remove(at)
     placed = @place(page, page.nights[0].pitch, may_call_off_move: false)
-    @pages.push(placed)
-    @seen.add("{kind}_drops")
+    @pages.insert(at, placed)
+    @dropped_after.add(kind)
 
     // The harm: a party's bill changes, or where it is today.
     expect placed.total() == page.total()

@@ -521,14 +521,15 @@ test "every accented letter finds its plain one and is found by it, however it w
 
 // ## Changes during a stay
 
+fn let_dogs_on(pitch: Int) {
+  room = plain_room.replace(`"dogs":0`, `"dogs":2`)
+  expect farmer().put("/pitches/{pitch}", room).status() == 200
+}
+
 // It's the 10th, and there are three pitches for four people, of which 2 and 3 take dogs.
 fn on_the_tenth(scene: fn()) {
   with_farm(() => {
-    for pitch in [2, 3] {
-      room = plain_room.replace(`"dogs":0`, `"dogs":2`)
-      expect farmer().put("/pitches/{pitch}", room).status() == 200
-    }
-
+    for pitch in [2, 3] { let_dogs_on(pitch) }
     skip(24h * 9)
     scene()
   })
@@ -785,16 +786,24 @@ test "reopening leaves closed the nights that another closure covers" {
   })
 }
 
+// Extends a stay that's on pitch 2 on the 12th, so that it moves to 1 on the 13th and to 3 on the
+// 14th. Neither move is needless, but if it's placed again it goes straight to 3.
+fn extend_with_a_detour(stay: Str) {
+  _ = (book("Mair", 13, 15, pitch: 2), book("Dai", 14, 15, pitch: 1))
+  other = book("Gwen", 13, 14, pitch: 3)
+  _ = (leave_on(stay, 15), farmer().post("{other}/cancel", ""))
+}
+
 test "reopening looks again only at a stay that moves after today, on its dates or the next" {
   on_the_tenth(() => {
-    // Jones moves from 1 to 2 today and back on the 13th, and neither move is needed any more.
     stay = moved_for_nothing()
-    other = book("Mair", 13, 14, pitch: 2)
-    _ = (leave_on(stay, 14), farmer().post("{other}/cancel", ""))
-    (first, last, final_pitch) =
-      each((10, 11, 1), (14, 15, 1), (10, 12, 2), (10, 13, 2), (13, 13, 2))
-    expect moved(close(3, first, last)) == [] and nightly(stay, "pitch") == [1, 2, 2, 2, 1]
-    expect reopen(1).status() == 200 and nightly(stay, "pitch") == [1, 2, 2, 2, final_pitch]
+    extend_with_a_detour(stay)
+    expect farmer().put("/pitches/4", full_room).status() == 200
+    (first, last, is_placed) =
+      each((10, 11, false), (15, 16, false), (10, 12, true), (10, 13, true), (14, 14, true))
+    expect moved(close(4, first, last)) == [] and nightly(stay, "pitch") == [1, 2, 2, 2, 1, 3]
+    expect reopen(1).status() == 200
+    expect nightly(stay, "pitch") == [1, 2, 2, 2, if is_placed { 3 } else { 1 }, 3]
   })
 }
 
@@ -817,16 +826,12 @@ test "reopening drops a move on the day after the closure's last night" {
 
 test "reopening looks at the day after the closure's last night only if that's after today" {
   on_the_tenth(() => {
-    // Jones moves from 1 to 2 on the 11th and back on the 13th, and neither move is needed any
-    // more.
-    (stay, huw) = (book("Jones", 10, 11, pitch: 1), book("Huw", 11, 13, pitch: 1))
-    _ = (book("Dai", 11, 13, pitch: 3), leave_on(stay, 13))
-    mair = book("Mair", 13, 14, pitch: 2)
-    _ = leave_on(stay, 14)
-    for other in [huw, mair] { _ = farmer().post("{other}/cancel", "") }
-    expect moved(close(3, 10, 10)) == [] and nightly(stay, "pitch") == [1, 2, 2, 1]
+    (stay, _) = (book("Jones", 10, 11, pitch: 1), book("Huw", 11, 13, pitch: 1))
+    _ = book("Siân", 11, 13, pitch: 3)
+    extend_with_a_detour(stay)
+    expect moved(close(3, 10, 10)) == [] and nightly(stay, "pitch") == [1, 2, 2, 1, 3]
 
-    (days, expected) = each((0, [1, 1, 1, 1]), (1, [1, 2, 2, 1]))
+    (days, expected) = each((0, [1, 2, 2, 3, 3]), (1, [1, 2, 2, 1, 3]))
     skip(24h * days)
     expect reopen(1).status() == 200 and nightly(stay, "pitch") == expected
   })
@@ -1251,6 +1256,54 @@ test "a move off an empty pitch stands if it's today" {
   })
 }
 
+test "a move that more room makes needless waits for the next change that's accepted, to any stay" {
+  on_the_tenth(() => {
+    (jones, mair) = (jones_with_a_dog(), book("Mair", 20, 22))
+    _ = (book("Mair", 22, 23), close(3, 25, 25))
+    let_dogs_on(1)
+    expect refusal(leave_on(mair, 20)) == "400 no_nights" and moved(preview(3, 26, 26)) == [1]
+    expect nightly(jones, "pitch") == [1, 1, 2, 2]
+
+    reply = match each(0..8) {
+      0 => farmer().post("/stays", booking("Dai", 25, 26))
+      1 => farmer().patch(mair, "\{}")
+      2 => divide(mair, 21, 21)
+      3 => join(mair, "/stays/4")
+      4 => farmer().post("{mair}/cancel", "")
+      5 => farmer().post("{mair}/void", "")
+      6 => close(3, 26, 26)
+      else => reopen(1)
+    }
+
+    expect whom_to_tell(reply) == ["Jones: 2 to 1 on 12, 2 to 1 on 13"]
+    expect nightly(jones, "pitch") == [1, 1, 1, 1] and total(jones) == "80.00"
+  })
+}
+
+test "a reply shows its own stays' final pitches, and doesn't have them in moved" {
+  on_the_tenth(() => {
+    jones = jones_with_a_dog()
+    let_dogs_on(1)
+    reply = divide(jones, 11, 11)
+    expect nightly("/stays/3", "pitch") == [1, 1, 1] and moved(reply) == []
+    expect reply.json_at("stays.1") == farmer().get("/stays/3").body
+    expect reply.json_at("pitch_changes")
+      == `[{"date":"2027-03-12","from":2,"to":1},{"date":"2027-03-13","from":2,"to":1}]`
+  })
+}
+
+test "a stay that's extended just as the party in its way cancels has no move" {
+  on_the_tenth(() => {
+    (jones, huw) = (book("Jones", 10, 12, pitch: 1), book("Huw", 12, 14, pitch: 1))
+    replies = simulate(only: [], () => tasks.map_index(2, i => {
+      if i == 0 { leave_on(jones, 14) } else { farmer().post("{huw}/cancel", "") }
+    }))
+
+    told = (replies[0].int_at("stays.0.nights.2.pitch"), moved(replies[1]))
+    expect told is (1, []) | (2, [1]) and nightly(jones, "pitch") == [1, 1, 1, 1]
+  })
+}
+
 // ## A model
 
 test "a fortnight of random changes agrees with a plain diary" {
@@ -1260,6 +1313,7 @@ test "a fortnight of random changes agrees with a plain diary" {
     for today in 1..=14 {
       model.today = today
       for _ in 0..25 { model.take_a_call() }
+      model.cancel_too_late()
       model.audit()
       skip(24h)
     }
@@ -1276,7 +1330,7 @@ test "random closures among random changes agree with the diary too" {
   set_time_limit(5m)
   on_the_tenth(() => {
     var model = Diary(farmer(), each(1, 2, 3))
-    for today in 10..=16 {
+    for today in 10..=17 {
       model.today = today
       for _ in 0..25 {
         model.take_a_call()
@@ -1312,6 +1366,27 @@ test "random long-stay rates among random changes agree with the diary too" {
     for kind in ["long_book", "long_redate", "part_long_redate", "part_long_join"] {
       expect model.seen.has(kind)
     }
+  })
+}
+
+test "random overstays among random changes agree with the diary too" {
+  set_time_limit(5m)
+  on_the_tenth(() => {
+    var model = Diary(farmer(), each(2, 5, 6, 8))
+    for today in 10..=16 {
+      model.today = today
+      for i in 0..25 {
+        model.take_a_call()
+        for _ in 0..2 { model.overstay() }
+        model.disturb()
+        if i % 2 == 0 { model.close_or_reopen() }
+      }
+
+      model.audit()
+      skip(24h)
+    }
+
+    expect model.dropped_after.has("redate") and model.dropped_after.has("strike_out")
   })
 }
 
@@ -1379,5 +1454,17 @@ test "whatever fails, a pitch is closed once, and only together with its party's
     _ = simulate(() => close(1, 6, 6, client))
     expect (closed_on(6).size, nightly(stay, "pitch")) is (0, [1, 1]) | (1, [2, 2])
     expect moved(close(1, 6, 6, client)) == [1] and closed_on(6).size == 1
+  })
+}
+
+test "whatever fails, a move is dropped only together with its cancellation, and a retry tells of it" {
+  set_time_limit(5m)
+  with_farm(() => {
+    (stay, other) = (book("Siân", 1, 2, pitch: 1), book("Huw", 2, 3, pitch: 1))
+    _ = leave_on(stay, 3)
+    client = farmer().with_header("idempotency-key", "k")
+    _ = simulate(() => client.post("{other}/cancel", ""))
+    expect (nightly(other, "pitch"), nightly(stay, "pitch")) is ([1], [1, 2]) | ([], [1, 1])
+    expect whom_to_tell(client.post("{other}/cancel", "")) == ["Siân: 2 to 1 on 2"]
   })
 }

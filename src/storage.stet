@@ -16,6 +16,13 @@ import ./core/placement { Site }
 import ./core/stay { Night, Stay }
 import ./core/wishes { Dates }
 
+// Postgres ends a transaction that sends nothing for 3 s, so that a frozen server's locks don't
+// hold up the others. This lets one that has a lot to work out take longer.
+pub fn allow_pause(edit tx: Tx, time: Duration) {
+  limit = "{time.ms()}"
+  _ = tx.one<Text>("select set_config('idle_in_transaction_session_timeout', {limit}, true)")
+}
+
 // ## Pitches and prices
 
 pub fn pitches(farmer: Farmer, edit tx: Tx) -> List<Pitch> {
@@ -263,6 +270,14 @@ pub fn stays_due_to_move(
 }
 
 // ## Who is where
+
+// The stays that change pitch after today.
+pub fn stays_with_a_move(farmer: Farmer, edit tx: Tx, today: DayNumber) -> List<StayId> {
+  tx.all<StayId>("""
+    select stay_id from {access.nights(farmer)} where date >= {Date.from_day_number(today)}
+    group by stay_id having min(pitch_number) <> max(pitch_number)
+    """)
+}
 
 data PitchNight is Row { pitch_number: PitchNumber, date: Date }
 

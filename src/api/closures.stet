@@ -10,15 +10,13 @@ import server/verbs { Verbs }
 import /src/access { ClosureId, Farmer, StayId }
 import /src/calendar
 import /src/core/closing { Closure }
-import /src/core/stay { Stay }
 import /src/storage { SavedClosure }
-import ./replies { PitchChange, refuse }
+import ./rehousing
+import ./replies { Moved, Rehoused, refuse }
 
 pub fn add_routes(edit router: http.Router<Text>) {
   router.query("GET /closures", list)
-
-  // On the largest site, placing every stay again takes a few seconds.
-  router.with(http.Options { cpu: 20s }, slow => {
+  router.with(http.Options { cpu: rehousing.time_limit }, slow => {
     slow.with_errors(replies.error_with_sentence, group => group.change("POST /closures", close))
     slow.query("POST /closures/preview", preview)
     slow.change("POST /closures/:id/reopen", reopen)
@@ -31,29 +29,11 @@ type Reason = Text where it.char_count() <= 200, not it.has(0), "can't have a NU
 // `pitch` is any number, so that 101 is as unknown as 9.
 data NewClosure is Json { pitch: Int, first: Date, last: Date, reason: Reason? }
 
-data Moved { stay: StayId, guest: Text, pitch_changes: List<PitchChange> }
 data StuckNight { date: Date, stay: StayId, guest: Text }
 data ClosureOutcome is Json { closure: SavedClosure, moved: List<Moved> }
 
 // A retry gets its first reply though the closure's row is gone, as it always is after reopening.
 ClosureOutcome is row_ids.Searchable { skip closure }
-
-// A stay whose pitches change.
-data Rehoused { id: StayId, before: Stay, after: Stay }
-
-fn Rehoused.moved(self) -> Moved {
-  Moved {
-    stay: @id,
-    guest: @after.guest,
-    pitch_changes: replies.pitch_changes([@before], [@after]),
-  }
-}
-
-fn rehoused(ids: [StayId], before: [Stay], after: [Stay]) -> List<Rehoused> {
-  List
-    .filled_by(ids.size, i => Rehoused { id: ids[i], before: before[i], after: after[i] })
-    .filter(stay => stay.after != stay.before)
-}
 
 // What closing would do. If any night is stuck, nobody is rehoused.
 data Proposal { closure: Closure, rehoused: List<Rehoused> = [], stuck: List<StuckNight> = [] }
@@ -71,7 +51,13 @@ fn propose(farmer: Farmer, edit tx: Tx, new: NewClosure) -> Proposal {
   site = storage.site_around(farmer, edit tx, stays, today)
   plan = closing.close(closure, stays, site) catch e { fail refuse(e) }
   match plan {
-    :rehoused(after) => Proposal { closure, rehoused: rehoused(ids, stays, after) }
+    :rehoused(after) => {
+      placed = Rehoused.among(ids, stays, after)
+      Proposal {
+        closure,
+        rehoused: rehousing.drop_needless_moves(farmer, edit tx, placed, closure),
+      }
+    }
     :stuck(nights) => Proposal {
       closure,
       stuck: nights.map(each => StuckNight {
@@ -87,7 +73,7 @@ fn close(farmer: Farmer, edit tx: Tx, new: NewClosure) -> Created<ClosureOutcome
   proposal = propose(farmer, edit tx, new)
   if proposal.stuck.first() is some(night) { fail replies.no_pitch_for(night.guest, night.date) }
   closure = storage.add_closure(farmer, edit tx, proposal.closure, new.reason)
-  storage.save_nights(farmer, edit tx, proposal.rehoused.map(stay => (stay.id, stay.after)))
+  rehousing.save(farmer, edit tx, proposal.rehoused)
   Created(ClosureOutcome { closure, moved: proposal.rehoused.map(Rehoused.moved) })
 }
 
@@ -109,7 +95,7 @@ fn reopen(farmer: Farmer, edit tx: Tx, id: ClosureId) -> ClosureOutcome {
   before = storage.load_stays(farmer, edit tx, ids)
   site = storage.site_around(farmer, edit tx, before, today)
   after = closing.place_in_turn(before, site) catch e { fail refuse(e) }
-  changed = rehoused(ids, before, after)
-  storage.save_nights(farmer, edit tx, changed.map(stay => (stay.id, stay.after)))
+  changed = rehousing.drop_needless_moves(farmer, edit tx, Rehoused.among(ids, before, after))
+  rehousing.save(farmer, edit tx, changed)
   ClosureOutcome { closure, moved: changed.map(Rehoused.moved) }
 }

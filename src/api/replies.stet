@@ -53,7 +53,7 @@ pub data DifferenceView { lines: List<LineView>, booking_fee: Pounds, total: Pou
 
 pub data PitchChange { date: Date, from: PitchNumber, to: PitchNumber }
 
-pub fn pitch_changes(before: [Stay], after: [Stay]) -> List<PitchChange> {
+fn pitch_changes(before: [Stay], after: [Stay]) -> List<PitchChange> {
   after.flat_map(stay => stay.nights).filter_map(night => {
     from = try before.filter_map(stay => stay.night_on(night.date)?.pitch).first()
     if from == night.pitch { return none }
@@ -61,29 +61,50 @@ pub fn pitch_changes(before: [Stay], after: [Stay]) -> List<PitchChange> {
   })
 }
 
+// A stay whose pitches change.
+pub data Rehoused { id: StayId, before: Stay, after: Stay }
+
+pub fn Rehoused.among(ids: [StayId], before: [Stay], after: [Stay]) -> List<Rehoused> {
+  List
+    .filled_by(ids.size, i => Rehoused { id: ids[i], before: before[i], after: after[i] })
+    .filter(stay => stay.after != stay.before)
+}
+
+pub data Moved { stay: StayId, guest: Text, pitch_changes: List<PitchChange> }
+
+pub fn Rehoused.moved(self) -> Moved {
+  Moved { stay: @id, guest: @after.guest, pitch_changes: pitch_changes([@before], [@after]) }
+}
+
 // The reply to every booking and change.
 pub data Outcome is Json {
   stays: List<StayView>,
   difference: DifferenceView,
   pitch_changes: List<PitchChange>,
+  moved: List<Moved>,
 }
 
-pub fn Outcome.of(before: [Stay], saved: [(StayId, Stay)]) -> Outcome {
+// `rehoused` were placed again after the change was `saved`, and may include its own stays.
+pub fn Outcome.of(before: [Stay], saved: [(StayId, Stay)], rehoused: [Rehoused]) -> Outcome {
   proved require terms.is_reshaping(
     terms.nights_of(before),
     terms.nights_of(saved.map(((_, stay)) => stay)),
   )
 
-  after = saved.map(((_, stay)) => stay)
-  difference = bill.difference(before, after)
+  difference = bill.difference(before, saved.map(((_, stay)) => stay))
+  final = saved.map(
+    ((id, stay)) => (id, copy rehoused.first_where(each => each.id == id)?.after else stay)
+  )
+  others = rehoused.filter(each => saved.all(((id, _)) => id != each.id))
   Outcome {
-    stays: saved.map(((id, stay)) => StayView.of(id, stay)),
+    stays: final.map(((id, stay)) => StayView.of(id, stay)),
     difference: DifferenceView {
       lines: difference.lines.map(LineView.of),
       booking_fee: difference.booking_fee,
       total: difference.total(),
     },
-    pitch_changes: pitch_changes(before, after),
+    pitch_changes: pitch_changes(before, final.map(((_, stay)) => stay)),
+    moved: others.map(Rehoused.moved),
   }
 }
 

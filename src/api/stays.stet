@@ -16,19 +16,24 @@ import /src/core/pitch { PitchNumber }
 import /src/core/refusal { Refusal }
 import /src/core/reshape
 import /src/core/stay { Stay }
+import /src/core/terms
 import /src/core/wishes { Dates, Spell }
 import /src/storage
+import ./rehousing
 import ./replies { Outcome, StayView, refuse }
 
 pub fn add_routes(edit router: http.Router<Text>) {
-  router.change("POST /stays", book)
   router.query("GET /stays", list)
   router.query("GET /stays/:id", show)
-  router.change("PATCH /stays/:id", amend)
-  router.change("POST /stays/:id/divide", divide)
-  router.change("POST /stays/:id/join", join)
-  router.change("POST /stays/:id/cancel", cancel)
-  router.change("POST /stays/:id/void", void)
+
+  router.with(http.Options { cpu: rehousing.time_limit }, slow => {
+    slow.change("POST /stays", book)
+    slow.change("PATCH /stays/:id", amend)
+    slow.change("POST /stays/:id/divide", divide)
+    slow.change("POST /stays/:id/join", join)
+    slow.change("POST /stays/:id/cancel", cancel)
+    slow.change("POST /stays/:id/void", void)
+  })
 }
 
 type GuestName = Text
@@ -57,7 +62,7 @@ fn book(farmer: Farmer, edit tx: Tx, new: NewStay) -> Created<Outcome> {
   site = storage.site(farmer, edit tx, dates, without: [])
   stay = reshape.book(booking, prices, site) catch e { fail refuse(e) }
   id = storage.add_stay(farmer, edit tx, stay)
-  Created(Outcome.of([], [(id, stay)]))
+  Created(conclude(farmer, edit tx, [], [(id, stay)]))
 }
 
 data Search is http.Query { guest: Text = "" }
@@ -100,7 +105,7 @@ fn amend(farmer: Farmer, edit tx: Tx, id: StayId, asked: StayChanges) -> Outcome
   var after = reshape.amend(before, amendment, prices, site) catch e { fail refuse(e) }
   if asked.guest is some(name) { after.guest = name }
   storage.save_stay(farmer, edit tx, id, after)
-  Outcome.of([before], [(id, after)])
+  conclude(farmer, edit tx, [before], [(id, after)])
 }
 
 // Without `returns`, the second part begins on the day that the first ends.
@@ -112,7 +117,7 @@ fn divide(farmer: Farmer, edit tx: Tx, id: StayId, asked: Division) -> Outcome {
   (first, second) = reshape.divide(before, leaves, returns) catch e { fail refuse(e) }
   storage.save_stay(farmer, edit tx, id, first)
   second_id = storage.add_stay(farmer, edit tx, second)
-  Outcome.of([before], [(id, first), (second_id, second)])
+  conclude(farmer, edit tx, [before], [(id, first), (second_id, second)])
 }
 
 data Joining is Json { stay: StayId }
@@ -127,21 +132,33 @@ fn join(farmer: Farmer, edit tx: Tx, id: StayId, other: Joining) -> Outcome {
   joined = reshape.join(before[0], before[1], site) catch e { fail refuse(e) }
   storage.delete_stay(farmer, edit tx, other.stay)
   storage.save_stay(farmer, edit tx, id, joined)
-  Outcome.of(before, [(id, joined)])
+  conclude(farmer, edit tx, before, [(id, joined)])
 }
 
 fn cancel(farmer: Farmer, edit tx: Tx, id: StayId) -> Outcome {
   before = storage.load_stay(farmer, edit tx, id)
   after = reshape.cancel(before, calendar.today()) catch e { fail refuse(e) }
   storage.save_stay(farmer, edit tx, id, after)
-  Outcome.of([before], [(id, after)])
+  conclude(farmer, edit tx, [before], [(id, after)])
 }
 
 fn void(farmer: Farmer, edit tx: Tx, id: StayId) -> Outcome {
   before = storage.load_stay(farmer, edit tx, id)
   after = reshape.void(before)
   storage.save_stay(farmer, edit tx, id, after)
-  Outcome.of([before], [(id, after)])
+  conclude(farmer, edit tx, [before], [(id, after)])
+}
+
+// Ends a booking or a change, once it's saved.
+fn conclude(farmer: Farmer, edit tx: Tx, before: [Stay], saved: [(StayId, Stay)]) -> Outcome {
+  proved require terms.is_reshaping(
+    terms.nights_of(before),
+    terms.nights_of(saved.map(((_, stay)) => stay)),
+  )
+
+  rehoused = rehousing.drop_needless_moves(farmer, edit tx)
+  rehousing.save(farmer, edit tx, rehoused)
+  Outcome.of(before, saved, rehoused)
 }
 
 fn current_prices(farmer: Farmer, edit tx: Tx) -> Prices {

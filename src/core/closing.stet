@@ -82,7 +82,7 @@ pub fn close(closure: Closure, stays: [Stay], site: Site) -> Plan {
   :rehoused(place_in_turn(stays, shut))
 }
 
-fn with_closure(site: Site, closure: Closure) -> Site {
+pub fn with_closure(site: Site, closure: Closure) -> Site {
   claim identical(result, Site { ..site, closed: result.closed })
   claim every number: PitchNumber {
     every date: DayNumber {
@@ -222,7 +222,7 @@ pub fn place_in_turn(stays: [Stay], site: Site) -> List<Stay> {
 
 // Places a stay again, but not on the last pitch that's left for one of the `waiting` nights. The
 // stay lets go of its own pitches first, since one that it moves off is left for the others.
-fn take_turn(edit site: Site, stay: Stay, waiting: [Night]) -> Stay {
+internal fn take_turn(edit site: Site, stay: Stay, waiting: [Night]) -> Stay {
   claim identical(site, Site { ..old site, taken: site.taken })
   claim if succeeds { terms.is_rehoused(stay, result, old site) }
   claim if (every night in stay.nights { has_a_place(old site, night) })
@@ -286,6 +286,13 @@ proof fn one_is_left(before: Site, after: Site, stay: Stay, waiting: Night) {
   }
 
   claim if terms.has_somewhere_to_go(before, waiting) { terms.has_somewhere_to_go(after, waiting) }
+}
+
+// The site once these stays have left the pitches that they had `before`.
+pub fn with_stays_moved(take site: Site, before: [Stay], after: [Stay]) -> Site {
+  release(edit site.taken, before.flat_map(spots))
+  site.taken.extend(after.flat_map(spots))
+  site
 }
 
 type Spot = (PitchNumber, DayNumber)
