@@ -239,6 +239,18 @@ internal fn take_turn(edit site: Site, stay: Stay, waiting: [Night]) -> Stay {
     every night in result.nights { not terms.is_someone_elses(night, [stay], old site) }
   }
 
+  // With nobody waiting, it only swaps its old pitches for its new ones, and keeps tonight's.
+  claim if succeeds and waiting.is_empty() {
+    terms.has_swapped_pitches(stay, result, old site, site)
+  }
+
+  claim if succeeds
+      and waiting.is_empty()
+      and (every night in stay.nights { terms.is_booked(old site, night) }) {
+    terms.differs_only_after_today(stay, result, site.today)
+      and every night in result.nights { terms.is_booked(site, night) }
+  }
+
   // Other stays keep their pitches, and a night that's waiting still has somewhere to go.
   claim if succeeds {
     every spot in (old site).taken {
@@ -349,6 +361,16 @@ fn place_again(stay: Stay, site: Site) -> Stay {
 
   claim if succeeds {
     terms.is_rehoused(stay, result, site) and terms.is_well_placed(result, site)
+  }
+
+  claim if succeeds {
+    every night in result.nights {
+      any pitch in site.pitches { pitch.number == night.pitch }
+    }
+  }
+
+  claim if succeeds and (every night in stay.nights { site.serves(night.pitch, Draft.of(night)) }) {
+    terms.differs_only_after_today(stay, result, site.today)
   }
 
   Stay { ..stay, nights: place(site, stay.nights.map(Draft.of), stay.nights.first()?.pitch) }

@@ -297,6 +297,56 @@ pub spec fn are_rehoused(before: [Stay], after: [Stay], site: Site) -> Bool {
   after.size == before.size and every i in 0..before.size { is_rehoused(before[i], after[i], site) }
 }
 
+// ## Needless moves
+
+pub spec fn is_held_by(stays: [Stay], number: PitchNumber, date: Int) -> Bool {
+  any stay in stays {
+    any night in stay.nights { night.pitch == number and night.date == date }
+  }
+}
+
+// The pitch is taken that night, but by none of these stays.
+pub spec fn is_held_by_others(
+  stays: [Stay],
+  site: Site,
+  number: PitchNumber,
+  date: DayNumber,
+) -> Bool {
+  site.taken.has((number, date)) and not is_held_by(stays, number, date)
+}
+
+// Each pitch that a party leaves after today is taken that night, closed or too small. The site has
+// the stays as they were `before`.
+pub spec fn have_no_needless_move(before: [Stay], after: [Stay], site: Site) -> Bool {
+  every stay in after {
+    every i in 1..stay.nights.size {
+      (left, night) = (stay.nights[i - 1].pitch, stay.nights[i])
+      night.date <= site.today
+        or night.pitch == left
+        or is_held_by(after, left, night.date)
+        or is_held_by_others(before, site, left, night.date)
+        or site.closed.has((left, night.date))
+        or not has_room(site, left, night.party)
+    }
+  }
+}
+
+// The nights that are taken `now` are as on the site, but with this stay's new ones for its old.
+pub spec fn has_swapped_pitches(before: Stay, after: Stay, site: Site, now: Site) -> Bool {
+  every spot: (PitchNumber, DayNumber) {
+    now.taken.has(spot)
+      == ((any night in after.nights { spot == (night.pitch, night.date) })
+        or (site.taken.has(spot)
+          and every night in before.nights { spot != (night.pitch, night.date) }))
+  }
+}
+
+pub spec fn differs_only_after_today(before: Stay, after: Stay, today: Int) -> Bool {
+  after.nights.size == before.nights.size and every i, night in after.nights {
+    if night.date <= today { night == before.nights[i] }
+  }
+}
+
 // ## Prices
 
 // The pitch has the long-stay rate just if there is one and the stay is long enough, and all else
