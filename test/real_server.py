@@ -14,6 +14,7 @@ from decimal import Decimal
 TOKEN = "the-token-for-this-script"
 PORTS = [int(os.environ["PORT"]), int(os.environ["PORT"]) + 1]
 START = date.today() + timedelta(days=30)
+CHAIN_NIGHTS = int(os.environ.get("CHAIN_NIGHTS", 60))  # slow/longest_chain.sh makes it a year.
 ITEMS = ["pitch", "adult", "child", "vehicle", "dog", "hookup"]
 PRICES = {"booking_fee": 10_000, "rates": dict.fromkeys(ITEMS, 10_000)}
 
@@ -99,6 +100,51 @@ def race_closures():
         assert (arrival["pitch"], closure["pitch"]) == (2, 1), listed
         call("POST", f"/stays/{arrival['stay']}/cancel")
         call("POST", f"/closures/{closure['id']}/reopen")
+
+
+def race_moves():
+    """Each of ten stays is extended through one server, as the other cancels the one in its way."""
+    pairs = [(book(day(n), day(n + 1)), book(day(n + 1), day(n + 2))) for n in range(60, 80, 2)]
+
+    def extend_or_cancel(n):
+        stay, other = pairs[n // 2]
+        if n % 2:
+            return send("POST", f"/stays/{other['id']}/cancel")
+        return send("PATCH", f"/stays/{stay['id']}", {"departure": other["departure"]}, server=1)
+
+    # With the first night full, no pitch can take all of a stay while the other is in its way.
+    fillers = [book(stay["arrival"], stay["departure"]) for stay, _ in pairs for _ in range(4)]
+    with ThreadPoolExecutor(20) as pool:
+        replies = list(pool.map(extend_or_cancel, range(20)))
+
+    assert [status for status, _ in replies] == [200] * 20, replies
+    for stay, _ in pairs:
+        assert [night["pitch"] for night in call("GET", f"/stays/{stay['id']}")["nights"]] == [1, 1]
+    for stay in fillers + [stay for stay, _ in pairs]:
+        call("POST", f"/stays/{stay['id']}/cancel")
+
+
+def chain_of_moves():
+    """99 parties each move up a pitch for many nights, all because of one booking on the first."""
+    for number in range(1, 101):
+        set_pitch(number)
+    night = {"guest": "ŵ" * 200, "arrival": day(1200), "departure": day(1201)}
+    ids = [
+        call("POST", "/stays", {**night, "party": {"adults": 1}, "pitch": pitch})["stays"][0]["id"]
+        for pitch in range(100, 0, -1)
+    ]
+    in_the_way = book(day(1201), day(1201 + CHAIN_NIGHTS))
+    for stay in reversed(ids[1:]):
+        assert call("PATCH", f"/stays/{stay}", {"departure": in_the_way["departure"]})["moved"] == []
+
+    moved = call("POST", f"/stays/{in_the_way['id']}/cancel")["moved"]
+    assert [stay["stay"] for stay in moved] == ids[1:]
+    for stay, own in zip(moved, range(99, 0, -1)):
+        changes = [(change["from"], change["to"]) for change in stay["pitch_changes"]]
+        assert changes == [(own + 1, own)] * CHAIN_NIGHTS
+    assert call("GET", f"/days/{day(1201)}")["moves"] == []
+    for stay in ids:
+        call("POST", f"/stays/{stay}/void")
 
 
 def largest():
@@ -211,6 +257,8 @@ try:
     call("PUT", "/prices", PRICES)
     race()
     race_closures()
+    race_moves()
+    chain_of_moves()
     largest()
     largest_closures()
     longest_stay_under_way()
