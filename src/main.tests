@@ -977,6 +977,35 @@ test "when both pitches that take a party's dog are closed at once, only one of 
   })
 }
 
+// ## Requests that take no body
+
+test "cancelling, voiding and reopening refuse a body that says anything, and change nothing" {
+  on_the_tenth(() => {
+    (stay, _) = (book("Jones", 12, 16), close(3, 12, 13))
+    for path in ["{stay}/cancel", "{stay}/void", "/closures/1/reopen"] {
+      for body in [`{"from":"2027-03-14"}`, "[]", `{`, `{"from":null}`, `{}{}`, "null", `""`, " "] {
+        expect (path, body, farmer().post(path, body).status()) == (path, body, 400)
+      }
+
+      expect farmer().post(path, "from=2027-03-14", each(:form, :text)).status() == 400
+    }
+
+    expect nightly(stay, "pitch").size == 4 and closed_on(12) == [1]
+  })
+}
+
+test "cancelling, voiding and reopening accept an empty body or an empty object" {
+  on_the_tenth(() => {
+    (jones, huw, _) = (book("Jones", 12, 16), book("Huw", 12, 16), close(3, 12, 13))
+    (body, kind) = (each("", `{}`, " \{ }\n"), each(scenarios.BodyType.json, :form))
+    for path in ["{jones}/cancel", "{huw}/void"] {
+      expect farmer().post(path, body, kind).json_at("difference.total") == "-72.00"
+    }
+
+    expect farmer().post("/closures/1/reopen", body, kind).status() == 200 and closed_on(12) == []
+  })
+}
+
 // ## Long stays
 
 const weekly_rate: Str = `{"nights":7,"pitch":9}`
