@@ -1421,34 +1421,59 @@ test "random overstays among random changes agree with the diary too" {
 
 // ## Strangers and failures
 
+// Every route, with a body that it accepts once stays 1 and 2 are in a row and there's a closure.
+fn routes() -> List<(Text, Text, Text)> {
+  [
+    ("GET", "/pitches", ""),
+    ("PUT", "/pitches/1", full_room),
+    ("GET", "/prices", ""),
+    ("PUT", "/prices", summer_prices),
+    ("GET", "/stays", ""),
+    ("POST", "/stays", booking("Huw", 5, 7)),
+    ("GET", "/stays/1", ""),
+    ("PATCH", "/stays/1", `{"guest":"Huw"}`),
+    ("POST", "/stays/1/divide", `{"leaves":"2027-03-06"}`),
+    ("POST", "/stays/1/join", `{"stay":2}`),
+    ("POST", "/stays/1/cancel", `{}`),
+    ("POST", "/stays/1/void", `{}`),
+    ("GET", "/closures", ""),
+    ("POST", "/closures", closure(1, 5, 5)),
+    ("POST", "/closures/preview", closure(1, 5, 5)),
+    ("POST", "/closures/1/reopen", `{}`),
+    ("GET", "/days/2027-03-05", ""),
+  ]
+}
+
 test "every route needs the farmer's token" {
   with_farm(() => {
     _ = book("Siân", 5, 7)
     guesser = as_user("guesser").with_header("authorization", "Bearer not the farmer's token")
-    routes = [
-      ("GET", "/pitches"),
-      ("PUT", "/pitches/1"),
-      ("GET", "/prices"),
-      ("PUT", "/prices"),
-      ("GET", "/stays"),
-      ("POST", "/stays"),
-      ("GET", "/stays/1"),
-      ("PATCH", "/stays/1"),
-      ("POST", "/stays/1/divide"),
-      ("POST", "/stays/1/join"),
-      ("POST", "/stays/1/cancel"),
-      ("POST", "/stays/1/void"),
-      ("GET", "/closures"),
-      ("POST", "/closures"),
-      ("POST", "/closures/preview"),
-      ("POST", "/closures/1/reopen"),
-      ("GET", "/days/2027-03-05"),
-    ]
-    for (method, path) in routes {
+    for (method, path, _) in routes() {
       for stranger in [anonymous(), guesser] {
         expect stranger.call(method, path, "").status() == 401
       }
     }
+  })
+}
+
+fn all_that_is_shown() -> List<Text> {
+  routes().filter(route => route.0 == "GET").map(route => copy farmer().get(route.1).body)
+}
+
+test "no route acts on a body of which it would ignore some or all" {
+  with_farm(() => {
+    _ = (book("Siân", 5, 7), book("Siân", 7, 8), close(3, 5, 5))
+    writes = routes().filter(route => route.0 != "GET")
+    (method, path, good) = writes[each(0..writes.size)]
+    with_more = if good == `{}` { `{"more":1}` } else { `{"more":1,` + good[1..] }
+
+    before = all_that_is_shown()
+    for body in [with_more, "[{good}]", "{good}{good}", copy good[..good.size - 1]] {
+      expect (path, body, farmer().call(method, path, body).status()) == (path, body, 400)
+    }
+
+    expect all_that_is_shown() == before
+    expect farmer().call(method, path, good).status() is 200 | 201
   })
 }
 
