@@ -11,6 +11,7 @@ import /src/access { ClosureId, Farmer, StayId }
 import /src/calendar
 import /src/core/closing { Closure }
 import /src/storage { SavedClosure }
+import ./inputs
 import ./rehousing
 import ./replies { Moved, Rehoused, refuse }
 
@@ -88,7 +89,8 @@ fn list(farmer: Farmer, edit tx: Tx) -> List<SavedClosure> {
   storage.closures_from(farmer, edit tx, Date.from_day_number(calendar.today()))
 }
 
-fn reopen(farmer: Farmer, edit tx: Tx, id: ClosureId) -> ClosureOutcome {
+fn reopen(farmer: Farmer, edit tx: Tx, id: ClosureId, body: http.Body) -> ClosureOutcome {
+  inputs.check_is_empty(body)
   closure = storage.delete_closure(farmer, edit tx, id)
   today = calendar.today()
   ids = storage.stays_due_to_move(farmer, edit tx, closure, today)

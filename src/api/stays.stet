@@ -19,6 +19,7 @@ import /src/core/stay { Stay }
 import /src/core/terms
 import /src/core/wishes { Dates, Spell }
 import /src/storage
+import ./inputs
 import ./rehousing
 import ./replies { Outcome, StayView, refuse }
 
@@ -135,14 +136,16 @@ fn join(farmer: Farmer, edit tx: Tx, id: StayId, other: Joining) -> Outcome {
   conclude(farmer, edit tx, before, [(id, joined)])
 }
 
-fn cancel(farmer: Farmer, edit tx: Tx, id: StayId) -> Outcome {
+fn cancel(farmer: Farmer, edit tx: Tx, id: StayId, body: http.Body) -> Outcome {
+  inputs.check_is_empty(body)
   before = storage.load_stay(farmer, edit tx, id)
   after = reshape.cancel(before, calendar.today()) catch e { fail refuse(e) }
   storage.save_stay(farmer, edit tx, id, after)
   conclude(farmer, edit tx, [before], [(id, after)])
 }
 
-fn void(farmer: Farmer, edit tx: Tx, id: StayId) -> Outcome {
+fn void(farmer: Farmer, edit tx: Tx, id: StayId, body: http.Body) -> Outcome {
+  inputs.check_is_empty(body)
   before = storage.load_stay(farmer, edit tx, id)
   after = reshape.void(before)
   storage.save_stay(farmer, edit tx, id, after)
