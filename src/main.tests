@@ -519,6 +519,20 @@ test "every accented letter finds its plain one and is found by it, however it w
   })
 }
 
+test "a name is found and joined whichever apostrophe and spaces it was typed with" {
+  with_farm(() => {
+    (first, second) = (book("Mary O’Brien", 12, 14), book("mary  o'brien", 14, 16))
+    for typed in ["O'Brien", "o’brien", "Mary O'Brien", "Mary\u{a0}O'Brien"] {
+      expect (typed, guests_found(typed)) == (typed, ["mary  o'brien", "Mary O’Brien"])
+    }
+
+    expect guests_found("OBrien") == []
+    reply = join(first, second)
+    expect reply.json_at("difference.total") == "-5.00"
+    expect reply.text_at("stays.0.guest") == "Mary O’Brien"
+  })
+}
+
 // ## Changes during a stay
 
 fn let_dogs_on(pitch: Int) {
