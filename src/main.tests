@@ -533,6 +533,45 @@ test "a name is found and joined whichever apostrophe and spaces it was typed wi
   })
 }
 
+// Books two stays in a row. Says whether each name finds the other's, and whether they're joined.
+fn found_and_joined(first: Str, second: Str) -> (Bool, Bool, Bool) {
+  stays = [book(first, 5, 6), book(second, 6, 7)]
+  outcome = (
+    guests_found(first).has(second),
+    guests_found(second).has(first),
+    join(stays[0], stays[1]).status() == 200,
+  )
+
+  for stay in stays { _ = farmer().post("{stay}/void", "") }
+  outcome
+}
+
+fn expect_one_name(first: Str, second: Str) {
+  expect (first, second, found_and_joined(first, second)) == (first, second, (true, true, true))
+}
+
+fn chars_below(limit: Int) -> List<Char> {
+  List.filled_by(limit, code => code).filter_map(code => Char.of(u32(code)))
+}
+
+test "a search and a join count every apostrophe as one, and every run of white space as one space" {
+  with_farm(() => {
+    marks = "'’‘ʼ".char_list()
+    for a in marks {
+      for b in marks { expect_one_name("{a}t O{a}Neil", "{b}t O{b}Neil") }
+    }
+
+    spaces = chars_below(0x1_0000).filter(c => c.is_space()).map(c => "{c}")
+    for gap in spaces + [spaces.join("")] {
+      expect_one_name("Mary Ann Jones", "{gap}Mary{gap}Ann {gap}{gap}Jones{gap}")
+    }
+
+    for other in ["Mary ONeil", "MaryO'Neil", "Mary O Neil", "Mary O''Neil", "Mary O`Neil"] {
+      expect (other, found_and_joined("Mary O'Neil", other)) == (other, (false, false, false))
+    }
+  })
+}
+
 // ## Changes during a stay
 
 fn let_dogs_on(pitch: Int) {
