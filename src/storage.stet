@@ -10,6 +10,7 @@ import ./access { ClosureId, Farmer, StayId }
 import ./calendar
 import ./core/closing { Closure }
 import ./core/money { LongStay, LongStayNights, Price, Prices, Rates }
+import ./core/names
 import ./core/party { Party }
 import ./core/pitch { Pitch, PitchNumber }
 import ./core/placement { Site }
@@ -171,6 +172,7 @@ pub data StaySummary is Json, Row { id: StayId, guest: Text, arrival: Date?, dep
 
 type Accented {}
 type Unaccented {}
+type Evened {}
 
 // NFD splits accents from their letters, except for a stroke or a missing dot. Normalizing again
 // puts back together what wasn't an accent, such as a Korean syllable.
@@ -182,8 +184,16 @@ fn unaccented(text: sql.Fragment<Accented>) -> sql.Fragment<Unaccented> {
     """
 }
 
-// The stays whose guest's name contains `name`, ignoring case and accents, the latest booking
-// first.
+// Has one kind of apostrophe, and one space for each run of white space. Postgres's own `\s`
+// depends on the locale, and can leave out a non-breaking space.
+fn evened(text: sql.Fragment<Unaccented>) -> sql.Fragment<Evened> {
+  mark = "[{names.apostrophes}]"
+  gap = "[\t-\r \u{85}\u{a0}\u{1680}\u{2000}-\u{200a}\u{2028}\u{2029}\u{202f}\u{205f}\u{3000}]+"
+  "regexp_replace(regexp_replace({text}, {mark}, '''', 'g'), {gap}, ' ', 'g')"
+}
+
+// The stays whose guest's name contains `name`, ignoring case, accents and how its apostrophes and
+// spaces were typed, the latest booking first.
 pub fn find_stays(
   farmer: Farmer,
   edit tx: Tx,
@@ -192,7 +202,7 @@ pub fn find_stays(
 ) -> db.Page<StaySummary> {
   nights = access.nights(farmer)
   pattern = "%{db.escape_like(unicode.trim(name))}%"
-  (guest, typed) = (unaccented("stay.guest"), unaccented("{pattern}"))
+  (guest, typed) = (evened(unaccented("stay.guest")), evened(unaccented("{pattern}")))
   rows: sql.Rows<StaySummary> = """
     select stay.id, stay.guest,
       (select min(night.date) from {nights} where night.stay_id = stay.id) as arrival,

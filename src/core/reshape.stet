@@ -1,7 +1,7 @@
 // Books a stay, and reshapes it. Each function returns new stays, and saves nothing.
 import time { DayNumber }
-import unicode
 import ./money { Prices, Rates }
+import ./names
 import ./party { Counts, Party }
 import ./pitch { PitchNumber }
 import ./placement { Draft, Site, place }
@@ -271,7 +271,7 @@ pub fn join(first: Stay, second: Stay, site: Site) -> Stay {
 
   // One guest's stays in a row are joined whenever each night has a pitch, up to a year of them.
   claim succeeds
-    == (unicode.name_key(first.guest) == unicode.name_key(second.guest)
+    == (names.key(first.guest) == names.key(second.guest)
       and first.nights.last() is some(last)
       and second.nights.first() is some(next)
       and next.date == last.date + 1
@@ -308,9 +308,7 @@ pub fn join(first: Stay, second: Stay, site: Site) -> Stay {
   }
 
   // A slip in an id mustn't swallow someone else's booking.
-  if unicode.name_key(first.guest) != unicode.name_key(second.guest) {
-    fail Refusal.different_guests
-  }
+  if names.key(first.guest) != names.key(second.guest) { fail Refusal.different_guests }
 
   _ = joined_dates(first, second)
   drafts = (first.nights + second.nights).map(Draft.of)
