@@ -572,6 +572,15 @@ test "a search and a join count every apostrophe as one, and every run of white 
   })
 }
 
+test "a search counts every sigma as one letter, wherever it comes" {
+  with_farm(() => {
+    _ = (book("Γιώργος", 5, 6), book("Νίκος", 5, 6), book("ΝΊΚΟΣ", 5, 6), book("Κώστας", 6, 7))
+    for typed in ["ΓΙΩΡΓΟΣ", "γιωργοσ"] { expect guests_found(typed) == ["Γιώργος"] }
+    for typed in ["Νίκος", "ΝΊΚΟΣ"] { expect guests_found(typed) == ["ΝΊΚΟΣ", "Νίκος"] }
+    for typed in ["ΚΩΣ", "κως"] { expect guests_found(typed) == ["Κώστας"] }
+  })
+}
+
 // ## Changes during a stay
 
 fn let_dogs_on(pitch: Int) {
