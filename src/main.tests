@@ -581,6 +581,24 @@ test "a search counts every sigma as one letter, wherever it comes" {
   })
 }
 
+// Each Latin, Greek, Cyrillic and Armenian letter, with the one that Unicode folds its case to. It
+// leaves out the newest blocks, whose capitals a database's locale may not know yet.
+fn letters_in_two_cases() -> List<(Char, Char)> {
+  chars_below(0x1_0000)
+    .filter(c => Int(c) is 0..=0x58f | 0x1c80..=0x1c88 | 0x1e00..=0x1fff | 0xfb00..=0xfb17)
+    .filter(c => unicode.is_letter(c) and unicode.fold_char(c) != c)
+    .map(c => (c, unicode.fold_char(c)))
+}
+
+test "a search finds every letter in each of its cases" {
+  with_farm(() => {
+    for pairs in letters_in_two_cases().chunks(20) {
+      (first, second) = (pairs.map(pair => "{pair.0}"), pairs.map(pair => "{pair.1}"))
+      expect_one_name(first.join(""), second.join(""))
+    }
+  })
+}
+
 // ## Changes during a stay
 
 fn let_dogs_on(pitch: Int) {
