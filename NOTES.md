@@ -40,7 +40,7 @@ None.
 - A dropped night is refunded in full, at its agreed rates. If it's added again, it's a new night.
 - Only stays in the same name can be joined, ignoring case, spaces at the ends and how an accent was typed. Accents count there, so Sian isn't Siân.
 - A search matches any part of a name, and ignores case, spaces at the ends and accents, both in the name and in what's typed. A stroke counts as an accent, so `lukasz` finds Łukasz, but æ and ß aren't ae and ss. Names are shown as they were entered.
-- In both a search and a join, the marks ' ’ ‘ and ʼ count as the same, and any run of white space counts as one space.
+- In both a search and a join, the marks ' ’ ‘ and ʼ count as the same, and any run of white space counts as one space. Σ, σ and ς are one letter, wherever they come.
 - A stay that has given up all of its nights is a cancelled stay. It's kept, with its fee and no dates. It can't be amended, divided or joined.
 - There's one price list, with no seasons. Nothing can be booked until it's set.
 - The list may have one long-stay rate, which begins at 2 to 366 nights. It takes the place of the usual pitch rate even if it's higher, and changes no other price. A `long_stay` of null gets 400.

@@ -184,12 +184,16 @@ fn unaccented(text: sql.Fragment<Accented>) -> sql.Fragment<Unaccented> {
     """
 }
 
-// Has one kind of apostrophe, and one space for each run of white space. Postgres's own `\s`
-// depends on the locale, and can leave out a non-breaking space.
+// Has one kind of apostrophe, one space for each run of white space, and the usual form of a letter
+// that has two in lower case, since `ilike` tells those apart. What it makes of Σ, and what `\s`
+// matches, would depend on the locale.
 fn evened(text: sql.Fragment<Unaccented>) -> sql.Fragment<Evened> {
   mark = "[{names.apostrophes}]"
   gap = "[\t-\r \u{85}\u{a0}\u{1680}\u{2000}-\u{200a}\u{2028}\u{2029}\u{202f}\u{205f}\u{3000}]+"
-  "regexp_replace(regexp_replace({text}, {mark}, '''', 'g'), {gap}, ' ', 'g')"
+  """
+    translate(regexp_replace(regexp_replace({text}, {mark}, '''', 'g'), {gap}, ' ', 'g'),
+      'Σςſµϐϑϕϖϰϱϵᲀᲁᲂᲃᲄᲅᲆᲇᲈﬅ', 'σσsμβθφπκρεвдосттъѣꙋﬆ')
+    """
 }
 
 // The stays whose guest's name contains `name`, ignoring case, accents and how its apostrophes and
