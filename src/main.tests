@@ -599,6 +599,18 @@ test "a search finds every letter in each of its cases" {
   })
 }
 
+test "a Turkish name is joined whatever its case, but its other accents count" {
+  with_farm(() => {
+    for (first, second) in [("Yılmaz", "YILMAZ"), ("Işık", "IŞIK"), ("İpek", "ipek")] {
+      reply = join(book(first, 12, 14), book(second, 14, 16))
+      expect reply.status() == 200 and reply.json_at("difference.total") == "-5.00"
+      expect reply.text_at("stays.0.guest") == first
+    }
+
+    expect refusal(join(book("Işık", 20, 22), book("Isik", 22, 24))) == "409 different_guests"
+  })
+}
+
 // ## Changes during a stay
 
 fn let_dogs_on(pitch: Int) {
