@@ -38,7 +38,7 @@ None.
 - A person, vehicle, dog or hookup that's added to an old night costs what it did when that night was booked.
 - When a stay is divided, the first part keeps the booking fee, and the second has none. A joined stay keeps the fee of the one that arrives first, or the other's if the first has none. Neither cancelling nor voiding gives the fee back.
 - A dropped night is refunded in full, at its agreed rates. If it's added again, it's a new night.
-- Only stays in the same name can be joined, ignoring case, spaces at the ends and how an accent was typed. Accents count there, so Sian isn't Siân.
+- Only stays in the same name can be joined, ignoring case, spaces at the ends and how an accent was typed. Accents count there, so Sian isn't Siân. But I, i, İ and ı are one letter, so Işık is IŞIK, though it isn't Isik.
 - A search matches any part of a name, and ignores case, spaces at the ends and accents, both in the name and in what's typed. A stroke counts as an accent, so `lukasz` finds Łukasz, but æ and ß aren't ae and ss. Names are shown as they were entered.
 - In both a search and a join, the marks ' ’ ‘ and ʼ count as the same, and any run of white space counts as one space. Σ, σ and ς are one letter, wherever they come.
 - A stay that has given up all of its nights is a cancelled stay. It's kept, with its fee and no dates. It can't be amended, divided or joined.
