@@ -1285,7 +1285,7 @@ fn whom_to_tell(reply: Reply) -> List<Text> {
 // Jones is on 1, 1, 2, 2 from the 10th, because Huw has pitch 1 from the 12th.
 fn jones_and_huw(huw_departs: Int = 14) -> (Text, Text) {
   (jones, huw) = (book("Jones", 10, 12, pitch: 1), book("Huw", 12, huw_departs, pitch: 1))
-  expect leave_on(jones, 14).status() == 200 and nightly(jones, "pitch") == [1, 1, 2, 2]
+  expect moved(leave_on(jones, 14)) == [] and nightly(jones, "pitch") == [1, 1, 2, 2]
   (jones, huw)
 }
 
@@ -1298,7 +1298,6 @@ test "a cancellation drops the move that made way for it, and says whom to tell"
     expect reply.json_at("moved")
       == `[{"stay":1,"guest":"Jones","pitch_changes":[`
         + `{"date":"2027-03-12","from":2,"to":1},{"date":"2027-03-13","from":2,"to":1}]}]`
-    expect leave_on(jones, 15).json_at("moved") == "[]"
   })
 }
 
