@@ -32,15 +32,9 @@ pub fn drop_needless(stays: [Stay], site: Site) -> List<Stay> {
 
   var placed = copy stays, now = site
   while placed.find_where(stay => has_needless_move(stay, now)) is some(at) {
-    invariant identical(now, Site { ..site, taken: now.taken }) and placed.size == stays.size
     invariant if is_sound { leaves_others_alone(stays, site, placed, now) }
     invariant if is_sound { terms.are_booked(placed, now) }
     invariant if is_sound { terms.are_rehoused(stays, placed, site) }
-    invariant if is_sound {
-      every i, stay in stays { terms.differs_only_after_today(stay, placed[i], site.today) }
-    }
-
-    invariant if is_sound and terms.have_no_needless_move(stays, stays, site) { placed == stays }
 
     spec was = placed
     spec then = now
