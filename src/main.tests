@@ -304,6 +304,51 @@ test "a guest's name can be corrected" {
   })
 }
 
+test "an amendment whose fields are null changes nothing" {
+  on_the_tenth(() => {
+    stay = book("Jones", 12, 14)
+    before = farmer().get(stay).body
+    reply = farmer().patch(stay, `{"guest":null,"arrival":null,"departure":null}`)
+    expect reply.status() == 200 and reply.json_at("difference.lines") == "[]"
+    expect farmer().get(stay).body == before and total(stay) == "41.00"
+  })
+}
+
+fn redate(stay: Str, arrival: Int, departure: Int) -> Reply {
+  body = json.object().put("arrival", march(arrival)).put("departure", march(departure)).finish()
+  farmer().patch(stay, body)
+}
+
+test "a stay that's over can be given new dates, which all take the current prices" {
+  on_the_tenth(() => {
+    stay = book("Jones", 7, 10)
+    expect total(stay) == "59.00"
+    set_prices(spring_prices.replace(`"pitch":10`, `"pitch":12`))
+    reply = redate(stay, 17, 20)
+    expect reply.int_at("difference.lines.size") == 12
+    expect reply.json_at("difference.total") == "6.00" and total(stay) == "65.00"
+    expect comings_and_goings(7) == [0, 0, 0]
+  })
+}
+
+test "a stay that's put off onto another pitch lists no change of pitch, as its nights are new" {
+  on_the_tenth(() => {
+    (stay, _) = (book("Jones", 12, 14, pitch: 1), book("Huw", 19, 21, pitch: 1))
+    reply = redate(stay, 19, 21)
+    expect nightly(stay, "pitch") == [2, 2] and reply.int_at("difference.lines.size") == 8
+    expect reply.json_at("difference.total") == "0.00"
+    expect reply.json_at("pitch_changes") == "[]" and moved(reply) == []
+  })
+}
+
+test "a stay on two pitches that's put off altogether keeps the second, though the first is free" {
+  on_the_tenth(() => {
+    (jones, _) = jones_and_huw()
+    expect redate(jones, 20, 22).json_at("difference.total") == "-36.00"
+    expect nightly(jones, "pitch") == [2, 2]
+  })
+}
+
 const weekend_dog: Str =
   `{"some_nights":[{"first":"2027-03-05","last":"2027-03-06","party":{"dogs":1}}]}`
 
@@ -494,6 +539,15 @@ test "a search ignores accents, but shows them, and a join still counts them" {
     // The last letter of a Korean syllable is no accent.
     _ = book("한", 5, 6)
     expect guests_found("한") == ["한"] and guests_found("하") == []
+  })
+}
+
+test "a search doesn't spell out ß or æ" {
+  with_farm(() => {
+    _ = (book("Strauß", 12, 14), book("Ærø", 12, 14))
+    expect guests_found("strauß") == ["Strauß"]
+    for typed in ["æro", "ÆRØ"] { expect guests_found(typed) == ["Ærø"] }
+    for typed in ["strauss", "aero"] { expect guests_found(typed) == [] }
   })
 }
 
@@ -945,6 +999,20 @@ test "a closure or a reopening that's sent again gets its first reply" {
   })
 }
 
+test "a booking that's sent again gets its first reply, until a join takes in its stay" {
+  on_the_tenth(() => {
+    (first, client) = (book("Jones", 12, 14), farmer().with_header("idempotency-key", "k"))
+    booked = client.post("/stays", booking("Jones", 14, 16))
+    again = client.post("/stays", booking("Jones", 14, 16))
+    expect again.status() == 201 and again.body == booked.body
+    expect refusal(client.post("/stays", booking("Huw", 14, 16))) == "409 key_reused"
+
+    expect join(first, "/stays/{booked.int_at("stays.0.id")}").status() == 200
+    expect refusal(client.post("/stays", booking("Jones", 14, 16))) == "409 already_done"
+    expect guests_found("") == ["Jones"]
+  })
+}
+
 test "a closure with a stuck night is refused, until that stay is divided" {
   on_the_tenth(() => {
     (stay, _) = (book_with_dog("Jones", 12, 16, pitch: 2), book("Huw", 13, 15, pitch: 3))
@@ -1042,6 +1110,15 @@ test "a closure needs a known pitch, from 1 to 366 nights to come, and a short r
     for body in [year, closure(1, 12, 13, "ŵ".repeat(200))] {
       reply = farmer().post("/closures", body)
       expect reply.status() == 201 and moved(reply) == []
+    }
+  })
+}
+
+test "an unknown pitch is refused before a closure's dates, and the past before their order" {
+  on_the_tenth(() => {
+    for path in ["/closures", "/closures/preview"] {
+      expect farmer().post(path, closure(9, 9, 8)).status() == 404
+      expect refusal(farmer().post(path, closure(1, 9, 8))) == "400 in_the_past"
     }
   })
 }
