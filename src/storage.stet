@@ -12,7 +12,7 @@ import ./core/closing { Closure }
 import ./core/money { LongStay, LongStayNights, Price, Prices, Rates }
 import ./core/names
 import ./core/party { Party }
-import ./core/pitch { Pitch, PitchNumber }
+import ./core/pitch { Pitch, PitchNumber, Spot }
 import ./core/placement { Site }
 import ./core/stay { Night, Stay }
 import ./core/wishes { Dates }
@@ -295,7 +295,7 @@ pub fn stays_with_a_move(farmer: Farmer, edit tx: Tx, today: DayNumber) -> List<
 
 data PitchNight is Row { pitch_number: PitchNumber, date: Date }
 
-fn PitchNight.key(self) -> (PitchNumber, DayNumber) { (@pitch_number, @date.day_number()) }
+fn PitchNight.spot(self) -> Spot { (@pitch_number, @date.day_number()) }
 
 // The campsite on these dates, without the stays that are being changed.
 pub fn site(farmer: Farmer, edit tx: Tx, dates: Dates, without: [StayId]) -> Site {
@@ -330,8 +330,8 @@ fn site_between(
   Site {
     today,
     pitches: pitches(farmer, edit tx),
-    taken: Set.of(taken.map(PitchNight.key)),
-    closed: Set.of(closed.map(PitchNight.key)),
+    taken: Set.of(taken.map(PitchNight.spot)),
+    closed: Set.of(closed.map(PitchNight.spot)),
   }
 }
 

@@ -3,7 +3,7 @@
 // These functions take the stays in the order in which they're to be placed, and a site on which
 // all of their nights are taken.
 import time { DayNumber }
-import ./pitch { Pitch, PitchNumber }
+import ./pitch { Pitch, PitchNumber, Spot }
 import ./placement { Draft, Site, place }
 import ./refusal { Refusal }
 import ./stay { Night, Stay }
@@ -306,8 +306,6 @@ pub fn with_stays_moved(take site: Site, before: [Stay], after: [Stay]) -> Site 
   site.taken.extend(after.flat_map(spots))
   site
 }
-
-type Spot = (PitchNumber, DayNumber)
 
 fn spots(stay: Stay) -> List<Spot> {
   claim every spot: Spot {

@@ -9,7 +9,7 @@ fn with_dog(stay: Stay) -> Stay {
 }
 
 // The sample farm, with these stays on it and some other nights taken.
-fn farm_with(stays: [Stay], others: [(PitchNumber, DayNumber)] = [], today: DayNumber = 0) -> Site {
+fn farm_with(stays: [Stay], others: [Spot] = [], today: DayNumber = 0) -> Site {
   held = stays.flat_map(stay => stay.nights).map(night => (night.pitch, night.date))
   farm(held + others, today)
 }
@@ -19,7 +19,7 @@ fn pitches(stay: Stay) -> List<Int> { stay.nights.map(night => Int(night.pitch))
 fn rehoused(
   closure: Closure,
   stays: [Stay],
-  others: [(PitchNumber, DayNumber)] = [],
+  others: [Spot] = [],
   today: DayNumber = 0,
 ) -> List<List<Int>>? {
   :rehoused(after) = close(closure, stays, farm_with(stays, others, today)) else return none

@@ -1,13 +1,9 @@
 import time { DayNumber }
-import ./pitch { PitchNumber }
+import ./pitch { Spot }
 import ./samples { farm, stay_on }
 
 // The stays' pitches afterwards, on the sample farm with some other nights taken.
-fn dropped(
-  stays: [Stay],
-  others: [(PitchNumber, DayNumber)] = [],
-  today: DayNumber = 0,
-) -> List<List<Int>> {
+fn dropped(stays: [Stay], others: [Spot] = [], today: DayNumber = 0) -> List<List<Int>> {
   held = stays.flat_map(stay => stay.nights).map(night => (night.pitch, night.date))
   after = drop_needless(stays, farm(held + others, today))
   after.map(stay => stay.nights.map(night => Int(night.pitch)))

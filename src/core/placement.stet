@@ -2,7 +2,7 @@
 import time { DayNumber }
 import ./money { Rates }
 import ./party { Party }
-import ./pitch { Pitch, PitchNumber }
+import ./pitch { Pitch, PitchNumber, Spot }
 import ./refusal { Refusal }
 import ./stay { Night }
 
@@ -10,8 +10,8 @@ import ./stay { Night }
 pub data Site {
   today: DayNumber,
   pitches: List<Pitch>,
-  taken: Set<(PitchNumber, DayNumber)>,  // The nights that other stays hold.
-  closed: Set<(PitchNumber, DayNumber)> = Set(),
+  taken: Set<Spot>,  // The nights that other stays hold.
+  closed: Set<Spot> = Set(),
 }
 
 // A night that's waiting for its pitch.

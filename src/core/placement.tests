@@ -54,7 +54,7 @@ test "a planned move keeps its destination, and is dropped once it isn't needed"
 }
 
 test "today's move keeps its destination, though tomorrow's goes to a pitch that lasts longer" {
-  taken: List<(PitchNumber, DayNumber)> = [(1, 11), (1, 12), (2, 12)]
+  taken: List<Spot> = [(1, 11), (1, 12), (2, 12)]
   expect placed(farm(taken, today: 10), [1, 2, 0]) == [1, 3, 3]
   expect placed(farm(taken, today: 11), [1, 2, 0]) == [1, 2, 3]
 }
@@ -75,7 +75,7 @@ test "a night that has been slept stays where it was" {
 }
 
 test "a closed pitch can't serve that night, even one that's added in the past" {
-  closed: List<(PitchNumber, DayNumber)> = [(1, 11), (2, 11)]
+  closed: List<Spot> = [(1, 11), (2, 11)]
   expect placed(Site { ..farm(today: each(9, 12)), closed: Set.of(closed) }, [0, 0]) == [3, 3]
   expect placed(Site { ..farm(today: 10), closed: Set.of(closed) }, [2, 0]) == [2, 3]
   expect placed(Site { ..farm([(3, 11)]), closed: Set.of(closed) }, [0, 0]) fails :no_pitch(11)
@@ -107,7 +107,7 @@ fn moves(plan: [Int]) -> Int { plan.chunks_by(pitch => pitch).size - 1 }
 test "however three pitches are taken for four nights, a stay gets the fewest moves and keeps them" {
   plans = List.filled_by(81, n => List.filled_by(4, i => 1 + n / 3.pow(i) % 3))
   for bits in 0..4096 {
-    var taken = List<(PitchNumber, DayNumber)>()
+    var taken = List<Spot>()
     for bit in 0..12 {
       if (bits >> bit) % 2 == 1 { taken.push((1 + bit % 3, 10 + bit / 3)) }
     }

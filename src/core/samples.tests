@@ -2,7 +2,7 @@
 import time { DayNumber }
 import ./money { Prices, Rates }
 import ./party { Party }
-import ./pitch { Pitch, PitchNumber, Room }
+import ./pitch { Pitch, PitchNumber, Room, Spot }
 import ./placement { Site }
 import ./stay { Night, Stay }
 
@@ -32,7 +32,7 @@ pub fn stay_on(arrival: Int, pitches: [PitchNumber], prices: Prices = spring) ->
 }
 
 // Three pitches, of which only the first takes a dog or has a hookup.
-pub fn farm(taken: [(PitchNumber, DayNumber)] = [], today: DayNumber = 0) -> Site {
+pub fn farm(taken: [Spot] = [], today: DayNumber = 0) -> Site {
   plain = Room { people: 4, vehicles: 1, dogs: 0, hookups: 0 }
   pitches: List<Pitch> = [
     Pitch { number: 1, room: Room { people: 6, vehicles: 2, dogs: 2, hookups: 1 } },

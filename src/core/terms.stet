@@ -5,7 +5,7 @@ import ./bill { Item, Line }
 import ./closing { Closure }
 import ./money { Price, Prices, Rates }
 import ./party { Counts, Party }
-import ./pitch { Pitch, PitchNumber, Room }
+import ./pitch { Pitch, PitchNumber, Room, Spot }
 import ./placement { Site }
 import ./reshape { Amendment }
 import ./stay { Night, Stay }
@@ -333,7 +333,7 @@ pub spec fn have_no_needless_move(before: [Stay], after: [Stay], site: Site) -> 
 
 // The nights that are taken `now` are as on the site, but with this stay's new ones for its old.
 pub spec fn has_swapped_pitches(before: Stay, after: Stay, site: Site, now: Site) -> Bool {
-  every spot: (PitchNumber, DayNumber) {
+  every spot: Spot {
     now.taken.has(spot)
       == ((any night in after.nights { spot == (night.pitch, night.date) })
         or (site.taken.has(spot)
