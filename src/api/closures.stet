@@ -10,14 +10,15 @@ import server/verbs { Verbs }
 import /src/access { ClosureId, Farmer, StayId }
 import /src/calendar
 import /src/core/closing { Closure }
+import /src/core/rehousing
 import /src/storage { SavedClosure }
+import ./ending
 import ./inputs
-import ./rehousing
 import ./replies { Moved, Rehoused, refuse }
 
 pub fn add_routes(edit router: http.Router<Text>) {
   router.query("GET /closures", list)
-  router.with(http.Options { cpu: rehousing.time_limit }, slow => {
+  router.with(http.Options { cpu: ending.time_limit }, slow => {
     slow.with_errors(replies.error_with_sentence, group => group.change("POST /closures", close))
     slow.query("POST /closures/preview", preview)
     slow.change("POST /closures/:id/reopen", reopen)
@@ -54,10 +55,7 @@ fn propose(farmer: Farmer, edit tx: Tx, new: NewClosure) -> Proposal {
   match plan {
     :rehoused(after) => {
       placed = Rehoused.among(ids, stays, after)
-      Proposal {
-        closure,
-        rehoused: rehousing.drop_needless_moves(farmer, edit tx, placed, closure),
-      }
+      Proposal { closure, rehoused: ending.drop_needless_moves(farmer, edit tx, placed, closure) }
     }
     :stuck(nights) => Proposal {
       closure,
@@ -74,7 +72,7 @@ fn close(farmer: Farmer, edit tx: Tx, new: NewClosure) -> Created<ClosureOutcome
   proposal = propose(farmer, edit tx, new)
   if proposal.stuck.first() is some(night) { fail replies.no_pitch_for(night.guest, night.date) }
   closure = storage.add_closure(farmer, edit tx, proposal.closure, new.reason)
-  rehousing.save(farmer, edit tx, proposal.rehoused)
+  ending.save(farmer, edit tx, proposal.rehoused)
   Created(ClosureOutcome { closure, moved: proposal.rehoused.map(Rehoused.moved) })
 }
 
@@ -96,8 +94,8 @@ fn reopen(farmer: Farmer, edit tx: Tx, id: ClosureId, body: http.Body) -> Closur
   ids = storage.stays_due_to_move(farmer, edit tx, closure, today)
   before = storage.load_stays(farmer, edit tx, ids)
   site = storage.site_around(farmer, edit tx, before, today)
-  after = closing.place_in_turn(before, site) catch e { fail refuse(e) }
-  changed = rehousing.drop_needless_moves(farmer, edit tx, Rehoused.among(ids, before, after))
-  rehousing.save(farmer, edit tx, changed)
+  after = rehousing.place_in_turn(before, site) catch e { fail refuse(e) }
+  changed = ending.drop_needless_moves(farmer, edit tx, Rehoused.among(ids, before, after))
+  ending.save(farmer, edit tx, changed)
   ClosureOutcome { closure, moved: changed.map(Rehoused.moved) }
 }

@@ -19,15 +19,15 @@ import /src/core/stay { Stay }
 import /src/core/terms
 import /src/core/wishes { Dates, Spell }
 import /src/storage
+import ./ending
 import ./inputs
-import ./rehousing
 import ./replies { Outcome, StayView, refuse }
 
 pub fn add_routes(edit router: http.Router<Text>) {
   router.query("GET /stays", list)
   router.query("GET /stays/:id", show)
 
-  router.with(http.Options { cpu: rehousing.time_limit }, slow => {
+  router.with(http.Options { cpu: ending.time_limit }, slow => {
     slow.change("POST /stays", book)
     slow.change("PATCH /stays/:id", amend)
     slow.change("POST /stays/:id/divide", divide)
@@ -159,8 +159,8 @@ fn conclude(farmer: Farmer, edit tx: Tx, before: [Stay], saved: [(StayId, Stay)]
     terms.nights_of(saved.map(((_, stay)) => stay)),
   )
 
-  rehoused = rehousing.drop_needless_moves(farmer, edit tx)
-  rehousing.save(farmer, edit tx, rehoused)
+  rehoused = ending.drop_needless_moves(farmer, edit tx)
+  ending.save(farmer, edit tx, rehoused)
   Outcome.of(before, saved, rehoused)
 }
 

@@ -1,6 +1,7 @@
 import ./party { Party }
 import ./reshape { Amendment, amend }
 import ./samples { farm, stay_on, summer }
+import ./stay { Night }
 import ./wishes { Dates }
 
 fn with_dog(stay: Stay) -> Stay {

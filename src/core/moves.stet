@@ -1,8 +1,8 @@
 // Drops the moves that are no longer needed. Nothing here saves.
 import time { DayNumber }
-import ./closing
 import ./pitch { PitchNumber }
 import ./placement { Site }
+import ./rehousing
 import ./stay { Stay }
 import ./terms
 
@@ -38,7 +38,7 @@ pub fn drop_needless(stays: [Stay], site: Site) -> List<Stay> {
 
     spec was = placed
     spec then = now
-    placed[at] = closing.take_turn(edit now, placed[at], waiting: [])
+    placed[at] = rehousing.take_turn(edit now, placed[at], waiting: [])
     proof if is_sound { one_turn(was, then, placed, now, at) }
   }
 

@@ -5,6 +5,7 @@ import /src/access { Farmer, StayId }
 import /src/calendar
 import /src/core/closing { Closure }
 import /src/core/moves
+import /src/core/rehousing
 import /src/storage
 import ./replies { Rehoused, refuse }
 
@@ -32,7 +33,7 @@ pub fn drop_needless_moves(
 
   around = storage.site_around(farmer, edit tx, saved, today)
   shut = if closure is some(new) { closing.with_closure(around, new) } else { around }
-  site = closing.with_stays_moved(shut, saved, stays)
+  site = rehousing.with_stays_moved(shut, saved, stays)
   if stays.sum(stay => stay.nights.size) > few_nights { storage.allow_pause(edit tx, time_limit) }
   after = moves.drop_needless(stays, site) catch e { fail refuse(e) }
   Rehoused.among(ids, saved, after)
