@@ -38,7 +38,7 @@ pub fn drop_needless(stays: [Stay], site: Site) -> List<Stay> {
 
     spec was = placed
     spec then = now
-    placed[at] = rehousing.take_turn(edit now, placed[at], waiting: [])
+    placed[at] = rehousing.rehouse(edit now, placed[at])
     proof if is_sound { one_turn(was, then, placed, now, at) }
   }
 

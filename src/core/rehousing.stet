@@ -1,77 +1,62 @@
 // Places saved stays again, as closing, reopening and dropping a needless move all do. Nothing here
 // saves.
 //
-// These functions take the stays in the order in which they're to be placed, and a site on which
+// The other modules pass the stays in the order in which they're to be placed, and a site on which
 // all of their nights are taken.
 import ./pitch { Pitch, PitchNumber, Spot }
 import ./placement { Draft, Site, place }
 import ./stay { Night, Stay }
 import ./terms
 
-// A party's night on a pitch that's closed. `stay` is its position among the stays.
-pub data Displaced { stay: Size, night: Night }
+// ## One stay
 
-internal fn displaced(stays: [Stay], site: Site) -> List<Displaced> {
-  claim every each in result {
-    each.stay < stays.size
-      and stays[each.stay].nights.has(each.night)
-      and site.closed.has((each.night.pitch, each.night.date))
+// Places a stay again, and swaps its old pitches on the site for its new ones.
+internal fn rehouse(edit site: Site, stay: Stay) -> Stay {
+  spec was_booked = every night in stay.nights { terms.is_booked(old site, night) }
+
+  claim identical(site, Site { ..old site, taken: site.taken })
+  claim if was_booked { succeeds }
+  claim if succeeds {
+    terms.is_rehoused(stay, result, old site)
+      and terms.has_swapped_pitches(stay, result, old site, site)
+      and every night in result.nights { not terms.is_someone_elses(night, [stay], old site) }
   }
 
-  claim every at, stay in stays {
-    every night in stay.nights {
-      if site.closed.has((night.pitch, night.date)) {
-        any each in result { each.stay == at and each.night == night }
-      }
+  claim if succeeds and was_booked {
+    terms.differs_only_after_today(stay, result, site.today)
+      and every night in result.nights { terms.is_booked(site, night) }
+  }
+
+  release(edit site.taken, spots(stay))
+  placed = place_again(stay, site)
+  site.taken.extend(spots(placed))
+  placed
+}
+
+// Does what an amendment that changes nothing would, on a site that the stay has let go of.
+fn place_again(stay: Stay, site: Site) -> Stay {
+  claim succeeds == every night in stay.nights {
+    any pitch in site.pitches { site.serves(pitch.number, Draft.of(night)) }
+  }
+
+  claim if succeeds {
+    terms.is_rehoused(stay, result, site) and terms.is_well_placed(result, site)
+  }
+
+  claim if succeeds {
+    every night in result.nights {
+      any pitch in site.pitches { pitch.number == night.pitch }
     }
   }
 
-  var found = List<Displaced>()
-  for at, stay in stays {
-    closed = stay.nights.filter(night => site.closed.has((night.pitch, night.date)))
-    found.append(closed.map(night => Displaced { stay: at, night }))
+  claim if succeeds and (every night in stay.nights { site.serves(night.pitch, Draft.of(night)) }) {
+    terms.differs_only_after_today(stay, result, site.today)
   }
 
-  found
+  Stay { ..stay, nights: place(site, stay.nights.map(Draft.of), stay.nights.first()?.pitch) }
 }
 
-internal fn can_take(site: Site, pitch: Pitch, night: Night) -> Bool {
-  site.is_vacant(pitch.number, night.date) and pitch.room.fits(night.party)
-}
-
-// A night can be placed again if it can stay where it is, or has yet to be slept and can go
-// somewhere else.
-spec fn has_a_place(site: Site, night: Night) -> Bool {
-  terms.is_booked(site, night)
-    or (site.closed.has((night.pitch, night.date))
-      and night.date >= site.today
-      and terms.has_somewhere_to_go(site, night))
-}
-
-spec fn is_held(site: Site, stay: Stay) -> Bool {
-  every night in stay.nights { site.taken.has((night.pitch, night.date)) }
-}
-
-spec fn share_a_pitch(first: Stay, second: Stay) -> Bool {
-  any a in first.nights {
-    any b in second.nights { a.date == b.date and a.pitch == b.pitch }
-  }
-}
-
-// No two of them have to leave a closed pitch on the same night, and so compete for another.
-spec fn are_displaced_singly(stays: [Stay], site: Site) -> Bool {
-  every j in 0..stays.size {
-    every i in 0..j {
-      every a in stays[i].nights {
-        every b in stays[j].nights {
-          a.date != b.date
-            or not site.closed.has((a.pitch, a.date))
-            or not site.closed.has((b.pitch, b.date))
-        }
-      }
-    }
-  }
-}
+// ## Several stays, in turn
 
 // Places each stay again, around the earlier ones as they now are and the later ones as they were.
 pub fn place_in_turn(stays: [Stay], site: Site) -> List<Stay> {
@@ -129,7 +114,7 @@ pub fn place_in_turn(stays: [Stay], site: Site) -> List<Stay> {
 
 // Places a stay again, but not on the last pitch that's left for one of the `waiting` nights. The
 // stay lets go of its own pitches first, since one that it moves off is left for the others.
-internal fn take_turn(edit site: Site, stay: Stay, waiting: [Night]) -> Stay {
+fn take_turn(edit site: Site, stay: Stay, waiting: [Night]) -> Stay {
   claim identical(site, Site { ..old site, taken: site.taken })
   claim if succeeds { terms.is_rehoused(stay, result, old site) }
   claim if (every night in stay.nights { has_a_place(old site, night) })
@@ -144,18 +129,6 @@ internal fn take_turn(edit site: Site, stay: Stay, waiting: [Night]) -> Stay {
   claim if succeeds { is_held(site, result) }
   claim if succeeds {
     every night in result.nights { not terms.is_someone_elses(night, [stay], old site) }
-  }
-
-  // With nobody waiting, it only swaps its old pitches for its new ones, and keeps tonight's.
-  claim if succeeds and waiting.is_empty() {
-    terms.has_swapped_pitches(stay, result, old site, site)
-  }
-
-  claim if succeeds
-      and waiting.is_empty()
-      and (every night in stay.nights { terms.is_booked(old site, night) }) {
-    terms.differs_only_after_today(stay, result, site.today)
-      and every night in result.nights { terms.is_booked(site, night) }
   }
 
   // Other stays keep their pitches, and a night that's waiting still has somewhere to go.
@@ -193,19 +166,59 @@ internal fn take_turn(edit site: Site, stay: Stay, waiting: [Night]) -> Stay {
   placed
 }
 
-// A stay takes only one pitch a night, so unless that was the last, there's still another.
-proof fn one_is_left(before: Site, after: Site, stay: Stay, waiting: Night) {
-  require identical(after, Site { ..before, taken: after.taken })
-  require every spot in after.taken {
-    before.taken.has(spot) or any night in stay.nights { spot == (night.pitch, night.date) }
+// A party's night on a pitch that's closed. `stay` is its position among the stays.
+pub data Displaced { stay: Size, night: Night }
+
+internal fn displaced(stays: [Stay], site: Site) -> List<Displaced> {
+  claim every each in result {
+    each.stay < stays.size
+      and stays[each.stay].nights.has(each.night)
+      and site.closed.has((each.night.pitch, each.night.date))
   }
 
-  require every night in stay.nights {
-    night.date != waiting.date or not is_last_pitch(before, night.pitch, waiting)
+  claim every at, stay in stays {
+    every night in stay.nights {
+      if site.closed.has((night.pitch, night.date)) {
+        any each in result { each.stay == at and each.night == night }
+      }
+    }
   }
 
-  claim if terms.has_somewhere_to_go(before, waiting) { terms.has_somewhere_to_go(after, waiting) }
+  var found = List<Displaced>()
+  for at, stay in stays {
+    closed = stay.nights.filter(night => site.closed.has((night.pitch, night.date)))
+    found.append(closed.map(night => Displaced { stay: at, night }))
+  }
+
+  found
 }
+
+fn last_pitches(site: Site, nights: [Night]) -> List<Spot> {
+  claim every spot: Spot {
+    result.has(spot)
+      == any night in nights { night.date == spot.1 and is_last_pitch(site, spot.0, night) }
+  }
+
+  nights.filter_map(night => (try last_pitch_for(site, night), night.date))
+}
+
+// The pitch that can take this night, if only one can.
+fn last_pitch_for(site: Site, night: Night) -> PitchNumber? {
+  claim every number: PitchNumber { (result == number) == is_last_pitch(site, number, night) }
+
+  found = try site.pitches.first_where(pitch => can_take(site, pitch, night))?.number
+  if site.pitches.any(pitch => pitch.number != found and can_take(site, pitch, night)) {
+    return none
+  }
+
+  found
+}
+
+internal fn can_take(site: Site, pitch: Pitch, night: Night) -> Bool {
+  site.is_vacant(pitch.number, night.date) and pitch.room.fits(night.party)
+}
+
+// ## The nights that are taken
 
 // The site once these stays have left the pitches that they had `before`.
 pub fn with_stays_moved(take site: Site, before: [Stay], after: [Stay]) -> Site {
@@ -231,52 +244,58 @@ fn release(edit taken: Set<Spot>, gone: [Spot]) {
   for spot in gone { taken.swap_remove(spot) }
 }
 
+// ## For the proofs
+
+// A night can be placed again if it can stay where it is, or has yet to be slept and can go
+// somewhere else.
+spec fn has_a_place(site: Site, night: Night) -> Bool {
+  terms.is_booked(site, night)
+    or (site.closed.has((night.pitch, night.date))
+      and night.date >= site.today
+      and terms.has_somewhere_to_go(site, night))
+}
+
+spec fn is_held(site: Site, stay: Stay) -> Bool {
+  every night in stay.nights { site.taken.has((night.pitch, night.date)) }
+}
+
+spec fn share_a_pitch(first: Stay, second: Stay) -> Bool {
+  any a in first.nights {
+    any b in second.nights { a.date == b.date and a.pitch == b.pitch }
+  }
+}
+
+// No two of them have to leave a closed pitch on the same night, and so compete for another.
+spec fn are_displaced_singly(stays: [Stay], site: Site) -> Bool {
+  every j in 0..stays.size {
+    every i in 0..j {
+      every a in stays[i].nights {
+        every b in stays[j].nights {
+          a.date != b.date
+            or not site.closed.has((a.pitch, a.date))
+            or not site.closed.has((b.pitch, b.date))
+        }
+      }
+    }
+  }
+}
+
 spec fn is_last_pitch(site: Site, number: PitchNumber, night: Night) -> Bool {
   terms.has_somewhere_to_go(site, night) and every pitch in site.pitches {
     if terms.could_go_to(site, pitch, night) { pitch.number == number }
   }
 }
 
-fn last_pitches(site: Site, nights: [Night]) -> List<Spot> {
-  claim every spot: Spot {
-    result.has(spot)
-      == any night in nights { night.date == spot.1 and is_last_pitch(site, spot.0, night) }
+// A stay takes only one pitch a night, so unless that was the last, there's still another.
+proof fn one_is_left(before: Site, after: Site, stay: Stay, waiting: Night) {
+  require identical(after, Site { ..before, taken: after.taken })
+  require every spot in after.taken {
+    before.taken.has(spot) or any night in stay.nights { spot == (night.pitch, night.date) }
   }
 
-  nights.filter_map(night => (try last_pitch_for(site, night), night.date))
-}
-
-// The pitch that can take this night, if only one can.
-fn last_pitch_for(site: Site, night: Night) -> PitchNumber? {
-  claim every number: PitchNumber { (result == number) == is_last_pitch(site, number, night) }
-
-  found = try site.pitches.first_where(pitch => can_take(site, pitch, night))?.number
-  if site.pitches.any(pitch => pitch.number != found and can_take(site, pitch, night)) {
-    return none
+  require every night in stay.nights {
+    night.date != waiting.date or not is_last_pitch(before, night.pitch, waiting)
   }
 
-  found
-}
-
-// Does what an amendment that changes nothing would.
-fn place_again(stay: Stay, site: Site) -> Stay {
-  claim succeeds == every night in stay.nights {
-    any pitch in site.pitches { site.serves(pitch.number, Draft.of(night)) }
-  }
-
-  claim if succeeds {
-    terms.is_rehoused(stay, result, site) and terms.is_well_placed(result, site)
-  }
-
-  claim if succeeds {
-    every night in result.nights {
-      any pitch in site.pitches { pitch.number == night.pitch }
-    }
-  }
-
-  claim if succeeds and (every night in stay.nights { site.serves(night.pitch, Draft.of(night)) }) {
-    terms.differs_only_after_today(stay, result, site.today)
-  }
-
-  Stay { ..stay, nights: place(site, stay.nights.map(Draft.of), stay.nights.first()?.pitch) }
+  claim if terms.has_somewhere_to_go(before, waiting) { terms.has_somewhere_to_go(after, waiting) }
 }
