@@ -62,7 +62,8 @@ proof fn one_turn(before: [Stay], site: Site, after: [Stay], now: Site, at: Size
   require every i in 0..before.size { i == at or after[i] == before[i] }
   require terms.has_swapped_pitches(before[at], after[at], site, now)
   require every night in after[at].nights {
-    terms.is_booked(now, night) and not terms.is_someone_elses(night, [before[at]], site)
+    terms.is_booked(now, night)
+      and not terms.is_held_by_others([before[at]], site, night.pitch, night.date)
   }
 
   claim terms.are_booked(after, now)

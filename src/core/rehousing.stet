@@ -19,7 +19,9 @@ internal fn rehouse(edit site: Site, stay: Stay) -> Stay {
   claim if succeeds {
     terms.is_rehoused(stay, result, old site)
       and terms.has_swapped_pitches(stay, result, old site, site)
-      and every night in result.nights { not terms.is_someone_elses(night, [stay], old site) }
+      and every night in result.nights {
+        not terms.is_held_by_others([stay], old site, night.pitch, night.date)
+      }
   }
 
   claim if succeeds and was_booked {
@@ -60,7 +62,7 @@ fn place_again(stay: Stay, site: Site) -> Stay {
 
 // Places each stay again, around the earlier ones as they now are and the later ones as they were.
 pub fn place_in_turn(stays: [Stay], site: Site) -> List<Stay> {
-  spec are_held = terms.are_apart(stays) and every stay in stays { is_held(site, stay) }
+  spec are_on_site = terms.are_apart(stays) and every stay in stays { is_on_site(site, stay) }
   spec can_all_be_placed = terms.are_apart(stays)
     and are_displaced_singly(stays, site)
     and every stay in stays {
@@ -70,7 +72,7 @@ pub fn place_in_turn(stays: [Stay], site: Site) -> List<Stay> {
   claim if can_all_be_placed { succeeds }
   claim if terms.are_booked(stays, site) { succeeds }
   claim if succeeds { terms.are_rehoused(stays, result, site) }
-  claim if succeeds and are_held { terms.share_no_pitch(stays, result, site) }
+  claim if succeeds and are_on_site { terms.share_no_pitch(stays, result, site) }
 
   waiting = displaced(stays, site)
   var placed = List<Stay>(), now = site
@@ -84,21 +86,21 @@ pub fn place_in_turn(stays: [Stay], site: Site) -> List<Stay> {
       }
     }
 
-    invariant if are_held {
-      every j in at..stays.size { is_held(now, stays[j]) }
+    invariant if are_on_site {
+      every j in at..stays.size { is_on_site(now, stays[j]) }
     }
 
-    invariant if are_held {
-      every i in 0..at { is_held(now, placed[i]) }
+    invariant if are_on_site {
+      every i in 0..at { is_on_site(now, placed[i]) }
     }
 
-    invariant if are_held {
+    invariant if are_on_site {
       every i in 0..at {
-        every j in at..stays.size { not share_a_pitch(placed[i], stays[j]) }
+        every j in at..stays.size { not terms.share_a_pitch(placed[i], stays[j]) }
       }
     }
 
-    invariant if are_held { terms.share_no_pitch(stays, placed, site) }
+    invariant if are_on_site { terms.share_no_pitch(stays, placed, site) }
     invariant every spot in site.taken {
       now.taken.has(spot) or any own in stays {
         any night in own.nights { spot == (night.pitch, night.date) }
@@ -126,9 +128,11 @@ fn take_turn(edit site: Site, stay: Stay, waiting: [Night]) -> Stay {
     succeeds
   }
 
-  claim if succeeds { is_held(site, result) }
+  claim if succeeds { is_on_site(site, result) }
   claim if succeeds {
-    every night in result.nights { not terms.is_someone_elses(night, [stay], old site) }
+    every night in result.nights {
+      not terms.is_held_by_others([stay], old site, night.pitch, night.date)
+    }
   }
 
   // Other stays keep their pitches, and a night that's waiting still has somewhere to go.
@@ -255,14 +259,8 @@ spec fn has_a_place(site: Site, night: Night) -> Bool {
       and terms.has_somewhere_to_go(site, night))
 }
 
-spec fn is_held(site: Site, stay: Stay) -> Bool {
+spec fn is_on_site(site: Site, stay: Stay) -> Bool {
   every night in stay.nights { site.taken.has((night.pitch, night.date)) }
-}
-
-spec fn share_a_pitch(first: Stay, second: Stay) -> Bool {
-  any a in first.nights {
-    any b in second.nights { a.date == b.date and a.pitch == b.pitch }
-  }
 }
 
 // No two of them have to leave a closed pitch on the same night, and so compete for another.

@@ -215,7 +215,7 @@ pub spec fn keeps_its_pitch(before: Stay, after: Stay, site: Site) -> Bool {
   not could_stay or every night in after.nights { night.pitch == own }
 }
 
-// ## Closures
+// ## Closures and rehousing
 
 pub spec fn covers(closure: Closure, number: PitchNumber, date: Int) -> Bool {
   number == closure.pitch and closure.first <= date <= closure.last
@@ -252,28 +252,38 @@ pub spec fn are_booked(stays: [Stay], site: Site) -> Bool {
   }
 }
 
-// No two of them have the same pitch on the same night.
-pub spec fn are_apart(stays: [Stay]) -> Bool {
-  every j in 0..stays.size {
-    every i in 0..j {
-      every a in stays[i].nights {
-        every b in stays[j].nights { a.date != b.date or a.pitch != b.pitch }
-      }
-    }
+pub spec fn share_a_pitch(first: Stay, second: Stay) -> Bool {
+  any a in first.nights {
+    any b in second.nights { a.date == b.date and a.pitch == b.pitch }
   }
 }
 
-// On this night, the pitch is taken by a stay that isn't one of these.
-pub spec fn is_someone_elses(night: Night, stays: [Stay], site: Site) -> Bool {
-  site.taken.has((night.pitch, night.date)) and every stay in stays {
-    every own in stay.nights { own.date != night.date or own.pitch != night.pitch }
+pub spec fn are_apart(stays: [Stay]) -> Bool {
+  every j in 0..stays.size {
+    every i in 0..j { not share_a_pitch(stays[i], stays[j]) }
   }
+}
+
+pub spec fn is_held_by(stays: [Stay], number: PitchNumber, date: Int) -> Bool {
+  any stay in stays {
+    any night in stay.nights { night.pitch == number and night.date == date }
+  }
+}
+
+// The pitch is taken that night, but by none of these stays.
+pub spec fn is_held_by_others(
+  stays: [Stay],
+  site: Site,
+  number: PitchNumber,
+  date: DayNumber,
+) -> Bool {
+  site.taken.has((number, date)) and not is_held_by(stays, number, date)
 }
 
 // None of the stays, as they are `after`, shares a pitch with another or with anyone else.
 pub spec fn share_no_pitch(before: [Stay], after: [Stay], site: Site) -> Bool {
   are_apart(after) and every stay in after {
-    every night in stay.nights { not is_someone_elses(night, before, site) }
+    every night in stay.nights { not is_held_by_others(before, site, night.pitch, night.date) }
   }
 }
 
@@ -298,22 +308,6 @@ pub spec fn are_rehoused(before: [Stay], after: [Stay], site: Site) -> Bool {
 }
 
 // ## Needless moves
-
-pub spec fn is_held_by(stays: [Stay], number: PitchNumber, date: Int) -> Bool {
-  any stay in stays {
-    any night in stay.nights { night.pitch == number and night.date == date }
-  }
-}
-
-// The pitch is taken that night, but by none of these stays.
-pub spec fn is_held_by_others(
-  stays: [Stay],
-  site: Site,
-  number: PitchNumber,
-  date: DayNumber,
-) -> Bool {
-  site.taken.has((number, date)) and not is_held_by(stays, number, date)
-}
 
 // Each pitch that a party leaves after today is taken that night, closed or too small. The site has
 // the stays as they were `before`.
