@@ -104,7 +104,6 @@ pub fn amend(stay: Stay, asked: Amendment, prices: Prices, site: Site) -> Stay {
     terms.has_dates(result, asked.dates) and terms.is_well_placed(result, site)
   }
 
-  claim if succeeds { terms.keeps_its_pitch(stay, result, site) }
   claim if succeeds { terms.keeps_slept_pitches(stay.nights, result, site.today) }
   claim if succeeds {
     may_call_off_move = terms.changes_tonights_party(stay.nights, result, site.today)
@@ -292,11 +291,6 @@ pub fn join(first: Stay, second: Stay, site: Site) -> Stay {
   claim if succeeds { terms.is_whole_if_it_can_be(both, result, site) }
   claim if succeeds {
     first.nights.first() is some(own) and terms.begins_on_its_own(own.pitch, both, result, site)
-  }
-
-  // Once the party has slept on the second's pitch, that one is its own.
-  claim if succeeds and (every night in second.nights { night.date >= site.today }) {
-    terms.keeps_its_pitch(first, result, site)
   }
 
   // Every night of both is kept, and nothing about it changes but perhaps its pitch.

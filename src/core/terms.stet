@@ -202,19 +202,6 @@ pub spec fn is_well_placed(stay: Stay, site: Site) -> Bool {
   }
 }
 
-// If `before` was all on one pitch, and that could serve all of `after`, then `after` is on it.
-pub spec fn keeps_its_pitch(before: Stay, after: Stay, site: Site) -> Bool {
-  own = before.nights.first()?.pitch else return true
-  could_stay = (every night in before.nights { night.pitch == own })
-    and every night in after.nights {
-      not site.taken.has((own, night.date))
-        and not site.closed.has((own, night.date))
-        and has_room(site, own, night.party)
-    }
-
-  not could_stay or every night in after.nights { night.pitch == own }
-}
-
 // ## Closures and rehousing
 
 pub spec fn covers(closure: Closure, number: PitchNumber, date: Int) -> Bool {
