@@ -1,4 +1,6 @@
 // Books a stay, and reshapes it. Each function returns new stays, and saves nothing.
+//
+// A function's claims say when it's accepted, and then follow the numbered rules of NOTES.md.
 import time { DayNumber }
 import ./money { Prices, Rates }
 import ./names
@@ -32,10 +34,12 @@ pub fn book(booking: Booking, prices: Prices, site: Site) -> Stay {
         }
       })
 
-  claim if succeeds {
-    terms.has_dates(result, booking.dates) and terms.is_well_placed(result, site)
-  }
+  claim if succeeds { terms.has_dates(result, booking.dates) }
 
+  // Rules 2, 3 and 9: each night's pitch is free, big enough and open.
+  claim if succeeds { terms.is_well_placed(result, site) }
+
+  // Rule 4: the party moves no more than it must, and not at all if it named its pitch.
   claim if succeeds {
     terms.moves_only_when_it_must([], result, site, may_call_off_move: false)
   }
@@ -45,7 +49,18 @@ pub fn book(booking: Booking, prices: Prices, site: Site) -> Stay {
     every night in result.nights { night.pitch == chosen }
   }
 
+  // Rule 5: it pays one fee.
   claim if succeeds { result.booking_fee == prices.booking_fee }
+
+  // Rule 7: what comes for some nights is on those alone, and isn't part of the usual party.
+  claim if succeeds {
+    every night in result.nights {
+      night.party == terms.after_spells(booking.party, booking.spells, night.date)
+        and night.usual_party == booking.party
+    }
+  }
+
+  // Rule 12: every night has the current rates, for a stay of this length.
   claim if succeeds {
     every night in result.nights { terms.are_rates_for(night.rates, prices, result.nights.size) }
   }
@@ -53,14 +68,6 @@ pub fn book(booking: Booking, prices: Prices, site: Site) -> Stay {
   // The harm: a bill changes though no long-stay rate was set.
   claim if succeeds and prices.long_stay is none {
     every night in result.nights { night.rates == prices.rates }
-  }
-
-  // What comes for some nights is on those alone, and isn't part of the usual party.
-  claim if succeeds {
-    every night in result.nights {
-      night.party == terms.after_spells(booking.party, booking.spells, night.date)
-        and night.usual_party == booking.party
-    }
   }
 
   Booking { guest, dates, party, spells, pitch } = booking
@@ -100,39 +107,10 @@ pub fn amend(stay: Stay, asked: Amendment, prices: Prices, site: Site) -> Stay {
           and terms.has_a_pitch_for(site, stay.nights, date, party)
       })
 
-  claim if succeeds {
-    terms.has_dates(result, asked.dates) and terms.is_well_placed(result, site)
-  }
+  claim if succeeds { terms.has_dates(result, asked.dates) }
 
-  claim if succeeds { terms.keeps_slept_pitches(stay.nights, result, site.today) }
-  claim if succeeds {
-    may_call_off_move = terms.changes_tonights_party(stay.nights, result, site.today)
-    terms.keeps_tonights_pitch(stay.nights, result, site, may_call_off_move)
-  }
-
-  claim if succeeds {
-    may_call_off_move = terms.changes_tonights_party(stay.nights, result, site.today)
-    terms.moves_only_when_it_must(stay.nights, result, site, may_call_off_move)
-  }
-
-  claim if succeeds { terms.is_whole_if_it_can_be(stay.nights, result, site) }
-  claim if succeeds {
-    terms.nearest(stay, asked.dates.arrival) is some(own)
-      and terms.begins_on_its_own(own.pitch, stay.nights, result, site)
-  }
-
-  claim if succeeds { result.booking_fee == stay.booking_fee }
-
-  // A night that survives keeps its rates, however long the stay becomes. Only a new one takes the
-  // current ones, for a stay of the new length.
-  claim if succeeds {
-    every night in result.nights {
-      match stay.night_on(night.date) {
-        some(kept) => night.rates == kept.rates
-        none => terms.are_rates_for(night.rates, prices, result.nights.size)
-      }
-    }
-  }
+  // Rule 1: a night that survives keeps its rates, and only a new one takes the current ones.
+  claim if succeeds { terms.prices_only_new_nights(stay, result, prices) }
 
   // The harm: a bill changes though no long-stay rate was set.
   claim if succeeds and prices.long_stay is none {
@@ -141,22 +119,31 @@ pub fn amend(stay: Stay, asked: Amendment, prices: Prices, site: Site) -> Stay {
     }
   }
 
+  // Rules 2, 3 and 9: each night's pitch is free, big enough and open.
+  claim if succeeds { terms.is_well_placed(result, site) }
+
+  // Rule 4: the party changes pitch no more than it must.
+  claim if succeeds { terms.keeps_slept_pitches(stay.nights, result, site.today) }
+  claim if succeeds { terms.is_whole_if_it_can_be(stay.nights, result, site) }
+  claim if succeeds {
+    terms.nearest(stay, asked.dates.arrival) is some(own)
+      and terms.begins_on_its_own(own.pitch, stay.nights, result, site)
+  }
+
+  claim if succeeds {
+    may_call_off_move = terms.changes_tonights_party(stay.nights, result, site.today)
+    terms.keeps_tonights_pitch(stay.nights, result, site, may_call_off_move)
+      and terms.moves_only_when_it_must(stay.nights, result, site, may_call_off_move)
+  }
+
+  // Rule 5: it adds no fee.
+  claim if succeeds { result.booking_fee == stay.booking_fee }
+
+  // Rule 7: each night has the party that was asked for, and spells never reach its usual party.
   claim if succeeds {
     every night in result.nights {
       night.party == terms.amended_party(stay, asked, night.date, site.today)
-    }
-  }
-
-  // Spells never reach the usual party, so they can't spread to a night that's added later.
-  claim if succeeds {
-    every night in result.nights {
-      terms.nearest(stay, night.date) is some(nearest)
-        and night.usual_party
-          == if nearest.date == night.date and night.date < site.today {
-            nearest.usual_party
-          } else {
-            terms.recounted(nearest.usual_party, asked.party)
-          }
+        and night.usual_party == terms.amended_usual_party(stay, asked, night.date, site.today)
     }
   }
 
@@ -169,17 +156,8 @@ pub fn amend(stay: Stay, asked: Amendment, prices: Prices, site: Site) -> Stay {
 
   // The harm: a dog that isn't one of the usual party turns up on a night that nobody named. This
   // claim's condition is true of its result too, so it covers any run of amendments.
-  claim if succeeds
-      and asked.party.dogs is none
-      and (every night in stay.nights { night.usual_party.dogs == 0 }) {
-    every night in result.nights {
-      night.usual_party.dogs == 0
-        and if (every spell in asked.spells {
-          night.date < spell.first or night.date > spell.last
-        }) {
-          night.party.dogs == (stay.night_on(night.date)?.party.dogs else 0)
-        }
-    }
+  claim if succeeds and asked.party.dogs is none and terms.has_no_usual_dog(stay) {
+    terms.has_no_usual_dog(result) and terms.has_no_stray_dog(stay, result, asked.spells)
   }
 
   if stay.nights.is_empty() { fail Refusal.cancelled }
@@ -231,7 +209,7 @@ pub fn divide(stay: Stay, leaves: DayNumber, comes_back: DayNumber) -> (Stay, St
       and (any night in stay.nights { night.date < leaves })
       and (any night in stay.nights { night.date >= comes_back }))
 
-  // Each part has its nights exactly as they were, and there's no second fee.
+  // Rules 1, 5 and 7: each part has its nights exactly as they were, and there's no second fee.
   claim if succeeds {
     result.0.nights == stay.nights.filter(night => night.date < leaves)
   }
@@ -277,28 +255,32 @@ pub fn join(first: Stay, second: Stay, site: Site) -> Stay {
       and both.size <= 366
       and every night in both { terms.has_a_pitch_for(site, both, night.date, night.party) })
 
-  claim if succeeds { terms.is_well_placed(result, site) }
-  claim if succeeds {
-    result.booking_fee == (first.booking_fee else second.booking_fee)
-  }
-
-  claim if succeeds { terms.keeps_slept_pitches(both, result, site.today) }
-  claim if succeeds { terms.keeps_tonights_pitch(both, result, site, meet_today) }
-  claim if succeeds {
-    terms.moves_only_when_it_must(both, result, site, meet_today)
-  }
-
-  claim if succeeds { terms.is_whole_if_it_can_be(both, result, site) }
-  claim if succeeds {
-    first.nights.first() is some(own) and terms.begins_on_its_own(own.pitch, both, result, site)
-  }
-
-  // Every night of both is kept, and nothing about it changes but perhaps its pitch.
+  // Rules 1 and 7: every night of both is kept, and nothing about it changes but perhaps its pitch.
   claim if succeeds { result.nights.size == first.nights.size + second.nights.size }
   claim if succeeds {
     every i, night in first.nights + second.nights {
       result.nights[i] == Night { ..night, pitch: result.nights[i].pitch }
     }
+  }
+
+  // Rules 2, 3 and 9: each night's pitch is free, big enough and open.
+  claim if succeeds { terms.is_well_placed(result, site) }
+
+  // Rule 4: the party changes pitch no more than it must.
+  claim if succeeds { terms.keeps_slept_pitches(both, result, site.today) }
+  claim if succeeds { terms.is_whole_if_it_can_be(both, result, site) }
+  claim if succeeds {
+    first.nights.first() is some(own) and terms.begins_on_its_own(own.pitch, both, result, site)
+  }
+
+  claim if succeeds { terms.keeps_tonights_pitch(both, result, site, meet_today) }
+  claim if succeeds {
+    terms.moves_only_when_it_must(both, result, site, meet_today)
+  }
+
+  // Rule 5: it pays one fee.
+  claim if succeeds {
+    result.booking_fee == (first.booking_fee else second.booking_fee)
   }
 
   // A slip in an id mustn't swallow someone else's booking.
@@ -325,7 +307,7 @@ pub fn cancel(stay: Stay, today: DayNumber) -> Stay {
     every night in result.nights { night.date < today and stay.nights.has(night) }
   }
 
-  // The harm: a night that has been slept is removed or altered, and so refunded.
+  // Rule 8: no night that has been slept is removed or altered, and so refunded.
   claim if succeeds {
     every night in stay.nights {
       if night.date < today { result.nights.has(night) }

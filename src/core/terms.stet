@@ -24,6 +24,10 @@ pub spec fn are_within(spells: [Spell], dates: Dates) -> Bool {
   }
 }
 
+pub spec fn night_of(stay: Stay, date: Int) -> Night? {
+  stay.nights.first_where(night => night.date == date)
+}
+
 // A stay's night on this date. For a date before the stay it's the first, and after it the last.
 pub spec fn nearest(stay: Stay, date: Int) -> Night? {
   stay.nights.first_where(night => night.date >= date) else stay.nights.last()
@@ -73,6 +77,26 @@ pub spec fn amended_party(stay: Stay, asked: Amendment, date: Int, today: Int) -
   after_spells(party, asked.spells, date)
 }
 
+// The same, without any spell, so that none can spread to a night that's added later.
+pub spec fn amended_usual_party(stay: Stay, asked: Amendment, date: Int, today: Int) -> Party? {
+  night = try nearest(stay, date)
+  if night.date == date and date < today { return night.usual_party }
+  recounted(night.usual_party, asked.party)
+}
+
+pub spec fn has_no_usual_dog(stay: Stay) -> Bool {
+  every night in stay.nights { night.usual_party.dogs == 0 }
+}
+
+// A night that no spell names has the dogs that it had before, or none if it's new.
+pub spec fn has_no_stray_dog(before: Stay, after: Stay, spells: [Spell]) -> Bool {
+  every night in after.nights {
+    if (every spell in spells { night.date < spell.first or night.date > spell.last }) {
+      night.party.dogs == (night_of(before, night.date)?.party.dogs else 0)
+    }
+  }
+}
+
 // ## Pitches
 
 pub spec fn is_too_small(room: Room, party: Party) -> Bool {
@@ -108,6 +132,17 @@ pub spec fn can_serve(
 pub spec fn has_a_pitch_for(site: Site, before: [Night], date: DayNumber, party: Party) -> Bool {
   any pitch in site.pitches { can_serve(site, before, pitch.number, date, party) }
 }
+
+// None of its nights is closed or someone else's, and each that's to come has room for its party.
+pub spec fn is_well_placed(stay: Stay, site: Site) -> Bool {
+  every night in stay.nights {
+    not site.taken.has((night.pitch, night.date))
+      and not site.closed.has((night.pitch, night.date))
+      and (night.date < site.today or has_room(site, night.pitch, night.party))
+  }
+}
+
+// ## Changes of pitch
 
 pub spec fn keeps_slept_pitches(before: [Night], after: Stay, today: Int) -> Bool {
   every slept in before {
@@ -191,15 +226,6 @@ pub spec fn is_whole_if_it_can_be(before: [Night], after: Stay, site: Site) -> B
   has_begun(before, after, site.today)
     or (every pitch in site.pitches { not can_serve_all(site, before, pitch.number, after) })
     or every night in after.nights { night.pitch == after.nights[0].pitch }
-}
-
-// None of its nights is closed or someone else's, and each that's to come has room for its party.
-pub spec fn is_well_placed(stay: Stay, site: Site) -> Bool {
-  every night in stay.nights {
-    not site.taken.has((night.pitch, night.date))
-      and not site.closed.has((night.pitch, night.date))
-      and (night.date < site.today or has_room(site, night.pitch, night.party))
-  }
 }
 
 // ## Closures and rehousing
@@ -338,6 +364,17 @@ pub spec fn are_rates_for(rates: Rates, prices: Prices, night_count: Int) -> Boo
       none => prices.rates.pitch
       some(long) => if night_count < long.nights { prices.rates.pitch } else { long.pitch }
     }
+}
+
+// A night that survives keeps its rates, however long the stay becomes. A new one takes the current
+// ones, for a stay of the new length.
+pub spec fn prices_only_new_nights(before: Stay, after: Stay, prices: Prices) -> Bool {
+  every night in after.nights {
+    match night_of(before, night.date) {
+      some(kept) => night.rates == kept.rates
+      none => are_rates_for(night.rates, prices, after.nights.size)
+    }
+  }
 }
 
 // ## Bills
