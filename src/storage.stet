@@ -170,34 +170,7 @@ fn add_nights(farmer: Farmer, edit tx: Tx, id: StayId, nights: [Night]) {
 // A cancelled stay has no dates.
 pub data StaySummary is Json, Row { id: StayId, guest: Text, arrival: Date?, departure: Date? }
 
-type Accented {}
-type Unaccented {}
-type Evened {}
-
-// NFD splits accents from their letters, except for a stroke or a missing dot. Normalizing again
-// puts back together what wasn't an accent, such as a Korean syllable.
-fn unaccented(text: sql.Fragment<Accented>) -> sql.Fragment<Unaccented> {
-  accent = "[\u{300}-\u{36f}]"
-  """
-    translate(normalize(regexp_replace(normalize({text}, nfd), {accent}, '', 'g')),
-      'ØøĐđĦħĿŀŁłŦŧı', 'OoDdHhLlLlTti')
-    """
-}
-
-// Has one kind of apostrophe, one space for each run of white space, and the usual form of a letter
-// that has two in lower case, since `ilike` tells those apart. What it makes of Σ, and what `\s`
-// matches, would depend on the locale.
-fn evened(text: sql.Fragment<Unaccented>) -> sql.Fragment<Evened> {
-  mark = "[{names.apostrophes}]"
-  gap = "[\t-\r \u{85}\u{a0}\u{1680}\u{2000}-\u{200a}\u{2028}\u{2029}\u{202f}\u{205f}\u{3000}]+"
-  """
-    translate(regexp_replace(regexp_replace({text}, {mark}, '''', 'g'), {gap}, ' ', 'g'),
-      'Σςſµϐϑϕϖϰϱϵᲀᲁᲂᲃᲄᲅᲆᲇᲈﬅ', 'σσsμβθφπκρεвдосттъѣꙋﬆ')
-    """
-}
-
-// The stays whose guest's name contains `name`, ignoring case, accents and how its apostrophes and
-// spaces were typed, the latest booking first.
+// The stays whose guest's name contains `name`, however it was typed, the latest booking first.
 pub fn find_stays(
   farmer: Farmer,
   edit tx: Tx,
@@ -206,7 +179,7 @@ pub fn find_stays(
 ) -> db.Page<StaySummary> {
   nights = access.nights(farmer)
   pattern = "%{db.escape_like(unicode.trim(name))}%"
-  (guest, typed) = (evened(unaccented("stay.guest")), evened(unaccented("{pattern}")))
+  (guest, typed) = (names.search_key("stay.guest"), names.search_key("{pattern}"))
   rows: sql.Rows<StaySummary> = """
     select stay.id, stay.guest,
       (select min(night.date) from {nights} where night.stay_id = stay.id) as arrival,

@@ -1,8 +1,12 @@
-// When two spellings are one guest's name. The search, in storage.stet, also ignores accents.
+// When two spellings are one guest's name. A join compares two names here, and a search has
+// Postgres compare them all, so each has its own key.
+import sql
 import unicode
 
-// These count as a plain apostrophe.
-pub const apostrophes: Str = "’‘ʼ"
+// Both count these as a plain apostrophe.
+const apostrophes: Str = "’‘ʼ"
+
+// ## Joining
 
 // Two names can be joined if they have the same key.
 pub fn key(name: Str) -> Text {
@@ -22,4 +26,77 @@ fn with_one_i(folded: Str) -> Text {
   }
 
   plain
+}
+
+// ## Searching
+
+// These have no accent that NFD can split off, so each is given with its plain letter.
+const plain_letters: List<(Char, Char)> = [
+  ('Ø', 'O'),
+  ('ø', 'o'),
+  ('Đ', 'D'),
+  ('đ', 'd'),
+  ('Ħ', 'H'),
+  ('ħ', 'h'),
+  ('Ŀ', 'L'),
+  ('ŀ', 'l'),
+  ('Ł', 'L'),
+  ('ł', 'l'),
+  ('Ŧ', 'T'),
+  ('ŧ', 't'),
+  ('ı', 'i'),
+]
+
+// `ilike` tells a letter's two lower-case forms apart, so each rare form is given with the usual
+// one. Σ is here because what `ilike` makes of it would depend on the locale.
+const usual_forms: List<(Char, Char)> = [
+  ('Σ', 'σ'),
+  ('ς', 'σ'),
+  ('ſ', 's'),
+  ('µ', 'μ'),
+  ('ϐ', 'β'),
+  ('ϑ', 'θ'),
+  ('ϕ', 'φ'),
+  ('ϖ', 'π'),
+  ('ϰ', 'κ'),
+  ('ϱ', 'ρ'),
+  ('ϵ', 'ε'),
+  ('ᲀ', 'в'),
+  ('ᲁ', 'д'),
+  ('ᲂ', 'о'),
+  ('ᲃ', 'с'),
+  ('ᲄ', 'т'),
+  ('ᲅ', 'т'),
+  ('ᲆ', 'ъ'),
+  ('ᲇ', 'ѣ'),
+  ('ᲈ', 'ꙋ'),
+  ('ﬅ', 'ﬆ'),
+]
+
+// SQL's `translate` takes its pairs as two rows of characters.
+const swaps = plain_letters + usual_forms + apostrophes.char_list().map(mark => (mark, '\''))
+const swapped_from: Text = swaps.map(((from, _)) => "{from}").join("")
+const swapped_to: Text = swaps.map(((_, to)) => "{to}").join("")
+
+// These only tell fragments of SQL apart. `stet test` tries a statement with every fragment of the
+// type that it takes, so a name and its key need different ones.
+pub type AsTyped {}
+pub type SearchKey {}
+
+// The SQL for a name without its accents, and with its apostrophes and spaces evened out. It leaves
+// case to `ilike`.
+pub fn search_key(name: sql.Fragment<AsTyped>) -> sql.Fragment<SearchKey> {
+  accent = "[\u{300}-\u{36f}]"
+
+  // What `\s` matches would depend on the locale.
+  gap = "[\t-\r \u{85}\u{a0}\u{1680}\u{2000}-\u{200a}\u{2028}\u{2029}\u{202f}\u{205f}\u{3000}]+"
+
+  // Normalizing again puts back together what wasn't an accent, such as a Korean syllable.
+  """
+    regexp_replace(
+      translate(
+        normalize(regexp_replace(normalize({name}, nfd), {accent}, '', 'g')),
+        {swapped_from}, {swapped_to}),
+      {gap}, ' ', 'g')
+    """
 }
