@@ -1,4 +1,4 @@
-// Reads the core's values from their tables, and writes them back.
+// Reads the core's values from their tables, and writes them back. Nothing here reads the clock.
 import error
 import json { AsText, Json }
 import sql { Row }
@@ -7,7 +7,6 @@ import unicode
 import server/db { Tx }
 import server/row
 import ./access { ClosureId, Farmer, StayId }
-import ./calendar
 import ./core/closing { Closure }
 import ./core/money { LongStay, LongStayNights, Price, Prices, Rates }
 import ./core/names
@@ -271,14 +270,20 @@ data PitchNight is Row { pitch_number: PitchNumber, date: Date }
 fn PitchNight.spot(self) -> Spot { (@pitch_number, @date.day_number()) }
 
 // The campsite on these dates, without the stays that are being changed.
-pub fn site(farmer: Farmer, edit tx: Tx, dates: Dates, without: [StayId]) -> Site {
-  site_between(farmer, edit tx, dates.arrival, dates.departure - 1, without, calendar.today())
+pub fn site(
+  farmer: Farmer,
+  edit tx: Tx,
+  dates: Dates,
+  today: DayNumber,
+  without: [StayId],
+) -> Site {
+  site_between(farmer, edit tx, dates.arrival, dates.departure - 1, today, without)
 }
 
 // The campsite on all the nights of these stays, with them on it.
 pub fn site_around(farmer: Farmer, edit tx: Tx, stays: [Stay], today: DayNumber) -> Site {
   dates = stays.flat_map(stay => stay.nights.map(night => night.date))
-  site_between(farmer, edit tx, dates.min() else today, dates.max() else today, [], today)
+  site_between(farmer, edit tx, dates.min() else today, dates.max() else today, today, without: [])
 }
 
 fn site_between(
@@ -286,8 +291,8 @@ fn site_between(
   edit tx: Tx,
   first_night: DayNumber,
   last_night: DayNumber,
-  without: [StayId],
   today: DayNumber,
+  without: [StayId],
 ) -> Site {
   (first, last) = (Date.from_day_number(first_night), Date.from_day_number(last_night))
   taken = tx.all<PitchNight>("""
@@ -326,10 +331,15 @@ pub fn occupants_around(farmer: Farmer, edit tx: Tx, date: Date) -> List<Occupan
 }
 
 // The different parties that are booked on a pitch, tonight or later.
-pub fn parties_to_come(farmer: Farmer, edit tx: Tx, pitch: PitchNumber) -> List<Party> {
+pub fn parties_to_come(
+  farmer: Farmer,
+  edit tx: Tx,
+  pitch: PitchNumber,
+  today: DayNumber,
+) -> List<Party> {
   parties = tx.all<AsText<Party>>("""
     select distinct party from {access.nights(farmer)}
-    where pitch_number = {pitch} and date >= {Date.from_day_number(calendar.today())}
+    where pitch_number = {pitch} and date >= {Date.from_day_number(today)}
     """)
   parties.map(party => party.value)
 }

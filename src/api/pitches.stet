@@ -4,6 +4,7 @@ import server/db { Tx }
 import server/http
 import server/verbs { Verbs }
 import /src/access { Farmer }
+import /src/calendar
 import /src/core/pitch { Pitch, PitchNumber, Room }
 import /src/storage
 
@@ -13,7 +14,8 @@ pub fn add_routes(edit router: http.Router<Text>) {
 }
 
 fn set_pitch(farmer: Farmer, edit tx: Tx, number: PitchNumber, room: Room) -> Pitch {
-  if not storage.parties_to_come(farmer, edit tx, number).all(party => room.fits(party)) {
+  parties = storage.parties_to_come(farmer, edit tx, number, calendar.today())
+  if not parties.all(party => room.fits(party)) {
     fail error.conflict(
       "A party that's booked on that pitch needs more room.",
       code: "pitch_in_use",

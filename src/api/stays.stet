@@ -60,7 +60,7 @@ fn book(farmer: Farmer, edit tx: Tx, new: NewStay) -> Created<Outcome> {
   spells = new.some_nights.map(SomeNights.spell)
   booking = reshape.Booking { guest: new.guest, dates, party: new.party, spells, pitch: new.pitch }
   prices = current_prices(farmer, edit tx)
-  site = storage.site(farmer, edit tx, dates, without: [])
+  site = storage.site(farmer, edit tx, dates, calendar.today(), without: [])
   stay = reshape.book(booking, prices, site) catch e { fail refuse(e) }
   id = storage.add_stay(farmer, edit tx, stay)
   Created(conclude(farmer, edit tx, [], [(id, stay)]))
@@ -102,7 +102,7 @@ fn amend(farmer: Farmer, edit tx: Tx, id: StayId, asked: StayChanges) -> Outcome
   spells = asked.some_nights.map(SomeNights.spell)
   amendment = reshape.Amendment { dates, party: asked.party, spells }
   prices = current_prices(farmer, edit tx)
-  site = storage.site(farmer, edit tx, dates, without: [id])
+  site = storage.site(farmer, edit tx, dates, calendar.today(), without: [id])
   var after = reshape.amend(before, amendment, prices, site) catch e { fail refuse(e) }
   if asked.guest is some(name) { after.guest = name }
   storage.save_stay(farmer, edit tx, id, after)
@@ -129,7 +129,7 @@ fn join(farmer: Farmer, edit tx: Tx, id: StayId, other: Joining) -> Outcome {
   var before = ids.map(each => storage.load_stay(farmer, edit tx, each))
   if before[0].follows(before[1]) { before.reverse() }
   dates = reshape.joined_dates(before[0], before[1]) catch e { fail refuse(e) }
-  site = storage.site(farmer, edit tx, dates, without: ids)
+  site = storage.site(farmer, edit tx, dates, calendar.today(), without: ids)
   joined = reshape.join(before[0], before[1], site) catch e { fail refuse(e) }
   storage.delete_stay(farmer, edit tx, other.stay)
   storage.save_stay(farmer, edit tx, id, joined)
