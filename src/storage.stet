@@ -15,6 +15,7 @@ import ./core/pitch { Pitch, PitchNumber, Spot }
 import ./core/placement { Site }
 import ./core/stay { Night, Stay }
 import ./core/wishes { Dates }
+import ./stay_ids { StayWithId }
 
 // Postgres ends a transaction that sends nothing for 3 s, so that a frozen server's locks don't
 // hold up the others. This lets one that has a lot to work out take longer.
@@ -106,16 +107,11 @@ fn NightRow.night(self) -> Night {
 
 // Fails with 404 if there's no such stay.
 pub fn load_stay(farmer: Farmer, edit tx: Tx, id: StayId) -> Stay {
-  found = error.found(tx.find<StayRow>(access.stays(farmer), id))
-  nights =
-    tx.all<NightRow>("select * from {access.nights(farmer)} where stay_id = {id} order by date")
-
-  // allow(slow-guard): Rows come from outside the program, so their dates should be checked.
-  Stay { guest: found.guest, booking_fee: found.booking_fee, nights: nights.map(NightRow.night) }
+  load_stays(farmer, edit tx, [id])[0].stay
 }
 
 // The stays with these ids, in the same order. There may be thousands, so they're read together.
-pub fn load_stays(farmer: Farmer, edit tx: Tx, ids: [StayId]) -> List<Stay> {
+pub fn load_stays(farmer: Farmer, edit tx: Tx, ids: [StayId]) -> List<StayWithId> {
   rows = tx.all<StayRow>("select * from {access.stays(farmer)} where id = any({ids})")
   var stays = Map.of(rows, found => (found.id, (copy found, List<Night>())))
   for night in tx.all<NightRow>(
@@ -127,43 +123,45 @@ pub fn load_stays(farmer: Farmer, edit tx: Tx, ids: [StayId]) -> List<Stay> {
 
   ids.map(id => {
     (found, nights) = error.found(stays.get(id))
-    Stay { guest: found.guest, booking_fee: found.booking_fee, nights }
+    StayWithId { id, stay: Stay { guest: found.guest, booking_fee: found.booking_fee, nights } }
   })
 }
 
-pub fn add_stay(farmer: Farmer, edit tx: Tx, stay: Stay) -> StayId {
+pub fn add_stay(farmer: Farmer, edit tx: Tx, take stay: Stay) -> StayWithId {
   id = row.required(tx.execute_one<StayId>("""
     insert into {access.stays(farmer)} (guest, booking_fee)
     values ({stay.guest}, {stay.booking_fee}) returning id
     """))
-  add_nights(farmer, edit tx, id, stay.nights)
-  id
+  added = StayWithId { id, stay }
+  add_nights(farmer, edit tx, [added])
+  added
 }
 
-pub fn save_stay(farmer: Farmer, edit tx: Tx, id: StayId, stay: Stay) {
+pub fn save_stay(farmer: Farmer, edit tx: Tx, id: StayId, take stay: Stay) -> StayWithId {
   tx.must_change("""
     update {access.stays(farmer)} set guest = {stay.guest}, booking_fee = {stay.booking_fee}
     where id = {id}
     """)
-  tx.execute("delete from {access.nights(farmer)} where stay_id = {id}")
-  add_nights(farmer, edit tx, id, stay.nights)
+  saved = StayWithId { id, stay }
+  save_nights(farmer, edit tx, [saved])
+  saved
 }
 
 // Saves only the nights. All of the old ones go first, as a stay may have taken another's pitch.
-pub fn save_nights(farmer: Farmer, edit tx: Tx, stays: [(StayId, Stay)]) {
-  ids = stays.map(((id, _)) => id)
+pub fn save_nights(farmer: Farmer, edit tx: Tx, stays: [StayWithId]) {
+  ids = stays.map(each => each.id)
   tx.execute("delete from {access.nights(farmer)} where stay_id = any({ids})")
-  rows = stays.flat_map(((id, stay)) => stay.nights.map(night => NightRow.of(id, night)))
+  add_nights(farmer, edit tx, stays)
+}
+
+fn add_nights(farmer: Farmer, edit tx: Tx, stays: [StayWithId]) {
+  rows = stays.flat_map(each => each.stay.nights.map(night => NightRow.of(each.id, night)))
   _ = tx.insert_all(access.nights(farmer), rows)
 }
 
 // Its nights go with it.
 pub fn delete_stay(farmer: Farmer, edit tx: Tx, id: StayId) {
   tx.must_change("delete from {access.stays(farmer)} where id = {id}")
-}
-
-fn add_nights(farmer: Farmer, edit tx: Tx, id: StayId, nights: [Night]) {
-  _ = tx.insert_all(access.nights(farmer), nights.map(night => NightRow.of(id, night)))
 }
 
 // A cancelled stay has no dates.
@@ -281,8 +279,8 @@ pub fn site(
 }
 
 // The campsite on all the nights of these stays, with them on it.
-pub fn site_around(farmer: Farmer, edit tx: Tx, stays: [Stay], today: DayNumber) -> Site {
-  dates = stays.flat_map(stay => stay.nights.map(night => night.date))
+pub fn site_around(farmer: Farmer, edit tx: Tx, stays: [StayWithId], today: DayNumber) -> Site {
+  dates = stays.flat_map(each => each.stay.nights.map(night => night.date))
   site_between(farmer, edit tx, dates.min() else today, dates.max() else today, today, without: [])
 }
 

@@ -11,6 +11,7 @@ import /src/access { ClosureId, Farmer, StayId }
 import /src/calendar
 import /src/core/closing { Closure }
 import /src/core/rehousing
+import /src/stay_ids { with_ids, without_ids }
 import /src/storage { SavedClosure }
 import ./ending
 import ./inputs
@@ -51,18 +52,18 @@ fn propose(farmer: Farmer, edit tx: Tx, new: NewClosure) -> Proposal {
   ids = storage.stays_in_the_way(farmer, edit tx, closure)
   stays = storage.load_stays(farmer, edit tx, ids)
   site = storage.site_around(farmer, edit tx, stays, today)
-  plan = closing.close(closure, stays, site) catch e { fail refuse(e) }
+  plan = closing.close(closure, without_ids(stays), site) catch e { fail refuse(e) }
   match plan {
     :rehoused(after) => {
-      placed = Rehoused.among(ids, stays, after)
+      placed = with_ids(stays, after)
       Proposal { closure, rehoused: ending.drop_needless_moves(farmer, edit tx, placed, closure) }
     }
     :stuck(nights) => Proposal {
       closure,
       stuck: nights.map(each => StuckNight {
         date: Date.from_day_number(each.night.date),
-        stay: ids[each.stay],
-        guest: stays[each.stay].guest,
+        stay: stays[each.stay].id,
+        guest: stays[each.stay].stay.guest,
       }),
     }
   }
@@ -94,8 +95,8 @@ fn reopen(farmer: Farmer, edit tx: Tx, id: ClosureId, body: http.Body) -> Closur
   ids = storage.stays_due_to_move(farmer, edit tx, closure, today)
   before = storage.load_stays(farmer, edit tx, ids)
   site = storage.site_around(farmer, edit tx, before, today)
-  after = rehousing.place_in_turn(before, site) catch e { fail refuse(e) }
-  changed = ending.drop_needless_moves(farmer, edit tx, Rehoused.among(ids, before, after))
+  after = rehousing.place_in_turn(without_ids(before), site) catch e { fail refuse(e) }
+  changed = ending.drop_needless_moves(farmer, edit tx, with_ids(before, after))
   ending.save(farmer, edit tx, changed)
   ClosureOutcome { closure, moved: changed.map(Rehoused.moved) }
 }

@@ -6,6 +6,7 @@ import /src/calendar
 import /src/core/closing { Closure }
 import /src/core/moves
 import /src/core/rehousing
+import /src/stay_ids { StayWithId, with_ids, without_ids }
 import /src/storage
 import ./replies { Rehoused, refuse }
 
@@ -21,24 +22,24 @@ const few_nights = 5_000
 pub fn drop_needless_moves(
   farmer: Farmer,
   edit tx: Tx,
-  rehoused: [Rehoused] = [],
+  rehoused: [StayWithId] = [],
   closure: Closure? = none,
 ) -> List<Rehoused> {
   today = calendar.today()
-  unsaved = Map.of(rehoused, stay => (stay.id, copy stay.after))
-  var ids = (storage.stays_with_a_move(farmer, edit tx, today) + unsaved.keys()).sorted()
+  var ids =
+    (storage.stays_with_a_move(farmer, edit tx, today) + rehoused.map(each => each.id)).sorted()
   ids.dedup()
   saved = storage.load_stays(farmer, edit tx, ids)
-  stays = List.filled_by(ids.size, i => copy unsaved.get(ids[i]) else saved[i])
+  stays = without_ids(stay_ids.updated(saved, rehoused))
 
   around = storage.site_around(farmer, edit tx, saved, today)
   shut = if closure is some(new) { closing.with_closure(around, new) } else { around }
-  site = rehousing.with_stays_moved(shut, saved, stays)
+  site = rehousing.with_stays_moved(shut, without_ids(saved), stays)
   if stays.sum(stay => stay.nights.size) > few_nights { storage.allow_pause(edit tx, time_limit) }
   after = moves.drop_needless(stays, site) catch e { fail refuse(e) }
-  Rehoused.among(ids, saved, after)
+  Rehoused.among(saved, with_ids(saved, after))
 }
 
 pub fn save(farmer: Farmer, edit tx: Tx, rehoused: [Rehoused]) {
-  storage.save_nights(farmer, edit tx, rehoused.map(stay => (stay.id, stay.after)))
+  storage.save_nights(farmer, edit tx, rehoused.map(each => copy each.after))
 }

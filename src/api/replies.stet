@@ -12,6 +12,7 @@ import /src/core/refusal { Refusal }
 import /src/core/stay { Night, Stay }
 import /src/core/terms
 import /src/core/wishes { max_nights }
+import /src/stay_ids { StayWithId, without_ids }
 
 pub data NightView { date: Date, pitch: PitchNumber, party: Party, rates: Rates }
 
@@ -30,7 +31,8 @@ pub data StayView is Json {
   nights: List<NightView>,
 }
 
-pub fn StayView.of(id: StayId, stay: Stay) -> StayView {
+pub fn StayView.of(shown: StayWithId) -> StayView {
+  StayWithId { id, stay } = shown
   StayView {
     id,
     guest: stay.guest,
@@ -62,18 +64,22 @@ fn pitch_changes(before: [Stay], after: [Stay]) -> List<PitchChange> {
 }
 
 // A stay whose pitches change.
-pub data Rehoused { id: StayId, before: Stay, after: Stay }
+pub data Rehoused { before: Stay, after: StayWithId }
 
-pub fn Rehoused.among(ids: [StayId], before: [Stay], after: [Stay]) -> List<Rehoused> {
+pub fn Rehoused.among(before: [StayWithId], after: [StayWithId]) -> List<Rehoused> {
   List
-    .filled_by(ids.size, i => Rehoused { id: ids[i], before: before[i], after: after[i] })
-    .filter(stay => stay.after != stay.before)
+    .filled_by(before.size, i => Rehoused { before: before[i].stay, after: after[i] })
+    .filter(each => each.after.stay != each.before)
 }
 
 pub data Moved { stay: StayId, guest: Text, pitch_changes: List<PitchChange> }
 
 pub fn Rehoused.moved(self) -> Moved {
-  Moved { stay: @id, guest: @after.guest, pitch_changes: pitch_changes([@before], [@after]) }
+  Moved {
+    stay: @after.id,
+    guest: @before.guest,
+    pitch_changes: pitch_changes([@before], [@after.stay]),
+  }
 }
 
 // The reply to every booking and change.
@@ -85,25 +91,20 @@ pub data Outcome is Json {
 }
 
 // `rehoused` were placed again after the change was `saved`, and may include its own stays.
-pub fn Outcome.of(before: [Stay], saved: [(StayId, Stay)], rehoused: [Rehoused]) -> Outcome {
-  proved require terms.is_reshaping(
-    terms.nights_of(before),
-    terms.nights_of(saved.map(((_, stay)) => stay)),
-  )
+pub fn Outcome.of(before: [Stay], saved: [StayWithId], rehoused: [Rehoused]) -> Outcome {
+  proved require terms.is_reshaping(terms.nights_of(before), terms.nights_of(without_ids(saved)))
 
-  difference = bill.difference(before, saved.map(((_, stay)) => stay))
-  final = saved.map(
-    ((id, stay)) => (id, copy rehoused.first_where(each => each.id == id)?.after else stay)
-  )
-  others = rehoused.filter(each => saved.all(((id, _)) => id != each.id))
+  difference = bill.difference(before, without_ids(saved))
+  final = stay_ids.updated(saved, rehoused.map(each => copy each.after))
+  others = rehoused.filter(each => saved.all(own => own.id != each.after.id))
   Outcome {
-    stays: final.map(((id, stay)) => StayView.of(id, stay)),
+    stays: final.map(StayView.of),
     difference: DifferenceView {
       lines: difference.lines.map(LineView.of),
       booking_fee: difference.booking_fee,
       total: difference.total(),
     },
-    pitch_changes: pitch_changes(before, final.map(((_, stay)) => stay)),
+    pitch_changes: pitch_changes(before, without_ids(final)),
     moved: others.map(Rehoused.moved),
   }
 }

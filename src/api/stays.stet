@@ -18,6 +18,7 @@ import /src/core/reshape
 import /src/core/stay { Stay }
 import /src/core/terms
 import /src/core/wishes { Dates, Spell }
+import /src/stay_ids { StayWithId, without_ids }
 import /src/storage
 import ./ending
 import ./inputs
@@ -62,8 +63,8 @@ fn book(farmer: Farmer, edit tx: Tx, new: NewStay) -> Created<Outcome> {
   prices = current_prices(farmer, edit tx)
   site = storage.site(farmer, edit tx, dates, calendar.today(), without: [])
   stay = reshape.book(booking, prices, site) catch e { fail refuse(e) }
-  id = storage.add_stay(farmer, edit tx, stay)
-  Created(conclude(farmer, edit tx, [], [(id, stay)]))
+  saved = storage.add_stay(farmer, edit tx, stay)
+  Created(conclude(farmer, edit tx, [], [saved]))
 }
 
 data Search is http.Query { guest: Text = "" }
@@ -78,7 +79,7 @@ fn list(
 }
 
 fn show(farmer: Farmer, edit tx: Tx, id: StayId) -> StayView {
-  StayView.of(id, storage.load_stay(farmer, edit tx, id))
+  StayView.of(StayWithId { id, stay: storage.load_stay(farmer, edit tx, id) })
 }
 
 // What's left out stays as it is.
@@ -104,9 +105,10 @@ fn amend(farmer: Farmer, edit tx: Tx, id: StayId, asked: StayChanges) -> Outcome
   prices = current_prices(farmer, edit tx)
   site = storage.site(farmer, edit tx, dates, calendar.today(), without: [id])
   var after = reshape.amend(before, amendment, prices, site) catch e { fail refuse(e) }
+  prove terms.is_reshaping(before.nights, after.nights)
   if asked.guest is some(name) { after.guest = name }
-  storage.save_stay(farmer, edit tx, id, after)
-  conclude(farmer, edit tx, [before], [(id, after)])
+  saved = storage.save_stay(farmer, edit tx, id, after)
+  conclude(farmer, edit tx, [before], [saved])
 }
 
 // Without `returns`, the second part begins on the day that the first ends.
@@ -116,9 +118,9 @@ fn divide(farmer: Farmer, edit tx: Tx, id: StayId, asked: Division) -> Outcome {
   before = storage.load_stay(farmer, edit tx, id)
   (leaves, returns) = (asked.leaves.day_number(), (asked.returns else asked.leaves).day_number())
   (first, second) = reshape.divide(before, leaves, returns) catch e { fail refuse(e) }
-  storage.save_stay(farmer, edit tx, id, first)
-  second_id = storage.add_stay(farmer, edit tx, second)
-  conclude(farmer, edit tx, [before], [(id, first), (second_id, second)])
+  saved = storage.save_stay(farmer, edit tx, id, first)
+  added = storage.add_stay(farmer, edit tx, second)
+  conclude(farmer, edit tx, [before], [saved, added])
 }
 
 data Joining is Json { stay: StayId }
@@ -132,32 +134,29 @@ fn join(farmer: Farmer, edit tx: Tx, id: StayId, other: Joining) -> Outcome {
   site = storage.site(farmer, edit tx, dates, calendar.today(), without: ids)
   joined = reshape.join(before[0], before[1], site) catch e { fail refuse(e) }
   storage.delete_stay(farmer, edit tx, other.stay)
-  storage.save_stay(farmer, edit tx, id, joined)
-  conclude(farmer, edit tx, before, [(id, joined)])
+  saved = storage.save_stay(farmer, edit tx, id, joined)
+  conclude(farmer, edit tx, before, [saved])
 }
 
 fn cancel(farmer: Farmer, edit tx: Tx, id: StayId, body: http.Body) -> Outcome {
   inputs.check_is_empty(body)
   before = storage.load_stay(farmer, edit tx, id)
   after = reshape.cancel(before, calendar.today()) catch e { fail refuse(e) }
-  storage.save_stay(farmer, edit tx, id, after)
-  conclude(farmer, edit tx, [before], [(id, after)])
+  saved = storage.save_stay(farmer, edit tx, id, after)
+  conclude(farmer, edit tx, [before], [saved])
 }
 
 fn void(farmer: Farmer, edit tx: Tx, id: StayId, body: http.Body) -> Outcome {
   inputs.check_is_empty(body)
   before = storage.load_stay(farmer, edit tx, id)
   after = reshape.void(before)
-  storage.save_stay(farmer, edit tx, id, after)
-  conclude(farmer, edit tx, [before], [(id, after)])
+  saved = storage.save_stay(farmer, edit tx, id, after)
+  conclude(farmer, edit tx, [before], [saved])
 }
 
 // Ends a booking or a change, once it's saved.
-fn conclude(farmer: Farmer, edit tx: Tx, before: [Stay], saved: [(StayId, Stay)]) -> Outcome {
-  proved require terms.is_reshaping(
-    terms.nights_of(before),
-    terms.nights_of(saved.map(((_, stay)) => stay)),
-  )
+fn conclude(farmer: Farmer, edit tx: Tx, before: [Stay], saved: [StayWithId]) -> Outcome {
+  proved require terms.is_reshaping(terms.nights_of(before), terms.nights_of(without_ids(saved)))
 
   rehoused = ending.drop_needless_moves(farmer, edit tx)
   ending.save(farmer, edit tx, rehoused)

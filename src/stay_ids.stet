@@ -1,0 +1,22 @@
+// A stay together with its id. The core knows nothing of ids, so they're taken off the stays that
+// it's given, and put back on those that it returns.
+import ./access { StayId }
+import ./core/stay { Stay }
+
+pub data StayWithId { id: StayId, stay: Stay }
+
+pub fn without_ids(stays: [StayWithId]) -> List<Stay> { stays.map(each => copy each.stay) }
+
+// The core returns the stays that it has `placed` in the order in which they were `given`.
+pub fn with_ids(given: [StayWithId], placed: [Stay]) -> List<StayWithId> {
+  require placed.size == given.size
+
+  List.filled_by(given.size, i => StayWithId { id: given[i].id, stay: placed[i] })
+}
+
+// These stays, with any `newer` version of one in its place.
+pub fn updated(stays: [StayWithId], newer: [StayWithId]) -> List<StayWithId> {
+  var positions = Map<StayId, Size>()
+  for at, each in newer { positions[each.id] = at }
+  stays.map(each => if positions.get(each.id) is some(at) { copy newer[at] } else { copy each })
+}
