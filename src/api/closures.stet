@@ -13,9 +13,9 @@ import /src/core/closing { Closure }
 import /src/core/rehousing
 import /src/stay_ids { with_ids, without_ids }
 import /src/storage { SavedClosure }
-import ./ending
+import ./ending { Ending }
 import ./inputs
-import ./replies { Moved, Rehoused, refuse }
+import ./replies { Moved, refuse }
 
 pub fn add_routes(edit router: http.Router<Text>) {
   router.query("GET /closures", list)
@@ -39,7 +39,7 @@ data ClosureOutcome is Json { closure: SavedClosure, moved: List<Moved> }
 ClosureOutcome is row_ids.Searchable { skip closure }
 
 // What closing would do. If any night is stuck, nobody is rehoused.
-data Proposal { closure: Closure, rehoused: List<Rehoused> = [], stuck: List<StuckNight> = [] }
+data Proposal { closure: Closure, ended: Ending = Ending {}, stuck: List<StuckNight> = [] }
 
 fn propose(farmer: Farmer, edit tx: Tx, new: NewClosure) -> Proposal {
   pitch =
@@ -54,9 +54,9 @@ fn propose(farmer: Farmer, edit tx: Tx, new: NewClosure) -> Proposal {
   site = storage.site_around(farmer, edit tx, stays, today)
   plan = closing.close(closure, without_ids(stays), site) catch e { fail refuse(e) }
   match plan {
-    :rehoused(after) => {
-      placed = with_ids(stays, after)
-      Proposal { closure, rehoused: ending.drop_needless_moves(farmer, edit tx, placed, closure) }
+    :rehoused(after) => Proposal {
+      closure,
+      ended: ending.before_saving(farmer, edit tx, with_ids(stays, after), new_closure: closure),
     }
     :stuck(nights) => Proposal {
       closure,
@@ -73,15 +73,15 @@ fn close(farmer: Farmer, edit tx: Tx, new: NewClosure) -> Created<ClosureOutcome
   proposal = propose(farmer, edit tx, new)
   if proposal.stuck.first() is some(night) { fail replies.no_pitch_for(night.guest, night.date) }
   closure = storage.add_closure(farmer, edit tx, proposal.closure, new.reason)
-  ending.save(farmer, edit tx, proposal.rehoused)
-  Created(ClosureOutcome { closure, moved: proposal.rehoused.map(Rehoused.moved) })
+  storage.save_nights(farmer, edit tx, proposal.ended.stays)
+  Created(ClosureOutcome { closure, moved: proposal.ended.moved })
 }
 
 data Preview is Json { moved: List<Moved>, stuck: List<StuckNight> }
 
 fn preview(farmer: Farmer, edit tx: Tx, new: NewClosure) -> Preview {
   proposal = propose(farmer, edit tx, new)
-  Preview { moved: proposal.rehoused.map(Rehoused.moved), stuck: proposal.stuck }
+  Preview { moved: proposal.ended.moved, stuck: proposal.stuck }
 }
 
 fn list(farmer: Farmer, edit tx: Tx) -> List<SavedClosure> {
@@ -96,7 +96,7 @@ fn reopen(farmer: Farmer, edit tx: Tx, id: ClosureId, body: http.Body) -> Closur
   before = storage.load_stays(farmer, edit tx, ids)
   site = storage.site_around(farmer, edit tx, before, today)
   after = rehousing.place_in_turn(without_ids(before), site) catch e { fail refuse(e) }
-  changed = ending.drop_needless_moves(farmer, edit tx, with_ids(before, after))
-  ending.save(farmer, edit tx, changed)
-  ClosureOutcome { closure, moved: changed.map(Rehoused.moved) }
+  ended = ending.before_saving(farmer, edit tx, with_ids(before, after), new_closure: none)
+  storage.save_nights(farmer, edit tx, ended.stays)
+  ClosureOutcome { closure, moved: ended.moved }
 }

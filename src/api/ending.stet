@@ -1,45 +1,77 @@
 // The step that ends each booking, change to a stay, closing and reopening: dropping the moves that
 // are no longer needed, whoever's they are.
+//
+// A booking or a change to a stay is saved first, since a new stay needs its id. Closing and
+// reopening save their stays last, since a preview has to get the same answer and save nothing.
 import server/db { Tx }
 import /src/access { Farmer, StayId }
 import /src/calendar
 import /src/core/closing { Closure }
 import /src/core/moves
+import /src/core/placement { Site }
 import /src/core/rehousing
-import /src/stay_ids { StayWithId, with_ids, without_ids }
+import /src/core/stay { Stay }
+import /src/stay_ids { StayWithId, without_ids }
 import /src/storage
-import ./replies { Rehoused, refuse }
+import ./replies { Moved, refuse }
 
 // How long such a request may compute for. On the largest site, one change can have every stay
 // placed again many times.
 pub const time_limit = 20s
 
-// Stays with no more nights than this between them are placed in a moment.
-const few_nights = 5_000
+// The stays that end up on other pitches than they were saved on, lowest id first, and what the
+// farmer is told of them.
+pub data Ending { stays: List<StayWithId> = [], moved: List<Moved> = [] }
 
-// Saves nothing, and returns each stay whose pitches would differ from its saved ones, lowest id
-// first. `closure` and `rehoused` are what the request has yet to save, as a preview never does.
-pub fn drop_needless_moves(
-  farmer: Farmer,
-  edit tx: Tx,
-  rehoused: [StayWithId] = [],
-  closure: Closure? = none,
-) -> List<Rehoused> {
-  today = calendar.today()
-  var ids =
-    (storage.stays_with_a_move(farmer, edit tx, today) + rehoused.map(each => each.id)).sorted()
-  ids.dedup()
-  saved = storage.load_stays(farmer, edit tx, ids)
-  stays = without_ids(stay_ids.updated(saved, rehoused))
+fn Ending.between(saved: [StayWithId], final: [Stay]) -> Ending {
+  var ending = Ending {}
+  for at, was in saved {
+    if final[at] == was.stay { continue }
+    ending.stays.push(StayWithId { id: was.id, stay: final[at] })
+    ending.moved.push(Moved.of(was, final[at]))
+  }
 
-  around = storage.site_around(farmer, edit tx, saved, today)
-  shut = if closure is some(new) { closing.with_closure(around, new) } else { around }
-  site = rehousing.with_stays_moved(shut, without_ids(saved), stays)
-  if stays.sum(stay => stay.nights.size) > few_nights { storage.allow_pause(edit tx, time_limit) }
-  after = moves.drop_needless(stays, site) catch e { fail refuse(e) }
-  Rehoused.among(saved, with_ids(saved, after))
+  ending
 }
 
-pub fn save(farmer: Farmer, edit tx: Tx, rehoused: [Rehoused]) {
-  storage.save_nights(farmer, edit tx, rehoused.map(each => copy each.after))
+// Ends a request that has saved its own stays, and saves those that this moves.
+pub fn after_saving(farmer: Farmer, edit tx: Tx) -> Ending {
+  (saved, site) = load_stays_with_a_move(farmer, edit tx, also: [])
+  ending = Ending.between(saved, drop_needless_moves(edit tx, without_ids(saved), site))
+  storage.save_nights(farmer, edit tx, ending.stays)
+  ending
+}
+
+// Ends a request that has yet to save the stays that it has `placed`, or its `new_closure`. This
+// saves nothing either, and its answer covers those stays too.
+pub fn before_saving(
+  farmer: Farmer,
+  edit tx: Tx,
+  placed: [StayWithId],
+  new_closure: Closure?,
+) -> Ending {
+  (saved, saved_site) = load_stays_with_a_move(farmer, edit tx, also: placed.map(each => each.id))
+  stays = without_ids(stay_ids.updated(saved, placed))
+  var site = rehousing.with_stays_moved(saved_site, without_ids(saved), stays)
+  if new_closure is some(closure) { site = closing.with_closure(site, closure) }
+  Ending.between(saved, drop_needless_moves(edit tx, stays, site))
+}
+
+// Returns them lowest id first, with the site around them.
+fn load_stays_with_a_move(farmer: Farmer, edit tx: Tx, also: [StayId]) -> (List<StayWithId>, Site) {
+  today = calendar.today()
+  var ids = (storage.stays_with_a_move(farmer, edit tx, today) + also).sorted()
+  ids.dedup()
+  stays = storage.load_stays(farmer, edit tx, ids)
+  site = storage.site_around(farmer, edit tx, stays, today)
+  (stays, site)
+}
+
+// Stays with no more nights than this between them are placed in a moment. For more, Postgres has
+// to be told to wait.
+const few_nights = 5_000
+
+fn drop_needless_moves(edit tx: Tx, stays: [Stay], site: Site) -> List<Stay> {
+  if stays.sum(stay => stay.nights.size) > few_nights { storage.allow_pause(edit tx, time_limit) }
+  moves.drop_needless(stays, site) catch e { fail refuse(e) }
 }

@@ -10,7 +10,6 @@ import /src/core/party { Party }
 import /src/core/pitch { PitchNumber }
 import /src/core/refusal { Refusal }
 import /src/core/stay { Night, Stay }
-import /src/core/terms
 import /src/core/wishes { max_nights }
 import /src/stay_ids { StayWithId, without_ids }
 
@@ -53,6 +52,14 @@ fn LineView.of(line: bill.Line) -> LineView {
 
 pub data DifferenceView { lines: List<LineView>, booking_fee: Pounds, total: Pounds }
 
+fn DifferenceView.of(difference: bill.Difference) -> DifferenceView {
+  DifferenceView {
+    lines: difference.lines.map(LineView.of),
+    booking_fee: difference.booking_fee,
+    total: difference.total(),
+  }
+}
+
 pub data PitchChange { date: Date, from: PitchNumber, to: PitchNumber }
 
 fn pitch_changes(before: [Stay], after: [Stay]) -> List<PitchChange> {
@@ -63,22 +70,13 @@ fn pitch_changes(before: [Stay], after: [Stay]) -> List<PitchChange> {
   })
 }
 
-// A stay whose pitches change.
-pub data Rehoused { before: Stay, after: StayWithId }
-
-pub fn Rehoused.among(before: [StayWithId], after: [StayWithId]) -> List<Rehoused> {
-  List
-    .filled_by(before.size, i => Rehoused { before: before[i].stay, after: after[i] })
-    .filter(each => each.after.stay != each.before)
-}
-
 pub data Moved { stay: StayId, guest: Text, pitch_changes: List<PitchChange> }
 
-pub fn Rehoused.moved(self) -> Moved {
+pub fn Moved.of(before: StayWithId, after: Stay) -> Moved {
   Moved {
-    stay: @after.id,
-    guest: @before.guest,
-    pitch_changes: pitch_changes([@before], [@after.stay]),
+    stay: before.id,
+    guest: after.guest,
+    pitch_changes: pitch_changes([before.stay], [after]),
   }
 }
 
@@ -90,22 +88,18 @@ pub data Outcome is Json {
   moved: List<Moved>,
 }
 
-// `rehoused` were placed again after the change was `saved`, and may include its own stays.
-pub fn Outcome.of(before: [Stay], saved: [StayWithId], rehoused: [Rehoused]) -> Outcome {
-  proved require terms.is_reshaping(terms.nights_of(before), terms.nights_of(without_ids(saved)))
-
-  difference = bill.difference(before, without_ids(saved))
-  final = stay_ids.updated(saved, rehoused.map(each => copy each.after))
-  others = rehoused.filter(each => saved.all(own => own.id != each.after.id))
+// The request turned its own stays from `before` into `after`, so those are left out of `moved`.
+pub fn Outcome.of(
+  before: [Stay],
+  after: [StayWithId],
+  difference: bill.Difference,
+  moved: [Moved],
+) -> Outcome {
   Outcome {
-    stays: final.map(StayView.of),
-    difference: DifferenceView {
-      lines: difference.lines.map(LineView.of),
-      booking_fee: difference.booking_fee,
-      total: difference.total(),
-    },
-    pitch_changes: pitch_changes(before, without_ids(final)),
-    moved: others.map(Rehoused.moved),
+    stays: after.map(StayView.of),
+    difference: DifferenceView.of(difference),
+    pitch_changes: pitch_changes(before, without_ids(after)),
+    moved: moved.filter(other => after.all(own => own.id != other.stay)),
   }
 }
 

@@ -10,6 +10,7 @@ import server/owned
 import server/verbs { Verbs }
 import /src/access { Farmer, StayId }
 import /src/calendar
+import /src/core/bill
 import /src/core/money { Prices }
 import /src/core/party { Counts, Party }
 import /src/core/pitch { PitchNumber }
@@ -158,9 +159,9 @@ fn void(farmer: Farmer, edit tx: Tx, id: StayId, body: http.Body) -> Outcome {
 fn conclude(farmer: Farmer, edit tx: Tx, before: [Stay], saved: [StayWithId]) -> Outcome {
   proved require terms.is_reshaping(terms.nights_of(before), terms.nights_of(without_ids(saved)))
 
-  rehoused = ending.drop_needless_moves(farmer, edit tx)
-  ending.save(farmer, edit tx, rehoused)
-  Outcome.of(before, saved, rehoused)
+  difference = bill.difference(before, without_ids(saved))
+  ended = ending.after_saving(farmer, edit tx)
+  Outcome.of(before, stay_ids.updated(saved, ended.stays), difference, ended.moved)
 }
 
 fn current_prices(farmer: Farmer, edit tx: Tx) -> Prices {
