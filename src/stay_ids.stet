@@ -7,11 +7,14 @@ pub data StayWithId { id: StayId, stay: Stay }
 
 pub fn without_ids(stays: [StayWithId]) -> List<Stay> { stays.map(each => copy each.stay) }
 
-// The core returns the stays that it has `placed` in the order in which they were `given`.
-pub fn with_ids(given: [StayWithId], placed: [Stay]) -> List<StayWithId> {
-  require placed.size == given.size
+// The stays that the core has changed. It returns all of them, `placed` in the order `given`.
+pub fn changed(given: [StayWithId], placed: [Stay]) -> List<StayWithId> {
+  var found = List<StayWithId>()
+  for at, was in given {
+    if placed[at] != was.stay { found.push(StayWithId { id: was.id, stay: placed[at] }) }
+  }
 
-  List.filled_by(given.size, i => StayWithId { id: given[i].id, stay: placed[i] })
+  found
 }
 
 // These stays, with any `newer` version of one in its place.

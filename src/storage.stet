@@ -105,25 +105,33 @@ fn NightRow.night(self) -> Night {
   }
 }
 
-// Fails with 404 if there's no such stay.
+fn StayRow.stay(self, nights: [NightRow]) -> Stay {
+  // allow(slow-guard): Rows come from outside the program, so their dates should be checked.
+  Stay { guest: @guest, booking_fee: @booking_fee, nights: nights.map(NightRow.night) }
+}
+
+// Fails with 404 if there's no such stay. This is quicker than `load_stays` with one id.
 pub fn load_stay(farmer: Farmer, edit tx: Tx, id: StayId) -> Stay {
-  load_stays(farmer, edit tx, [id])[0].stay
+  found = error.found(tx.find<StayRow>(access.stays(farmer), id))
+  nights =
+    tx.all<NightRow>("select * from {access.nights(farmer)} where stay_id = {id} order by date")
+  found.stay(nights)
 }
 
 // The stays with these ids, in the same order. There may be thousands, so they're read together.
 pub fn load_stays(farmer: Farmer, edit tx: Tx, ids: [StayId]) -> List<StayWithId> {
   rows = tx.all<StayRow>("select * from {access.stays(farmer)} where id = any({ids})")
-  var stays = Map.of(rows, found => (found.id, (copy found, List<Night>())))
+  var stays = Map.of(rows, found => (found.id, (copy found, List<NightRow>())))
   for night in tx.all<NightRow>(
     "select * from {access.nights(farmer)} where stay_id = any({ids}) order by date"
   ) {
     edit stay = stays.get(night.stay_id) else panic("a night has a stay")
-    stay.1.push(night.night())
+    stay.1.push(night)
   }
 
   ids.map(id => {
     (found, nights) = error.found(stays.get(id))
-    StayWithId { id, stay: Stay { guest: found.guest, booking_fee: found.booking_fee, nights } }
+    StayWithId { id, stay: found.stay(nights) }
   })
 }
 

@@ -11,7 +11,7 @@ import /src/access { ClosureId, Farmer, StayId }
 import /src/calendar
 import /src/core/closing { Closure }
 import /src/core/rehousing
-import /src/stay_ids { with_ids, without_ids }
+import /src/stay_ids { without_ids }
 import /src/storage { SavedClosure }
 import ./ending { Ending }
 import ./inputs
@@ -54,9 +54,9 @@ fn propose(farmer: Farmer, edit tx: Tx, new: NewClosure) -> Proposal {
   site = storage.site_around(farmer, edit tx, stays, today)
   plan = closing.close(closure, without_ids(stays), site) catch e { fail refuse(e) }
   match plan {
-    :rehoused(after) => Proposal {
-      closure,
-      ended: ending.before_saving(farmer, edit tx, with_ids(stays, after), new_closure: closure),
+    :rehoused(after) => {
+      placed = stay_ids.changed(stays, after)
+      Proposal { closure, ended: ending.before_saving(farmer, edit tx, placed, closure) }
     }
     :stuck(nights) => Proposal {
       closure,
@@ -96,7 +96,8 @@ fn reopen(farmer: Farmer, edit tx: Tx, id: ClosureId, body: http.Body) -> Closur
   before = storage.load_stays(farmer, edit tx, ids)
   site = storage.site_around(farmer, edit tx, before, today)
   after = rehousing.place_in_turn(without_ids(before), site) catch e { fail refuse(e) }
-  ended = ending.before_saving(farmer, edit tx, with_ids(before, after), new_closure: none)
+  placed = stay_ids.changed(before, after)
+  ended = ending.before_saving(farmer, edit tx, placed, new_closure: none)
   storage.save_nights(farmer, edit tx, ended.stays)
   ClosureOutcome { closure, moved: ended.moved }
 }
