@@ -1,9 +1,5 @@
 import ./party { Party }
-import ./samples { stay_on, summer }
-
-fn with_party(stay: Stay, party: Party) -> Stay {
-  Stay { ..stay, nights: stay.nights.map(night => Night { ..night, party }) }
-}
+import ./samples { stay_on, summer, with_party }
 
 fn shown(before: [Stay], after: [Stay]) -> List<Text> {
   difference(before, after).lines

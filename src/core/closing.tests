@@ -1,21 +1,6 @@
-import ./party { Party }
 import ./reshape { Amendment, amend }
-import ./samples { farm, stay_on, summer }
-import ./stay { Night }
+import ./samples { couple_with_dog, farm, farm_with, pitches_of, stay_on, summer, with_party }
 import ./wishes { Dates }
-
-fn with_dog(stay: Stay) -> Stay {
-  nights = stay.nights.map(night => Night { ..night, party: Party { ..night.party, dogs: 1 } })
-  Stay { ..stay, nights }
-}
-
-// The sample farm, with these stays on it and some other nights taken.
-fn farm_with(stays: [Stay], others: [Spot] = [], today: DayNumber = 0) -> Site {
-  held = stays.flat_map(stay => stay.nights).map(night => (night.pitch, night.date))
-  farm(held + others, today)
-}
-
-fn pitches(stay: Stay) -> List<Int> { stay.nights.map(night => Int(night.pitch)) }
 
 fn rehoused(
   closure: Closure,
@@ -24,7 +9,7 @@ fn rehoused(
   today: DayNumber = 0,
 ) -> List<List<Int>>? {
   :rehoused(after) = close(closure, stays, farm_with(stays, others, today)) else return none
-  after.map(pitches)
+  after.map(pitches_of)
 }
 
 test "a closure has from 1 to 366 nights, from tonight on" {
@@ -41,7 +26,7 @@ test "a party that has yet to come goes whole to one pitch, and one that's here 
 }
 
 test "a night is stuck if the other pitches are taken, closed or too small" {
-  stays = [stay_on(12, [1, 1]), with_dog(stay_on(11, [1])), stay_on(10, [1])]
+  stays = [stay_on(12, [1, 1]), with_party(stay_on(11, [1]), couple_with_dog), stay_on(10, [1])]
   site = Site { ..farm_with(stays, [(2, 13), (3, 13), (2, 10)]), closed: Set.of([(3, 10)]) }
   :stuck(stuck) = close(Closure { pitch: 1, first: 10, last: 13 }, stays, site)
     else panic("three nights are stuck")
@@ -57,7 +42,8 @@ test "a stay can't take the last pitch for a later one, unless it leaves that on
   closure = Closure { pitch: 2, first: 10, last: 11 }
   (first, others) = (stay_on(10, [2, 3]), [(PitchNumber(3), DayNumber(10))])
   expect rehoused(closure, [first, stay_on(11, [2])], others) == [[1, 1], [3]]
-  expect rehoused(closure, [first, with_dog(stay_on(11, [2]))], others) == [[1, 3], [1]]
+  with_dog = with_party(stay_on(11, [2]), couple_with_dog)
+  expect rehoused(closure, [first, with_dog], others) == [[1, 3], [1]]
 }
 
 test "a stay is placed around the earlier ones as they now are, and the later ones as they were" {

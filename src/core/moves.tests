@@ -1,12 +1,10 @@
 import time { DayNumber }
 import ./pitch { Spot }
-import ./samples { farm, stay_on }
+import ./samples { farm_with, pitches_of, stay_on }
 
 // The stays' pitches afterwards, on the sample farm with some other nights taken.
 fn dropped(stays: [Stay], others: [Spot] = [], today: DayNumber = 0) -> List<List<Int>> {
-  held = stays.flat_map(stay => stay.nights).map(night => (night.pitch, night.date))
-  after = drop_needless(stays, farm(held + others, today))
-  after.map(stay => stay.nights.map(night => Int(night.pitch)))
+  drop_needless(stays, farm_with(stays, others, today)).map(pitches_of)
 }
 
 test "only a move after today is needless" {

@@ -1,5 +1,5 @@
 import ./pitch { Room }
-import ./samples { couple, farm, spring }
+import ./samples { couple, couple_with_dog, farm, spring }
 
 // Places nights from day 10 on. Each is booked on that pitch, or is new if it's 0.
 fn placed(
@@ -60,7 +60,7 @@ test "today's move keeps its destination, though tomorrow's goes to a pitch that
 }
 
 test "today's move changes if its destination can't serve, or it may be called off and isn't needed" {
-  expect placed(farm([(3, 11)], today: 11), [3, 2], Party { adults: 2, dogs: 1 }) == [3, 1]
+  expect placed(farm([(3, 11)], today: 11), [3, 2], couple_with_dog) == [3, 1]
   expect placed(farm(today: 11), [1, 2], may_call_off_move: true) == [1, 1]
   expect placed(farm([(1, 11)], today: 11), [1, 3], may_call_off_move: true) == [1, 3]
 }
@@ -71,7 +71,7 @@ test "a party goes on from tonight's pitch, and later moves are looked at again"
 
 test "a night that has been slept stays where it was" {
   expect placed(farm(today: 12), [2, 3, 0]) == [2, 3, 3]
-  expect placed(farm(today: 11), [2, 2], Party { adults: 2, dogs: 1 }) == [2, 1]
+  expect placed(farm(today: 11), [2, 2], couple_with_dog) == [2, 1]
 }
 
 test "a closed pitch can't serve that night, even one that's added in the past" {

@@ -1,5 +1,5 @@
 import ./money { LongStay, Price }
-import ./samples { couple, farm, spring, stay_on, summer }
+import ./samples { couple, couple_with_dog, farm, pitches_of, spring, stay_on, summer }
 
 // ## Booking
 
@@ -33,7 +33,6 @@ fn redated(stay: Stay, arrival: DayNumber, departure: DayNumber, site: Site = fa
 }
 
 fn pitch_rates(stay: Stay) -> Text { stay.nights.map(night => "{night.rates.pitch}").join(" ") }
-fn pitches(stay: Stay) -> List<Int> { stay.nights.map(night => Int(night.pitch)) }
 
 test "nights that are added at either end take the current rates" {
   expect pitch_rates(redated(stay_on(10, [2, 2]), 9, 13)) == "20.00 10.00 10.00 20.00"
@@ -61,13 +60,13 @@ test "a stay that's put off altogether keeps its pitch and its fee" {
 }
 
 test "a late arrival begins on the pitch that its first night was on" {
-  expect pitches(redated(stay_on(10, [2, 3, 3]), 11, 13)) == [3, 3]
+  expect pitches_of(redated(stay_on(10, [2, 3, 3]), 11, 13)) == [3, 3]
 }
 
 test "an extension moves the stay if it must, and is refused if the site is full" {
   stay = stay_on(10, [2, 2])
   moved = redated(stay, 10, 13, farm([(2, 12)]))
-  expect pitches(moved) == [3, 3, 3] and pitch_rates(moved) == "10.00 10.00 20.00"
+  expect pitches_of(moved) == [3, 3, 3] and pitch_rates(moved) == "10.00 10.00 20.00"
   expect redated(stay, 10, 13, farm([(1, 12), (2, 12), (3, 12)])) fails :no_pitch(12)
 }
 
@@ -93,7 +92,7 @@ test "a dog that an amendment adds for a weekend doesn't spread at the next exte
 
 test "a dog that's one of the party is on new nights too, though it missed the last" {
   away = Spell { first: 11, last: 11, counts: Counts { dogs: 0 } }
-  booking = Booking { ..two_nights, party: Party { adults: 2, dogs: 1 }, spells: [away] }
+  booking = Booking { ..two_nights, party: couple_with_dog, spells: [away] }
   expect dogs(redated(book(booking, spring, farm()), 9, 13)) == [1, 1, 0, 1]
 }
 
@@ -108,7 +107,7 @@ test "spells that overlap both count, and the last wins where they disagree" {
 test "a dog that joins the party isn't put on the nights already slept" {
   asked = Amendment { dates: Dates(10, 13), party: Counts { dogs: 1 } }
   stay = amend(stay_on(10, [2, 2, 2]), asked, summer, farm(today: 11))
-  expect dogs(stay) == [0, 1, 1] and pitches(stay) == [2, 1, 1]
+  expect dogs(stay) == [0, 1, 1] and pitches_of(stay) == [2, 1, 1]
   expect dogs(redated(stay, 10, 14, farm(today: 11))) == [0, 1, 1, 1]
 }
 
@@ -145,22 +144,22 @@ test "a part with no fee that's joined to a later booking pays that one's" {
 
 test "a joined stay is on the first's pitch, or else the second's, another, or both" {
   (first, second) = (stay_on(10, [3]), stay_on(11, [1]))
-  expect pitches(join(first, second, farm())) == [3, 3]
-  expect pitches(join(first, second, farm([(3, 11)]))) == [1, 1]
-  expect pitches(join(first, second, farm([(3, 11), (1, 10)]))) == [2, 2]
-  expect pitches(join(first, second, farm([(3, 11), (1, 10), (2, 10)]))) == [3, 1]
+  expect pitches_of(join(first, second, farm())) == [3, 3]
+  expect pitches_of(join(first, second, farm([(3, 11)]))) == [1, 1]
+  expect pitches_of(join(first, second, farm([(3, 11), (1, 10)]))) == [2, 2]
+  expect pitches_of(join(first, second, farm([(3, 11), (1, 10), (2, 10)]))) == [3, 1]
 }
 
 test "a party that has already changed pitch isn't sent back by a join" {
-  expect pitches(join(stay_on(10, [3]), stay_on(11, [1, 1]), farm(today: 12))) == [3, 1, 1]
+  expect pitches_of(join(stay_on(10, [3]), stay_on(11, [1, 1]), farm(today: 12))) == [3, 1, 1]
 }
 
 test "a join doesn't send a party that arrived today to a third pitch" {
   site = farm([(1, 11), (1, 12)], today: 11)
-  expect pitches(join(stay_on(10, [1]), stay_on(11, [2, 3, 3]), site)) == [1, 2, 2, 2]
+  expect pitches_of(join(stay_on(10, [1]), stay_on(11, [2, 3, 3]), site)) == [1, 2, 2, 2]
 }
 
 test "each end of a joined stay is extended with its own party" {
-  with_dog = book(Booking { ..two_nights, party: Party { adults: 2, dogs: 1 } }, spring, farm())
+  with_dog = book(Booking { ..two_nights, party: couple_with_dog }, spring, farm())
   expect dogs(redated(join(stay_on(9, [1]), with_dog, farm()), 8, 13)) == [0, 0, 1, 1, 1]
 }

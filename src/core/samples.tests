@@ -17,6 +17,7 @@ pub const summer = Prices {
 }
 
 pub const couple = Party { adults: 2 }
+pub const couple_with_dog = Party { adults: 2, dogs: 1 }
 
 // A couple's stay, with a night on each of these pitches.
 pub fn stay_on(arrival: Int, pitches: [PitchNumber], prices: Prices = spring) -> Stay {
@@ -31,6 +32,12 @@ pub fn stay_on(arrival: Int, pitches: [PitchNumber], prices: Prices = spring) ->
   Stay { guest: "Siân", booking_fee: prices.booking_fee, nights }
 }
 
+pub fn with_party(stay: Stay, party: Party) -> Stay {
+  Stay { ..stay, nights: stay.nights.map(night => Night { ..night, party }) }
+}
+
+pub fn pitches_of(stay: Stay) -> List<Int> { stay.nights.map(night => Int(night.pitch)) }
+
 // Three pitches, of which only the first takes a dog or has a hookup.
 pub fn farm(taken: [Spot] = [], today: DayNumber = 0) -> Site {
   plain = Room { people: 4, vehicles: 1, dogs: 0, hookups: 0 }
@@ -40,4 +47,10 @@ pub fn farm(taken: [Spot] = [], today: DayNumber = 0) -> Site {
     Pitch { number: 3, room: plain },
   ]
   Site { today, pitches, taken: Set.of(taken) }
+}
+
+// The same farm, with these stays on it and some other nights taken.
+pub fn farm_with(stays: [Stay], others: [Spot] = [], today: DayNumber = 0) -> Site {
+  held = stays.flat_map(stay => stay.nights).map(night => (night.pitch, night.date))
+  farm(held + others, today)
 }
