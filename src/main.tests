@@ -1,35 +1,28 @@
-// These tests run the real server beside an empty database, on a simulated network and clock. The
-// clock starts on Monday 2027-03-01.
+// Tests of the whole server.
 import error
-import json
-import keys { FakeKeys }
 import sql
 import tasks
 import text_search
 import unicode
 import server/db { Schema }
-import server/scenarios { Reply, TestClient, anonymous, as_user, kill, start, wait }
+import server/scenarios { Reply, anonymous, as_user }
 import server/test_db
-import ./diary { Diary, march }
+import ./scenes/bodies {
+  booking, closure, full_room, march, plain_room, spring_prices, summer_prices, weekend_dog,
+  with_long_stay,
+}
+import ./scenes/diary { Diary }
+import ./scenes/farm {
+  book, book_with_dog, close, closed_on, comings_and_goings, divide, farmer, guests_found, join,
+  jones_and_huw, leave_on, let_dogs_on, moved_for_nothing, nightly, on_the_tenth, preview, redate,
+  reopen, server_keys, set_prices, skip, todays_moves, total, with_farm, with_server,
+}
+import ./scenes/reading { moved, refusal, whom_to_tell }
 
 with scenarios
-
-const farmer_token: Str = "the farmer's token for tests"
-
-// The test database accepts any client, so its password is empty.
-with Keys, KeyChecks =
-  FakeKeys.with_keys([("DATABASE_URL", "".bytes), ("FARMER_TOKEN", farmer_token.bytes)])
-
-fn with_server(scene: fn()) { test_db.run(main, database.Migrations.steps, scene) }
-
-fn farmer() -> TestClient {
-  as_user("farmer").with_header("authorization", "Bearer {farmer_token}")
-}
+with Keys, KeyChecks = server_keys()
 
 // ## Pitches and prices
-
-const plain_room: Str = `{"people":4,"vehicles":1,"dogs":0,"hookups":0}`
-const full_room: Str = `{"people":6,"vehicles":2,"dogs":2,"hookups":1}`
 
 test "the farmer describes a pitch, and corrects it" {
   with_server(() => {
@@ -41,14 +34,6 @@ test "the farmer describes a pitch, and corrects it" {
     expect farmer().get("/pitches").body == `[{"number":1,"room":` + full_room + "}]"
   })
 }
-
-const spring_prices: Str =
-  `{"booking_fee":5,"rates":{"pitch":10,"adult":4,"child":2,"vehicle":1,"dog":1.50,"hookup":3}}`
-
-const summer_prices: Str =
-  `{"booking_fee":7,"rates":{"pitch":20,"adult":6,"child":3,"vehicle":2,"dog":2.50,"hookup":5}}`
-
-fn set_prices(body: Str) { expect farmer().put("/prices", body).status() == 200 }
 
 test "a price list replaces the last one, unless it has a bad price" {
   with_server(() => {
@@ -64,44 +49,6 @@ test "a price list replaces the last one, unless it has a bad price" {
 }
 
 // ## Booking
-
-// Three pitches, of which only the last takes a dog or has a hookup. A couple pays 18 a night.
-fn with_farm(scene: fn()) {
-  with_server(() => {
-    for at, room in [plain_room, plain_room, full_room] {
-      expect farmer().put("/pitches/{at + 1}", room).status() == 200
-    }
-
-    set_prices(spring_prices)
-    scene()
-  })
-}
-
-fn booking(guest: Str, arrival: Int, departure: Int, pitch: Int? = none) -> Text {
-  json.object()
-    .put("guest", guest)
-    .put("arrival", march(arrival))
-    .put("departure", march(departure))
-    .object("party", json.object().put("adults", 2))
-    .put("pitch", pitch)
-    .finish()
-}
-
-// Books a couple for some days in March, and returns the stay's path.
-fn book(guest: Str, arrival: Int, departure: Int, pitch: Int? = none) -> Text {
-  reply = farmer().post("/stays", booking(guest, arrival, departure, pitch))
-  "/stays/{reply.int_at("stays.0.id")}"
-}
-
-// One number from each of a stay's nights, as they're stored.
-fn nightly(stay: Str, field: Str) -> List<Int> {
-  reply = farmer().get(stay)
-  List.filled_by(reply.int_at("nights.size"), i => reply.int_at("nights.{i}.{field}"))
-}
-
-fn total(stay: Str) -> Text { farmer().get(stay).json_at("total") }
-
-fn refusal(reply: Reply) -> Text { "{reply.status()} {reply.text_at("code")}" }
 
 test "a booking is itemized and kept" {
   with_farm(() => {
@@ -205,17 +152,6 @@ test "when a dog is added just as its pitch stops taking dogs, only one of them 
 
 // ## Amending
 
-fn leave_on(stay: Str, departure: Int, client: TestClient = farmer()) -> Reply {
-  client.patch(stay, json.object().put("departure", march(departure)).finish())
-}
-
-// Time passes quickest while the server is off.
-fn skip(time: Duration) {
-  kill()
-  wait(time)
-  start([])
-}
-
 test "an extension charges only the new night, at the new prices" {
   with_farm(() => {
     stay = book("Siân", 5, 7)
@@ -314,11 +250,6 @@ test "an amendment whose fields are null changes nothing" {
   })
 }
 
-fn redate(stay: Str, arrival: Int, departure: Int) -> Reply {
-  body = json.object().put("arrival", march(arrival)).put("departure", march(departure)).finish()
-  farmer().patch(stay, body)
-}
-
 test "a stay that's over can be given new dates, which all take the current prices" {
   on_the_tenth(() => {
     stay = book("Jones", 7, 10)
@@ -349,9 +280,6 @@ test "a stay on two pitches that's put off altogether keeps the second, though t
   })
 }
 
-const weekend_dog: Str =
-  `{"some_nights":[{"first":"2027-03-05","last":"2027-03-06","party":{"dogs":1}}]}`
-
 test "a dog for the weekend pays those nights' agreed rate, on a pitch that takes dogs" {
   with_farm(() => {
     stay = book("Siân", 4, 7)
@@ -377,11 +305,6 @@ test "a van and a hookup for the whole stay come along when it's extended" {
 
 // ## Dividing, joining and cancelling
 
-fn divide(stay: Str, leaves: Int, returns: Int, client: TestClient = farmer()) -> Reply {
-  body = json.object().put("leaves", march(leaves)).put("returns", march(returns)).finish()
-  client.post("{stay}/divide", body)
-}
-
 test "a party that leaves in the middle gets those nights back, and frees its pitch" {
   with_farm(() => {
     first = book("Siân", 5, 10, pitch: 2)
@@ -402,10 +325,6 @@ test "dividing with no nights away costs nothing" {
     expect reply.json_at("difference") == `{"lines":[],"booking_fee":0.00,"total":0.00}`
     expect reply.text_at("stays.1.arrival") == march(7)
   })
-}
-
-fn join(stay: Str, other: Str, client: TestClient = farmer()) -> Reply {
-  client.post("{stay}/join", `{"stay":` + other.trim_prefix("/stays/") + "}")
 }
 
 test "two bookings in a row become one, on one pitch and with the first one's fee" {
@@ -458,12 +377,6 @@ test "cancelling gives the nights back once, keeps the fee, and is final" {
 }
 
 // ## Lists
-
-// How many arrivals, moves and departures a day has.
-fn comings_and_goings(day: Int) -> List<Int> {
-  reply = farmer().get("/days/{march(day)}")
-  ["arrivals", "moves", "departures"].map(list => reply.int_at("{list}.size"))
-}
 
 test "the daily list has who arrives, who moves and who leaves" {
   with_farm(() => {
@@ -523,11 +436,6 @@ test "stays in the same name are found together, however the name was typed" {
 
     for other in paths[1..] { expect join(paths[0], other).status() == 200 }
   })
-}
-
-fn guests_found(typed: Str) -> List<Text> {
-  reply = farmer().get("/stays?guest={typed.percent_encode()}")
-  List.filled_by(reply.int_at("items.size"), i => reply.text_at("items.{i}.guest"))
 }
 
 test "a search ignores accents, but shows them, and a join still counts them" {
@@ -667,20 +575,6 @@ test "a Turkish name is joined whatever its case, but its other accents count" {
 
 // ## Changes during a stay
 
-fn let_dogs_on(pitch: Int) {
-  room = plain_room.replace(`"dogs":0`, `"dogs":2`)
-  expect farmer().put("/pitches/{pitch}", room).status() == 200
-}
-
-// It's the 10th, and there are three pitches for four people, of which 2 and 3 take dogs.
-fn on_the_tenth(scene: fn()) {
-  with_farm(() => {
-    for pitch in [2, 3] { let_dogs_on(pitch) }
-    skip(24h * 9)
-    scene()
-  })
-}
-
 test "voiding gives up even slept nights, and leaves what cancelling before the first night does" {
   on_the_tenth(() => {
     (begun, due) = (book("Jones", 7, 14), book("Huw", 10, 12))
@@ -730,22 +624,6 @@ test "when a stay that has begun is cancelled twice at once, its later nights co
     expect replies.map(reply => reply.status()).sorted() == [200, 409]
     expect farmer().get(stay).json_at("total") == "59.00"
   })
-}
-
-// Jones moved from pitch 1 to pitch 2 this morning, for a booking that has since been cancelled.
-fn moved_for_nothing() -> Text {
-  (stay, other) = (book("Jonse", 9, 10, pitch: 1), book("Huw", 10, 12, pitch: 1))
-  expect leave_on(stay, 12).status() == 200 and nightly(stay, "pitch") == [1, 2, 2]
-  expect farmer().post("{other}/cancel", "").status() == 200
-  stay
-}
-
-fn todays_moves() -> List<(Int, Int)> {
-  day = farmer().get("/days/{march(10)}")
-  List.filled_by(
-    day.int_at("moves.size"),
-    i => (day.int_at("moves.{i}.from"), day.int_at("moves.{i}.to")),
-  )
 }
 
 test "today's move stands, though it's no longer needed, until the stay is divided and joined" {
@@ -835,43 +713,6 @@ test "whether every night has been slept goes by the nights that the stay would 
 }
 
 // ## Closures
-
-fn closure(pitch: Int, first: Int, last: Int, reason: Str? = none) -> Text {
-  json.object()
-    .put("pitch", pitch)
-    .put("first", march(first))
-    .put("last", march(last))
-    .put("reason", reason)
-    .finish()
-}
-
-fn close(pitch: Int, first: Int, last: Int, client: TestClient = farmer()) -> Reply {
-  client.post("/closures", closure(pitch, first, last))
-}
-
-fn preview(pitch: Int, first: Int, last: Int, client: TestClient = farmer()) -> Reply {
-  client.post("/closures/preview", closure(pitch, first, last))
-}
-
-fn reopen(id: Int, client: TestClient = farmer()) -> Reply {
-  client.post("/closures/{id}/reopen", "")
-}
-
-// The ids of the stays that a reply says have moved.
-fn moved(reply: Reply) -> List<Int> {
-  List.filled_by(reply.int_at("moved.size"), i => reply.int_at("moved.{i}.stay"))
-}
-
-// The ids of the closures on a day's list.
-fn closed_on(day: Int) -> List<Int> {
-  reply = farmer().get("/days/{march(day)}")
-  List.filled_by(reply.int_at("closed.size"), i => reply.int_at("closed.{i}.id"))
-}
-
-fn book_with_dog(guest: Str, arrival: Int, departure: Int, pitch: Int) -> Text {
-  body = booking(guest, arrival, departure, pitch).replace(`"adults":2`, `"adults":2,"dogs":1`)
-  "/stays/{farmer().post("/stays", body).int_at("stays.0.id")}"
-}
 
 test "a party that has yet to come goes whole to another pitch, at its agreed price" {
   on_the_tenth(() => {
@@ -1179,10 +1020,6 @@ test "cancelling, voiding and reopening accept an empty body or an empty object"
 
 const weekly_rate: Str = `{"nights":7,"pitch":9}`
 
-fn with_long_stay(list: Str, long_stay: Str) -> Text {
-  list.replace(`"rates"`, `"long_stay":` + long_stay + `,"rates"`)
-}
-
 // It's the 10th, and a pitch costs 9 and not 10 in a stay of a week or more.
 fn with_weekly_rate(scene: fn()) {
   on_the_tenth(() => {
@@ -1345,26 +1182,6 @@ test "dividing a long stay, cancelling it or joining two short ones changes no n
 }
 
 // ## Needless moves
-
-// Each of a reply's `moved`, as its guest and then its changes of pitch.
-fn whom_to_tell(reply: Reply) -> List<Text> {
-  List.filled_by(reply.int_at("moved.size"), i => {
-    changes = List.filled_by(reply.int_at("moved.{i}.pitch_changes.size"), j => {
-      change = "moved.{i}.pitch_changes.{j}"
-      day = reply.text_at("{change}.date").last_bytes(2).to_int() else panic("a date has a day")
-      "{reply.int_at("{change}.from")} to {reply.int_at("{change}.to")} on {day}"
-    })
-
-    "{reply.text_at("moved.{i}.guest")}: {changes.join(", ")}"
-  })
-}
-
-// Jones is on 1, 1, 2, 2 from the 10th, because Huw has pitch 1 from the 12th.
-fn jones_and_huw(huw_departs: Int = 14) -> (Text, Text) {
-  (jones, huw) = (book("Jones", 10, 12, pitch: 1), book("Huw", 12, huw_departs, pitch: 1))
-  expect moved(leave_on(jones, 14)) == [] and nightly(jones, "pitch") == [1, 1, 2, 2]
-  (jones, huw)
-}
 
 test "a cancellation drops the move that made way for it, and says whom to tell" {
   on_the_tenth(() => {

@@ -4,8 +4,8 @@
 import json
 import random
 import server/scenarios { Reply, TestClient }
-
-pub fn march(day: Int) -> Text { "2027-03-{day.zero_pad(2)}" }
+import ./bodies { march }
+import ./reading { rows }
 
 // At a price level of n, each thing costs n times its rate, the booking fee 3n and the pitch 10n,
 // or 8n in a long stay. No two rates are equal, so a mix-up shows. Requests have counts from
@@ -533,13 +533,6 @@ fn pitch_changes(wanted: Page, stored: Page) -> List<Text> {
   }
 
   changes
-}
-
-// Each object in one of a reply's lists, as these fields with spaces between.
-fn rows(reply: Reply, list: Str, fields: [Str]) -> List<Text> {
-  List.filled_by(reply.int_at("{list}.size"), i => {
-    fields.map(field => reply.json_at("{list}.{i}.{field}").replace(`"`, "")).join(" ")
-  })
 }
 
 // There's one line for each thing whose count changed on a night, and no other.
