@@ -13,11 +13,12 @@ import ./scenes/bodies {
 }
 import ./scenes/diary { Diary }
 import ./scenes/farm {
-  book, book_with_dog, close, closed_on, comings_and_goings, divide, farmer, guests_found, join,
-  jones_and_huw, leave_on, let_dogs_on, moved_for_nothing, nightly, on_the_tenth, preview, redate,
-  reopen, server_keys, set_prices, skip, todays_moves, total, with_farm, with_server,
+  book, book_with_dog, cancel, close, closed_on, comings_and_goings, day_list, divide, farmer,
+  guests_found, join, jones_and_huw, leave_on, let_dogs_on, moved_for_nothing, nightly,
+  on_the_tenth, preview, redate, reopen, server_keys, set_prices, skip, todays_moves, total, void,
+  with_farm, with_key, with_server,
 }
-import ./scenes/reading { moved, refusal, whom_to_tell }
+import ./scenes/reading { ints, items, moved, refusal, rows, stay_in, texts, whom_to_tell }
 
 with scenarios
 with Keys, KeyChecks = server_keys()
@@ -60,7 +61,7 @@ test "a booking is itemized and kept" {
     expect reply.json_at("difference.total") == "41.00"
 
     set_prices(summer_prices)
-    stay = farmer().get("/stays/{reply.int_at("stays.0.id")}")
+    stay = farmer().get(stay_in(reply))
     expect stay.body == reply.json_at("stays.0") and stay.json_at("total") == "41.00"
     expect stay.text_at("arrival") == march(5) and stay.text_at("departure") == march(7)
   })
@@ -163,7 +164,7 @@ test "an extension charges only the new night, at the new prices" {
         + `{"date":"2027-03-07","item":"adult","quantity":2,"rate":6.00,"amount":12.00}`
         + `],"booking_fee":0.00,"total":32.00}`
     expect reply.json_at("pitch_changes") == "[]"
-    expect farmer().get(stay).json_at("total") == "73.00"
+    expect total(stay) == "73.00"
 
     // Each night is given back at what it cost.
     expect leave_on(stay, 6).json_at("difference.total") == "-50.00"
@@ -226,7 +227,7 @@ test "a party that moved this morning stays put, if its new pitch can now take a
     skip(24h)
     expect nightly(stay, "pitch") == [1, 2, 3, 3]
 
-    for other in in_the_way { _ = farmer().post("{other}/cancel", "") }
+    for other in in_the_way { _ = cancel(other) }
     expect farmer().patch(stay, `{"guest":"Siân"}`).status() == 200
     expect nightly(stay, "pitch") == [1, 2, 2, 2]
   })
@@ -311,9 +312,9 @@ test "a party that leaves in the middle gets those nights back, and frees its pi
     set_prices(summer_prices)
     reply = divide(first, 6, 8)
     expect reply.json_at("difference.total") == "-36.00"
-    second = farmer().get("/stays/{reply.int_at("stays.1.id")}")
+    second = farmer().get(stay_in(reply, 1))
     expect second.text_at("arrival") == march(8) and second.json_at("total") == "36.00"
-    expect farmer().get(first).json_at("total") == "23.00"
+    expect total(first) == "23.00"
     expect nightly(book("Huw", 6, 8, pitch: 2), "pitch") == [2, 2]
     expect refusal(divide(first, 6, 6)) == "400 not_in_the_middle"
   })
@@ -336,7 +337,7 @@ test "two bookings in a row become one, on one pitch and with the first one's fe
     reply = join(kept, other)
     expect reply.json_at("difference") == `{"lines":[],"booking_fee":-7.00,"total":-7.00}`
     expect reply.json_at("pitch_changes") == `[{"date":"2027-03-07","from":1,"to":2}]`
-    expect farmer().get(kept).json_at("total") == "73.00" and nightly(kept, "pitch") == [2, 2, 2]
+    expect total(kept) == "73.00" and nightly(kept, "pitch") == [2, 2, 2]
     expect farmer().get(other).status() == 404
   })
 }
@@ -365,9 +366,9 @@ test "when two stays are joined to each other at once, the fee comes back once" 
 test "cancelling gives the nights back once, keeps the fee, and is final" {
   with_farm(() => {
     stay = book("Siân", 5, 7, pitch: 1)
-    expect farmer().post("{stay}/cancel", "").json_at("difference.total") == "-36.00"
-    expect farmer().post("{stay}/cancel", "").json_at("difference.total") == "0.00"
-    expect farmer().get(stay).json_at("total") == "5.00"
+    expect cancel(stay).json_at("difference.total") == "-36.00"
+    expect cancel(stay).json_at("difference.total") == "0.00"
+    expect total(stay) == "5.00"
 
     again = book("Siân", 5, 7, pitch: 1)
     for reply in [leave_on(stay, 8), divide(stay, 6, 6), join(stay, again), join(again, stay)] {
@@ -385,11 +386,10 @@ test "the daily list has who arrives, who moves and who leaves" {
     expect [1, 2, 3, 4].map(comings_and_goings) == [[1, 0, 0], [0, 0, 0], [1, 1, 0], [0, 0, 1]]
 
     couple = `"party":{"adults":2,"children":0,"vehicles":0,"dogs":0,"hookups":0}`
-    third = farmer().get("/days/2027-03-03")
+    third = day_list(3)
     expect third.json_at("arrivals.0") == `{"stay":2,"guest":"Huw","pitch":1,` + couple + "}"
     expect third.json_at("moves.0") == `{"stay":1,"guest":"Siân","from":1,"to":2,` + couple + "}"
-    expect farmer().get("/days/2027-03-04").json_at("departures.0")
-      == `{"stay":1,"guest":"Siân","pitch":2}`
+    expect day_list(4).json_at("departures.0") == `{"stay":1,"guest":"Siân","pitch":2}`
   })
 }
 
@@ -402,7 +402,7 @@ test "the calendar's first day has a list, though Postgres can't read the day be
 test "a party that comes back is an arrival again, until its stays are joined" {
   with_farm(() => {
     stay = book("Siân", 5, 9)
-    second = "/stays/{divide(stay, 7, 7).int_at("stays.1.id")}"
+    second = stay_in(divide(stay, 7, 7), 1)
     expect comings_and_goings(7) == [1, 0, 1]
     _ = join(stay, second)
     expect comings_and_goings(7) == [0, 0, 0]
@@ -418,7 +418,7 @@ test "a guest's stays are found by part of the name, a page at a time" {
     page = farmer().get("/stays?guest=jones&limit=1")
     expect page.json_at("items")
       == `[{"id":3,"guest":"M. JONES","arrival":"2027-03-07","departure":"2027-03-09"}]`
-    _ = farmer().post("/stays/1/cancel", "")
+    _ = cancel("/stays/1")
     expect farmer().get("/stays?guest=jones&after={page.text_at("next")}").json_at("items")
       == `[{"id":1,"guest":"Mair Jones"}]`
   })
@@ -504,7 +504,7 @@ fn found_and_joined(first: Str, second: Str) -> (Bool, Bool, Bool) {
     join(stays[0], stays[1]).status() == 200,
   )
 
-  for stay in stays { _ = farmer().post("{stay}/void", "") }
+  for stay in stays { _ = void(stay) }
   outcome
 }
 
@@ -578,37 +578,34 @@ test "a Turkish name is joined whatever its case, but its other accents count" {
 test "voiding gives up even slept nights, and leaves what cancelling before the first night does" {
   on_the_tenth(() => {
     (begun, due) = (book("Jones", 7, 14), book("Huw", 10, 12))
-    expect farmer().post("{begun}/void", "").json_at("difference.total") == "-126.00"
-    expect farmer().post("{due}/cancel", "").json_at("difference.total") == "-36.00"
+    expect void(begun).json_at("difference.total") == "-126.00"
+    expect cancel(due).json_at("difference.total") == "-36.00"
     expect [7, 10].map(comings_and_goings) == [[0, 0, 0], [0, 0, 0]]
     for stay in [begun, due] {
       for verb in ["cancel", "void"] {
         expect farmer().post("{stay}/{verb}", "").json_at("difference.total") == "0.00"
       }
 
-      expect farmer().get(stay).json_at("total") == "5.00"
+      expect total(stay) == "5.00"
       expect refusal(leave_on(stay, 15)) == "409 cancelled"
     }
 
-    expect farmer().post("/stays/99/void", "").status() == 404
+    expect void("/stays/99").status() == 404
   })
 }
 
 test "cancelling a stay that has begun keeps its slept nights, and it departs today" {
   on_the_tenth(() => {
     stay = book("Jones", 7, 14)
-    reply = farmer().post("{stay}/cancel", "")
+    reply = cancel(stay)
     expect reply.json_at("difference.total") == "-72.00"
-    expect reply.int_at("difference.lines.size") == 8
-    for i in 0..8 {
-      expect reply.text_at("difference.lines.{i}.date") == march(10 + i / 2)
-    }
+    expect texts(reply, "difference.lines", "date") == [10, 10, 11, 11, 12, 12, 13, 13].map(march)
 
     left = farmer().get(stay)
     expect left.text_at("departure") == march(10) and left.json_at("total") == "59.00"
     expect [7, 10, 14].map(comings_and_goings) == [[1, 0, 0], [0, 0, 1], [0, 0, 0]]
 
-    again = farmer().post("{stay}/cancel", "")
+    again = cancel(stay)
     expect refusal(again) == "409 all_slept" and again.text_at("error").contains("void")
     expect farmer().get(stay).body == left.body
 
@@ -620,9 +617,9 @@ test "cancelling a stay that has begun keeps its slept nights, and it departs to
 test "when a stay that has begun is cancelled twice at once, its later nights come back once" {
   on_the_tenth(() => {
     stay = book("Jones", 7, 14)
-    replies = tasks.map_index(2, _ => farmer().post("{stay}/cancel", ""))
+    replies = tasks.map_index(2, _ => cancel(stay))
     expect replies.map(reply => reply.status()).sorted() == [200, 409]
-    expect farmer().get(stay).json_at("total") == "59.00"
+    expect total(stay) == "59.00"
   })
 }
 
@@ -635,7 +632,7 @@ test "today's move stands, though it's no longer needed, until the stay is divid
     expect nightly(stay, "pitch") == [1, 2, 2, 2] and todays_moves() == [(1, 2)]
 
     divided = divide(stay, 10, 10)
-    joined = join(stay, "/stays/{divided.int_at("stays.1.id")}")
+    joined = join(stay, stay_in(divided, 1))
     for reply in [divided, joined] { expect reply.json_at("difference.total") == "0.00" }
     expect nightly(stay, "pitch") == [1, 1, 1, 1] and todays_moves() == []
   })
@@ -728,7 +725,7 @@ test "a party that has yet to come goes whole to another pitch, at its agreed pr
     reply = close(1, 14, 14)
     expect reply.status() == 201 and reply.json_at("moved") == jones
     expect reply.json_at("closure") == `{"id":1,"pitch":1,"first":"2027-03-14","last":"2027-03-14"}`
-    expect nightly(stay, "pitch") == [2, 2, 2, 2] and farmer().get(stay).json_at("total") == "77.00"
+    expect nightly(stay, "pitch") == [2, 2, 2, 2] and total(stay) == "77.00"
     expect [13, 14, 15].map(closed_on) == [[], [1], []]
 
     expect moved(reopen(1)) == [] and nightly(stay, "pitch") == [2, 2, 2, 2] and closed_on(14) == []
@@ -778,7 +775,7 @@ test "reopening leaves closed the nights that another closure covers" {
 fn extend_with_a_detour(stay: Str) {
   _ = (book("Mair", 13, 15, pitch: 2), book("Dai", 14, 15, pitch: 1))
   other = book("Gwen", 13, 14, pitch: 3)
-  _ = (leave_on(stay, 15), farmer().post("{other}/cancel", ""))
+  _ = (leave_on(stay, 15), cancel(other))
 }
 
 test "reopening looks again only at a stay that moves after today, on its dates or the next" {
@@ -827,13 +824,13 @@ test "reopening looks at the day after the closure's last night only if that's a
 test "a closure or a reopening that's sent again gets its first reply" {
   on_the_tenth(() => {
     _ = book("Jones", 8, 15, pitch: 1)
-    client = farmer().with_header("idempotency-key", "close")
+    client = with_key("close")
     expect preview(1, 12, 13, client).status() == 200
     closed = close(1, 12, 13, client)
     expect moved(closed) == [1] and close(1, 12, 13, client).body == closed.body
     expect closed_on(12) == [1]
 
-    reopener = farmer().with_header("idempotency-key", "reopen")
+    reopener = with_key("reopen")
     reopened = reopen(1, reopener)
     expect moved(reopened) == [1] and reopen(1, reopener).body == reopened.body
     expect close(1, 12, 13, client).body == closed.body and closed_on(12) == []
@@ -842,13 +839,13 @@ test "a closure or a reopening that's sent again gets its first reply" {
 
 test "a booking that's sent again gets its first reply, until a join takes in its stay" {
   on_the_tenth(() => {
-    (first, client) = (book("Jones", 12, 14), farmer().with_header("idempotency-key", "k"))
+    (first, client) = (book("Jones", 12, 14), with_key("k"))
     booked = client.post("/stays", booking("Jones", 14, 16))
     again = client.post("/stays", booking("Jones", 14, 16))
     expect again.status() == 201 and again.body == booked.body
     expect refusal(client.post("/stays", booking("Huw", 14, 16))) == "409 key_reused"
 
-    expect join(first, "/stays/{booked.int_at("stays.0.id")}").status() == 200
+    expect join(first, stay_in(booked)).status() == 200
     expect refusal(client.post("/stays", booking("Jones", 14, 16))) == "409 already_done"
     expect guests_found("") == ["Jones"]
   })
@@ -869,7 +866,7 @@ test "a closure with a stuck night is refused, until that stay is divided" {
       == "No other suitable pitch is free for Jones on the night of 13/3/2027."
     expect farmer().get(stay).body == before and farmer().get("/closures").body == "[]"
 
-    second = "/stays/{divide(stay, 13, 15).int_at("stays.1.id")}"
+    second = stay_in(divide(stay, 13, 15), 1)
     expect moved(close(2, 12, 15)) == [1, 3]
     expect nightly(stay, "pitch") == [3] and nightly(second, "pitch") == [3]
   })
@@ -888,7 +885,7 @@ test "an earlier stay doesn't take the last pitch for a later one" {
   on_the_tenth(() => {
     (_, sian) = (book("Jones", 12, 13, pitch: 2), book_with_dog("Siân", 13, 14, pitch: 2))
     (huw, other) = (book("Huw", 12, 13, pitch: 1), book("Mair", 12, 14, pitch: 3))
-    _ = (leave_on("/stays/1", 14), farmer().post("{other}/cancel", ""))
+    _ = (leave_on("/stays/1", 14), cancel(other))
     expect nightly("/stays/1", "pitch") == [2, 1]
 
     expect moved(close(2, 12, 13)) == [1, 2]
@@ -914,8 +911,7 @@ test "a closed pitch serves no booking, amendment or join, even after a restart"
 test "closures are listed by their first night, and on a day's list by pitch" {
   on_the_tenth(() => {
     _ = (close(2, 13, 14), close(3, 12, 13), close(1, 13, 13), close(2, 10, 13))
-    reply = farmer().get("/closures")
-    expect List.filled_by(reply.int_at("size"), i => reply.int_at("{i}.id")) == [4, 2, 1, 3]
+    expect ints(farmer().get("/closures"), "", "id") == [4, 2, 1, 3]
     expect closed_on(13) == [3, 1, 4, 2]
   })
 }
@@ -928,7 +924,7 @@ test "a closure that's over is still on its day's list, and still keeps that nig
 
     skip(24h)
     expect farmer().get("/closures").body == "[]"
-    expect farmer().get("/days/{march(10)}").json_at("closed") == "[{shown}]"
+    expect day_list(10).json_at("closed") == "[{shown}]"
     expect nightly(book("Jones", 10, 12), "pitch") == [2, 2]
   })
 }
@@ -1078,17 +1074,13 @@ test "a database from before long-stay rates keeps its prices" {
   })
 }
 
-fn pitch_rates(stay: Str) -> List<Text> {
-  reply = farmer().get(stay)
-  List.filled_by(reply.int_at("nights.size"), i => reply.json_at("nights.{i}.rates.pitch"))
-}
+fn pitch_rates(stay: Str) -> List<Text> { rows(farmer().get(stay), "nights", ["rates.pitch"]) }
 
 fn times(count: Size, pounds: Int) -> List<Text> { List.filled(count, "{pounds}.00") }
 
 // The amount on each of a difference's pitch lines.
 fn pitch_lines(reply: Reply) -> List<Text> {
-  List
-    .filled_by(reply.int_at("difference.lines.size"), i => "difference.lines.{i}")
+  items(reply, "difference.lines")
     .filter(line => reply.text_at("{line}.item") == "pitch")
     .map(line => reply.json_at("{line}.amount"))
 }
@@ -1174,7 +1166,7 @@ test "dividing a long stay, cancelling it or joining two short ones changes no n
   with_weekly_rate(() => {
     (long, begun, short) = (book("Jones", 12, 19), book("Mair", 8, 15), book("Huw", 12, 16))
     expect divide(long, 15, 15).json_at("difference.lines") == "[]"
-    expect pitch_lines(farmer().post("{begun}/cancel", "")) == times(5, -9)
+    expect pitch_lines(cancel(begun)) == times(5, -9)
     expect join(short, book("Huw", 16, 20)).json_at("difference.lines") == "[]"
     expect [long, begun, short].map(stay => pitch_rates(stay))
       == [times(3, 9), times(2, 9), times(8, 10)]
@@ -1186,7 +1178,7 @@ test "dividing a long stay, cancelling it or joining two short ones changes no n
 test "a cancellation drops the move that made way for it, and says whom to tell" {
   on_the_tenth(() => {
     (jones, huw) = jones_and_huw()
-    reply = farmer().post("{huw}/cancel", "")
+    reply = cancel(huw)
     expect nightly(jones, "pitch") == [1, 1, 1, 1] and comings_and_goings(12) == [0, 0, 0]
     expect reply.json_at("difference.total") == "-36.00" and total(jones) == "77.00"
     expect reply.json_at("moved")
@@ -1211,7 +1203,7 @@ test "a move that's dropped can make an earlier stay's needless" {
     _ = (leave_on(sian, 14), leave_on(jones, 14))
     expect [jones, sian].map(stay => nightly(stay, "pitch")) == [[2, 2, 3, 3], [1, 1, 2, 2]]
 
-    reply = farmer().post("{huw}/void", "")
+    reply = void(huw)
     expect [jones, sian].map(stay => nightly(stay, "pitch")) == [[2, 2, 2, 2], [1, 1, 1, 1]]
     expect whom_to_tell(reply)
       == ["Jones: 3 to 2 on 12, 3 to 2 on 13", "Siân: 2 to 1 on 12, 2 to 1 on 13"]
@@ -1253,7 +1245,7 @@ fn jones_with_a_dog() -> Text {
   (jones, huw) = (book("Jones", 10, 12, pitch: 1), book("Huw", 12, 14, pitch: 1))
   dog = `"some_nights":[{"first":"2027-03-12","last":"2027-03-13","party":{"dogs":1}}]`
   expect farmer().patch(jones, `{"departure":"2027-03-14",` + dog + "}").status() == 200
-  expect whom_to_tell(farmer().post("{huw}/cancel", "")) == []
+  expect whom_to_tell(cancel(huw)) == []
   jones
 }
 
@@ -1265,7 +1257,7 @@ test "a move off an empty pitch stands if it's today" {
   on_the_tenth(() => {
     (jones, huw) = (book("Jones", 9, 10, pitch: 1), book("Huw", 10, 12, pitch: 1))
     expect whom_to_tell(leave_on(jones, 12)) == []
-    expect whom_to_tell(farmer().post("{huw}/cancel", "")) == []
+    expect whom_to_tell(cancel(huw)) == []
     expect nightly(jones, "pitch") == [1, 2, 2] and todays_moves() == [(1, 2)]
   })
 }
@@ -1283,8 +1275,8 @@ test "a move that more room makes needless waits for the next change that's acce
       1 => farmer().patch(mair, "\{}")
       2 => divide(mair, 21, 21)
       3 => join(mair, "/stays/4")
-      4 => farmer().post("{mair}/cancel", "")
-      5 => farmer().post("{mair}/void", "")
+      4 => cancel(mair)
+      5 => void(mair)
       6 => close(3, 26, 26)
       else => reopen(1)
     }
@@ -1310,7 +1302,7 @@ test "a stay that's extended just as the party in its way cancels has no move" {
   on_the_tenth(() => {
     (jones, huw) = (book("Jones", 10, 12, pitch: 1), book("Huw", 12, 14, pitch: 1))
     replies = simulate(only: [], () => tasks.map_index(2, i => {
-      if i == 0 { leave_on(jones, 14) } else { farmer().post("{huw}/cancel", "") }
+      if i == 0 { leave_on(jones, 14) } else { cancel(huw) }
     }))
 
     told = (replies[0].int_at("stays.0.nights.2.pitch"), moved(replies[1]))
@@ -1466,7 +1458,7 @@ test "no route acts on a body of which it would ignore some or all" {
 test "whatever fails, a division that's sent again happens once and reports its refund" {
   set_time_limit(5m)
   with_farm(() => {
-    (stay, client) = (book("Siân", 5, 8), farmer().with_header("idempotency-key", "k"))
+    (stay, client) = (book("Siân", 5, 8), with_key("k"))
     _ = simulate(() => divide(stay, 6, 7, client))
     expect divide(stay, 6, 7, client).json_at("difference.total") == "-18.00"
     expect farmer().get("/stays").int_at("items.size") == 2
@@ -1478,18 +1470,18 @@ test "whatever fails, a join loses no night, and gives one fee back" {
   set_time_limit(5m)
   with_farm(() => {
     (first, second) = (book("Siân", 5, 6), book("Siân", 6, 7))
-    client = farmer().with_header("idempotency-key", "k")
+    client = with_key("k")
     _ = simulate(() => join(first, second, client))
     expect test_db.rows("select date from night").size == 2
     expect join(first, second, client).json_at("difference.total") == "-5.00"
-    expect farmer().get(first).json_at("total") == "41.00"
+    expect total(first) == "41.00"
   })
 }
 
 test "whatever fails, a pitch is closed once, and only together with its party's move" {
   set_time_limit(5m)
   with_farm(() => {
-    (stay, client) = (book("Siân", 5, 7, pitch: 1), farmer().with_header("idempotency-key", "k"))
+    (stay, client) = (book("Siân", 5, 7, pitch: 1), with_key("k"))
     _ = simulate(() => close(1, 6, 6, client))
     expect (closed_on(6).size, nightly(stay, "pitch")) is (0, [1, 1]) | (1, [2, 2])
     expect moved(close(1, 6, 6, client)) == [1] and closed_on(6).size == 1
@@ -1501,9 +1493,9 @@ test "whatever fails, a move is dropped only together with its cancellation, and
   with_farm(() => {
     (stay, other) = (book("Siân", 1, 2, pitch: 1), book("Huw", 2, 3, pitch: 1))
     _ = leave_on(stay, 3)
-    client = farmer().with_header("idempotency-key", "k")
-    _ = simulate(() => client.post("{other}/cancel", ""))
+    client = with_key("k")
+    _ = simulate(() => cancel(other, client))
     expect (nightly(other, "pitch"), nightly(stay, "pitch")) is ([1], [1, 2]) | ([], [1, 1])
-    expect whom_to_tell(client.post("{other}/cancel", "")) == ["Siân: 2 to 1 on 2"]
+    expect whom_to_tell(cancel(other, client)) == ["Siân: 2 to 1 on 2"]
   })
 }

@@ -9,7 +9,7 @@ import server/test_db
 import /src/database
 import /src/main
 import ./bodies { booking, closure, full_room, march, plain_room, spring_prices }
-import ./reading { moved }
+import ./reading { ints, items, moved, stay_in, texts }
 
 const farmer_token: Str = "the farmer's token for tests"
 
@@ -56,6 +56,9 @@ pub fn farmer() -> TestClient {
   as_user("farmer").with_header("authorization", "Bearer {farmer_token}")
 }
 
+// The farmer, sending an idempotency key with each request.
+pub fn with_key(key: Str) -> TestClient { farmer().with_header("idempotency-key", key) }
+
 pub fn set_prices(body: Str) { expect farmer().put("/prices", body).status() == 200 }
 
 pub fn let_dogs_on(pitch: Int) {
@@ -65,13 +68,12 @@ pub fn let_dogs_on(pitch: Int) {
 
 // Books a couple for some days in March, and returns the stay's path.
 pub fn book(guest: Str, arrival: Int, departure: Int, pitch: Int? = none) -> Text {
-  reply = farmer().post("/stays", booking(guest, arrival, departure, pitch))
-  "/stays/{reply.int_at("stays.0.id")}"
+  stay_in(farmer().post("/stays", booking(guest, arrival, departure, pitch)))
 }
 
 pub fn book_with_dog(guest: Str, arrival: Int, departure: Int, pitch: Int) -> Text {
   body = booking(guest, arrival, departure, pitch).replace(`"adults":2`, `"adults":2,"dogs":1`)
-  "/stays/{farmer().post("/stays", body).int_at("stays.0.id")}"
+  stay_in(farmer().post("/stays", body))
 }
 
 pub fn leave_on(stay: Str, departure: Int, client: TestClient = farmer()) -> Reply {
@@ -92,6 +94,12 @@ pub fn join(stay: Str, other: Str, client: TestClient = farmer()) -> Reply {
   client.post("{stay}/join", `{"stay":` + other.trim_prefix("/stays/") + "}")
 }
 
+pub fn cancel(stay: Str, client: TestClient = farmer()) -> Reply {
+  client.post("{stay}/cancel", "")
+}
+
+pub fn void(stay: Str) -> Reply { farmer().post("{stay}/void", "") }
+
 pub fn close(pitch: Int, first: Int, last: Int, client: TestClient = farmer()) -> Reply {
   client.post("/closures", closure(pitch, first, last))
 }
@@ -107,37 +115,29 @@ pub fn reopen(id: Int, client: TestClient = farmer()) -> Reply {
 // ## What the server shows
 
 // One number from each of a stay's nights, as they're stored.
-pub fn nightly(stay: Str, field: Str) -> List<Int> {
-  reply = farmer().get(stay)
-  List.filled_by(reply.int_at("nights.size"), i => reply.int_at("nights.{i}.{field}"))
-}
+pub fn nightly(stay: Str, field: Str) -> List<Int> { ints(farmer().get(stay), "nights", field) }
 
 pub fn total(stay: Str) -> Text { farmer().get(stay).json_at("total") }
 
 pub fn guests_found(typed: Str) -> List<Text> {
-  reply = farmer().get("/stays?guest={typed.percent_encode()}")
-  List.filled_by(reply.int_at("items.size"), i => reply.text_at("items.{i}.guest"))
+  texts(farmer().get("/stays?guest={typed.percent_encode()}"), "items", "guest")
 }
+
+pub fn day_list(day: Int) -> Reply { farmer().get("/days/{march(day)}") }
 
 // How many arrivals, moves and departures a day has.
 pub fn comings_and_goings(day: Int) -> List<Int> {
-  reply = farmer().get("/days/{march(day)}")
+  reply = day_list(day)
   ["arrivals", "moves", "departures"].map(list => reply.int_at("{list}.size"))
 }
 
 pub fn todays_moves() -> List<(Int, Int)> {
-  day = farmer().get("/days/{march(10)}")
-  List.filled_by(
-    day.int_at("moves.size"),
-    i => (day.int_at("moves.{i}.from"), day.int_at("moves.{i}.to")),
-  )
+  day = day_list(10)
+  items(day, "moves").map(move => (day.int_at("{move}.from"), day.int_at("{move}.to")))
 }
 
 // The ids of the closures on a day's list.
-pub fn closed_on(day: Int) -> List<Int> {
-  reply = farmer().get("/days/{march(day)}")
-  List.filled_by(reply.int_at("closed.size"), i => reply.int_at("closed.{i}.id"))
-}
+pub fn closed_on(day: Int) -> List<Int> { ints(day_list(day), "closed", "id") }
 
 // ## Parties with a move, on the 10th
 
@@ -152,6 +152,6 @@ pub fn jones_and_huw(huw_departs: Int = 14) -> (Text, Text) {
 pub fn moved_for_nothing() -> Text {
   (stay, other) = (book("Jonse", 9, 10, pitch: 1), book("Huw", 10, 12, pitch: 1))
   expect leave_on(stay, 12).status() == 200 and nightly(stay, "pitch") == [1, 2, 2]
-  expect farmer().post("{other}/cancel", "").status() == 200
+  expect cancel(other).status() == 200
   stay
 }
