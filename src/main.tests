@@ -8,8 +8,8 @@ import server/db { Schema }
 import server/scenarios { Reply, anonymous, as_user }
 import server/test_db
 import ./scenes/bodies {
-  booking, closure, full_room, march, plain_room, spring_prices, summer_prices, weekend_dog,
-  with_long_stay,
+  booking, closure, full_room, march, plain_room, room, some_nights, spring_prices, summer_prices,
+  weekend_dog,
 }
 import ./scenes/diary { Diary }
 import ./scenes/farm {
@@ -30,7 +30,7 @@ test "the farmer describes a pitch, and corrects it" {
     expect anonymous().put("/pitches/1", plain_room).status() == 401
     expect farmer().put("/pitches/1", plain_room).json_at("room") == plain_room
     expect farmer().put("/pitches/1", full_room).json_at("room") == full_room
-    expect farmer().put("/pitches/1", full_room.replace("6", "-6")).status() == 400
+    expect farmer().put("/pitches/1", room(people: -6)).status() == 400
     expect farmer().put("/pitches/101", full_room).status() == 404
     expect farmer().get("/pitches").body == `[{"number":1,"room":` + full_room + "}]"
   })
@@ -39,10 +39,10 @@ test "the farmer describes a pitch, and corrects it" {
 test "a price list replaces the last one, unless it has a bad price" {
   with_server(() => {
     expect farmer().get("/prices").status() == 404
-    set_prices(spring_prices)
-    set_prices(summer_prices)
+    set_prices(spring_prices())
+    set_prices(summer_prices())
     for bad in ["-1", "1.505", "10000.01"] {
-      expect farmer().put("/prices", spring_prices.replace("1.50", bad)).status() == 400
+      expect farmer().put("/prices", spring_prices(dog: bad)).status() == 400
     }
 
     expect farmer().get("/prices").json_at("rates.dog") == "2.50"
@@ -60,7 +60,7 @@ test "a booking is itemized and kept" {
     expect reply.json_at("difference.booking_fee") == "5.00"
     expect reply.json_at("difference.total") == "41.00"
 
-    set_prices(summer_prices)
+    set_prices(summer_prices())
     stay = farmer().get(stay_in(reply))
     expect stay.body == reply.json_at("stays.0") and stay.json_at("total") == "41.00"
     expect stay.text_at("arrival") == march(5) and stay.text_at("departure") == march(7)
@@ -70,7 +70,7 @@ test "a booking is itemized and kept" {
 test "a booking that can't be made says why" {
   with_server(() => {
     expect refusal(farmer().post("/stays", booking("Siân", 5, 7))) == "409 no_prices"
-    set_prices(spring_prices)
+    set_prices(spring_prices())
     expect farmer().post("/stays", booking("Siân", 5, 7)).text_at("error")
       == "No suitable pitch is free on the night of 5/3/2027."
     expect refusal(farmer().post("/stays", booking("Siân", 5, 5))) == "400 no_nights"
@@ -102,8 +102,8 @@ test "the database itself refuses a second party on a pitch" {
 test "a pitch can't lose room that a party is counting on, until that party has gone" {
   with_farm(() => {
     stay = book("Siân", 1, 3, pitch: 1)
-    for_one = plain_room.replace("4", "1")
-    expect farmer().put("/pitches/1", plain_room.replace("4", "2")).status() == 200
+    for_one = room(people: 1)
+    expect farmer().put("/pitches/1", room(people: 2)).status() == 200
     expect farmer().put("/pitches/2", for_one).status() == 200
     skip(24h)
     expect refusal(farmer().put("/pitches/1", for_one)) == "409 pitch_in_use"
@@ -116,9 +116,8 @@ test "a pitch can't lose room that a party is counting on, until that party has 
 
 test "a pitch has to keep each kind of room that part of a stay needs" {
   with_farm(() => {
-    crowd = `"children":4,"vehicles":2,"dogs":2,"hookups":1`
-    expect farmer().patch(book("Siân", 4, 8), weekend_dog.replace(`"dogs":1`, crowd)).status()
-      == 200
+    crowd = `{"children":4,"vehicles":2,"dogs":2,"hookups":1}`
+    expect farmer().patch(book("Siân", 4, 8), some_nights(5, 6, crowd)).status() == 200
     for smaller in [
       `{"people":5,"vehicles":2,"dogs":2,"hookups":1}`,
       `{"people":6,"vehicles":1,"dogs":2,"hookups":1}`,
@@ -156,7 +155,7 @@ test "when a dog is added just as its pitch stops taking dogs, only one of them 
 test "an extension charges only the new night, at the new prices" {
   with_farm(() => {
     stay = book("Siân", 5, 7)
-    set_prices(summer_prices)
+    set_prices(summer_prices())
     reply = leave_on(stay, 8)
     expect reply.json_at("difference")
       == `{"lines":[`
@@ -196,7 +195,8 @@ test "when two stays are extended onto the last free pitch at once, only one get
 test "a stay has begun once it's the day of arrival in Wales" {
   with_farm(() => {
     stay = book("Siân", 30, 31)
-    _ = farmer().post("/stays", booking("Huw", 31, 1).replace("03-01", "04-01"))
+    huw = `{"guest":"Huw","arrival":"2027-03-31","departure":"2027-04-01","party":{"adults":2}}`
+    _ = farmer().post("/stays", huw)
 
     // The clocks have gone forward, so the 30th begins at 23:00 UTC on the 29th.
     (hours, expected) = each((13, [2, 2]), (14, [1, 2]))
@@ -255,7 +255,7 @@ test "a stay that's over can be given new dates, which all take the current pric
   on_the_tenth(() => {
     stay = book("Jones", 7, 10)
     expect total(stay) == "59.00"
-    set_prices(spring_prices.replace(`"pitch":10`, `"pitch":12`))
+    set_prices(spring_prices(pitch: 12))
     reply = redate(stay, 17, 20)
     expect reply.int_at("difference.lines.size") == 12
     expect reply.json_at("difference.total") == "6.00" and total(stay) == "65.00"
@@ -284,7 +284,7 @@ test "a stay on two pitches that's put off altogether keeps the second, though t
 test "a dog for the weekend pays those nights' agreed rate, on a pitch that takes dogs" {
   with_farm(() => {
     stay = book("Siân", 4, 7)
-    set_prices(summer_prices)
+    set_prices(summer_prices())
     expect farmer().patch(stay, weekend_dog).json_at("difference.lines")
       == `[{"date":"2027-03-05","item":"dog","quantity":1,"rate":1.50,"amount":1.50},`
         + `{"date":"2027-03-06","item":"dog","quantity":1,"rate":1.50,"amount":1.50}]`
@@ -309,7 +309,7 @@ test "a van and a hookup for the whole stay come along when it's extended" {
 test "a party that leaves in the middle gets those nights back, and frees its pitch" {
   with_farm(() => {
     first = book("Siân", 5, 10, pitch: 2)
-    set_prices(summer_prices)
+    set_prices(summer_prices())
     reply = divide(first, 6, 8)
     expect reply.json_at("difference.total") == "-36.00"
     second = farmer().get(stay_in(reply, 1))
@@ -331,7 +331,7 @@ test "dividing with no nights away costs nothing" {
 test "two bookings in a row become one, on one pitch and with the first one's fee" {
   with_farm(() => {
     first = book("Siân", 5, 7, pitch: 2)
-    set_prices(summer_prices)
+    set_prices(summer_prices())
     second = book("SIÂN ", 7, 8, pitch: 1)
     (kept, other) = each((first, second), (second, first))
     reply = join(kept, other)
@@ -646,10 +646,7 @@ test "today's move stands after a join on another day, or a change that leaves t
     }
 
     expect nightly(stay, "pitch") == [1, 1, 2, 2, 2]
-    for body in [
-      `{"party":{"adults":2}}`,
-      `{"some_nights":[{"first":"2027-03-11","last":"2027-03-11","party":{"children":1}}]}`,
-    ] {
+    for body in [`{"party":{"adults":2}}`, some_nights(11, 11, `{"children":1}`)] {
       expect farmer().patch(stay, body).json_at("pitch_changes") == "[]"
     }
   })
@@ -658,10 +655,10 @@ test "today's move stands after a join on another day, or a change that leaves t
 test "today's move is called off when the dog that it was for doesn't come" {
   on_the_tenth(() => {
     stay = book("Jones", 9, 12, pitch: 1)
-    dog = `{"some_nights":[{"first":"2027-03-10","last":"2027-03-11","party":{"dogs":1}}]}`
+    dog = some_nights(10, 11, `{"dogs":1}`)
     expect farmer().patch(stay, dog).status() == 200 and nightly(stay, "pitch") == [1, 2, 2]
 
-    reply = farmer().patch(stay, dog.replace(`"dogs":1`, `"dogs":0`))
+    reply = farmer().patch(stay, some_nights(10, 11, `{"dogs":0}`))
     expect reply.json_at("difference.total") == "-3.00" and nightly(stay, "pitch") == [1, 1, 1]
   })
 }
@@ -700,7 +697,7 @@ test "whether every night has been slept goes by the nights that the stay would 
     for (body, total) in [
       (`{"departure":"2027-03-09","party":{}}`, "-54.00"),
       (`{"departure":"2027-03-10","party":{"dogs":1}}`, "19.50"),
-      (`{"some_nights":[{"first":"2027-03-07","last":"2027-03-07","party":{"dogs":1}}]}`, "1.50"),
+      (some_nights(7, 7, `{"dogs":1}`), "1.50"),
     ] {
       expect farmer().patch(stay, body).json_at("difference.total") == total
     }
@@ -714,7 +711,7 @@ test "whether every night has been slept goes by the nights that the stay would 
 test "a party that has yet to come goes whole to another pitch, at its agreed price" {
   on_the_tenth(() => {
     stay = book("Jones", 12, 16, pitch: 1)
-    set_prices(spring_prices.replace(`"pitch":10`, `"pitch":14`))
+    set_prices(spring_prices(pitch: 14))
     changes = [12, 13, 14, 15].map(day => `{"date":"` + march(day) + `","from":1,"to":2}`)
     jones = `[{"stay":1,"guest":"Jones","pitch_changes":[` + changes.join(",") + "]}]"
 
@@ -931,11 +928,12 @@ test "a closure that's over is still on its day's list, and still keeps that nig
 
 test "a closure needs a known pitch, from 1 to 366 nights to come, and a short reason" {
   on_the_tenth(() => {
-    year = closure(1, 10, 9).replace(march(9), "2028-03-09")
+    year: Text = `{"pitch":1,"first":"2027-03-10","last":"2028-03-09"}`
+    too_long = `{"pitch":1,"first":"2027-03-10","last":"2028-03-10"}`
     path = each("/closures", "/closures/preview")
     expect refusal(farmer().post(path, closure(1, 9, 11))) == "400 in_the_past"
     expect refusal(farmer().post(path, closure(1, 12, 11))) == "400 no_nights"
-    expect refusal(farmer().post(path, year.replace("03-09", "03-10"))) == "400 too_many_nights"
+    expect refusal(farmer().post(path, too_long)) == "400 too_many_nights"
     for pitch in [9, 0, 101] {
       expect farmer().post(path, closure(pitch, 12, 13)).status() == 404
     }
@@ -1019,7 +1017,7 @@ const weekly_rate: Str = `{"nights":7,"pitch":9}`
 // It's the 10th, and a pitch costs 9 and not 10 in a stay of a week or more.
 fn with_weekly_rate(scene: fn()) {
   on_the_tenth(() => {
-    set_prices(with_long_stay(spring_prices, weekly_rate))
+    set_prices(spring_prices(long_stay: weekly_rate))
     scene()
   })
 }
@@ -1027,12 +1025,12 @@ fn with_weekly_rate(scene: fn()) {
 test "a long-stay rate is shown and outlasts a restart, until a list is sent without it" {
   with_server(() => {
     for rate in [`{"nights":2,"pitch":0.00}`, `{"nights":366,"pitch":10000.00}`] {
-      reply = farmer().put("/prices", with_long_stay(spring_prices, rate))
+      reply = farmer().put("/prices", spring_prices(long_stay: rate))
       skip(1m)
       expect reply.json_at("long_stay") == rate and farmer().get("/prices").body == reply.body
     }
 
-    reply = farmer().put("/prices", spring_prices)
+    reply = farmer().put("/prices", spring_prices())
     expect reply.status() == 200 and not reply.contains("long_stay")
     expect farmer().get("/prices").body == reply.body
   })
@@ -1056,7 +1054,7 @@ test "a list with a bad long-stay rate changes nothing" {
       "9",
       "null",
     ] {
-      status = farmer().put("/prices", with_long_stay(summer_prices, bad)).status()
+      status = farmer().put("/prices", summer_prices(long_stay: bad)).status()
       expect (bad, status) == (bad, 400)
     }
 
@@ -1070,7 +1068,7 @@ test "a database from before long-stay rates keeps its prices" {
     expect farmer().get("/prices").body
       == `{"booking_fee":5.00,"rates":`
         + `{"pitch":10.00,"adult":4.00,"child":2.00,"vehicle":1.00,"dog":1.50,"hookup":3.00}}`
-    set_prices(with_long_stay(spring_prices, weekly_rate))
+    set_prices(spring_prices(long_stay: weekly_rate))
   })
 }
 
@@ -1094,15 +1092,16 @@ test "a booking of a week has the long-stay rate on every night, and one of six 
     huw = farmer().post("/stays", booking("Huw", 12, 18))
     expect huw.json_at("difference.total") == "113.00" and pitch_lines(huw) == times(6, 10)
 
-    set_prices(spring_prices)
+    set_prices(spring_prices())
     expect total(book("Mair", 12, 19)) == "131.00" and total("/stays/1") == "124.00"
   })
 }
 
 test "a long stay's dog costs the same, and its new nights have the long-stay rate" {
   with_weekly_rate(() => {
-    dog = `"some_nights":[{"first":"2027-03-13","last":"2027-03-13","party":{"dogs":1}}],"guest"`
-    booked = farmer().post("/stays", booking("Jones", 12, 19).replace(`"guest"`, dog))
+    body = `{"guest":"Jones","arrival":"2027-03-12","departure":"2027-03-19","party":{"adults":2},`
+      + `"some_nights":[{"first":"2027-03-13","last":"2027-03-13","party":{"dogs":1}}]}`
+    booked = farmer().post("/stays", body)
     expect booked.json_at("difference.total") == "125.50"
 
     reply = leave_on("/stays/1", 21)
@@ -1404,7 +1403,7 @@ fn routes() -> List<(Text, Text, Text)> {
     ("GET", "/pitches", ""),
     ("PUT", "/pitches/1", full_room),
     ("GET", "/prices", ""),
-    ("PUT", "/prices", summer_prices),
+    ("PUT", "/prices", summer_prices()),
     ("GET", "/stays", ""),
     ("POST", "/stays", booking("Huw", 5, 7)),
     ("GET", "/stays/1", ""),

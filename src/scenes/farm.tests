@@ -8,7 +8,7 @@ import server/scenarios { Reply, TestClient, as_user, kill, start, wait }
 import server/test_db
 import /src/database
 import /src/main
-import ./bodies { booking, closure, full_room, march, plain_room, spring_prices }
+import ./bodies { booking, closure, full_room, march, plain_room, room, spring_prices }
 import ./reading { ints, items, moved, stay_in, texts }
 
 const farmer_token: Str = "the farmer's token for tests"
@@ -25,11 +25,11 @@ pub fn with_server(scene: fn()) { test_db.run(main.main, database.Migrations.ste
 // Three pitches, of which only the last takes a dog or has a hookup. A couple pays 18 a night.
 pub fn with_farm(scene: fn()) {
   with_server(() => {
-    for at, room in [plain_room, plain_room, full_room] {
-      expect farmer().put("/pitches/{at + 1}", room).status() == 200
+    for at, body in [plain_room, plain_room, full_room] {
+      expect farmer().put("/pitches/{at + 1}", body).status() == 200
     }
 
-    set_prices(spring_prices)
+    set_prices(spring_prices())
     scene()
   })
 }
@@ -62,8 +62,7 @@ pub fn with_key(key: Str) -> TestClient { farmer().with_header("idempotency-key"
 pub fn set_prices(body: Str) { expect farmer().put("/prices", body).status() == 200 }
 
 pub fn let_dogs_on(pitch: Int) {
-  room = plain_room.replace(`"dogs":0`, `"dogs":2`)
-  expect farmer().put("/pitches/{pitch}", room).status() == 200
+  expect farmer().put("/pitches/{pitch}", room(dogs: 2)).status() == 200
 }
 
 // Books a couple for some days in March, and returns the stay's path.
@@ -72,7 +71,7 @@ pub fn book(guest: Str, arrival: Int, departure: Int, pitch: Int? = none) -> Tex
 }
 
 pub fn book_with_dog(guest: Str, arrival: Int, departure: Int, pitch: Int) -> Text {
-  body = booking(guest, arrival, departure, pitch).replace(`"adults":2`, `"adults":2,"dogs":1`)
+  body = booking(guest, arrival, departure, pitch, party: `{"adults":2,"dogs":1}`)
   stay_in(farmer().post("/stays", body))
 }
 
