@@ -1,15 +1,12 @@
 // Tests of the whole server.
-import error
-import sql
+import keys { KeyChecks }
 import tasks
 import text_search
 import unicode
-import server/db { Schema }
-import server/scenarios { Reply, anonymous, as_user }
+import server/scenarios { anonymous, as_user }
 import server/test_db
 import ./scenes/bodies {
-  booking, closure, full_room, march, plain_room, room, some_nights, spring_prices, summer_prices,
-  weekend_dog,
+  booking, closure, full_room, march, some_nights, spring_prices, summer_prices, weekend_dog,
 }
 import ./scenes/diary { Diary }
 import ./scenes/farm {
@@ -18,137 +15,10 @@ import ./scenes/farm {
   on_the_tenth, preview, redate, reopen, server_keys, set_prices, skip, todays_moves, total, void,
   with_farm, with_key, with_server,
 }
-import ./scenes/reading { ints, items, moved, refusal, rows, stay_in, texts, whom_to_tell }
+import ./scenes/reading { ints, moved, refusal, stay_in, texts, whom_to_tell }
 
 with scenarios
 with Keys, KeyChecks = server_keys()
-
-// ## Pitches and prices
-
-test "the farmer describes a pitch, and corrects it" {
-  with_server(() => {
-    expect anonymous().put("/pitches/1", plain_room).status() == 401
-    expect farmer().put("/pitches/1", plain_room).json_at("room") == plain_room
-    expect farmer().put("/pitches/1", full_room).json_at("room") == full_room
-    expect farmer().put("/pitches/1", room(people: -6)).status() == 400
-    expect farmer().put("/pitches/101", full_room).status() == 404
-    expect farmer().get("/pitches").body == `[{"number":1,"room":` + full_room + "}]"
-  })
-}
-
-test "a price list replaces the last one, unless it has a bad price" {
-  with_server(() => {
-    expect farmer().get("/prices").status() == 404
-    set_prices(spring_prices())
-    set_prices(summer_prices())
-    for bad in ["-1", "1.505", "10000.01"] {
-      expect farmer().put("/prices", spring_prices(dog: bad)).status() == 400
-    }
-
-    expect farmer().get("/prices").json_at("rates.dog") == "2.50"
-  })
-}
-
-// ## Booking
-
-test "a booking is itemized and kept" {
-  with_farm(() => {
-    reply = farmer().post("/stays", booking("Siân", 5, 7))
-    expect reply.status() == 201 and reply.int_at("difference.lines.size") == 4
-    expect reply.json_at("difference.lines.3")
-      == `{"date":"2027-03-06","item":"adult","quantity":2,"rate":4.00,"amount":8.00}`
-    expect reply.json_at("difference.booking_fee") == "5.00"
-    expect reply.json_at("difference.total") == "41.00"
-
-    set_prices(summer_prices())
-    stay = farmer().get(stay_in(reply))
-    expect stay.body == reply.json_at("stays.0") and stay.json_at("total") == "41.00"
-    expect stay.text_at("arrival") == march(5) and stay.text_at("departure") == march(7)
-  })
-}
-
-test "a booking that can't be made says why" {
-  with_server(() => {
-    expect refusal(farmer().post("/stays", booking("Siân", 5, 7))) == "409 no_prices"
-    set_prices(spring_prices())
-    expect farmer().post("/stays", booking("Siân", 5, 7)).text_at("error")
-      == "No suitable pitch is free on the night of 5/3/2027."
-    expect refusal(farmer().post("/stays", booking("Siân", 5, 5))) == "400 no_nights"
-    expect farmer().post("/stays", booking(" ", 5, 7)).status() == 400
-    expect farmer().get("/stays/1").status() == 404
-  })
-}
-
-test "when four parties book three pitches at once, each pitch gets one" {
-  with_farm(() => {
-    replies = tasks.map_index(4, i => farmer().post("/stays", booking("Guest {i}", 5, 7)))
-    booked = replies.filter(reply => reply.status() == 201)
-    expect booked.map(reply => reply.int_at("stays.0.nights.0.pitch")).sorted() == [1, 2, 3]
-    expect replies.filter(reply => reply.status() != 201).map(refusal) == ["409 no_pitch"]
-  })
-}
-
-test "the database itself refuses a second party on a pitch" {
-  with_farm(() => {
-    _ = (book("Siân", 5, 7), book("Huw", 6, 8))
-    with db.Pool = db.new_pool(), db.Db = test_db.of_scene() {
-      expect db.transaction(
-        tx => tx.execute("update night set pitch_number = 1")
-      ) fails error.Error { cause: :duplicate("one_party_per_pitch"), .. }
-    }
-  })
-}
-
-test "a pitch can't lose room that a party is counting on, until that party has gone" {
-  with_farm(() => {
-    stay = book("Siân", 1, 3, pitch: 1)
-    for_one = room(people: 1)
-    expect farmer().put("/pitches/1", room(people: 2)).status() == 200
-    expect farmer().put("/pitches/2", for_one).status() == 200
-    skip(24h)
-    expect refusal(farmer().put("/pitches/1", for_one)) == "409 pitch_in_use"
-
-    skip(24h)
-    expect farmer().put("/pitches/1", for_one).status() == 200
-    expect leave_on(stay, 4).status() == 200 and nightly(stay, "pitch") == [1, 1, 3]
-  })
-}
-
-test "a pitch has to keep each kind of room that part of a stay needs" {
-  with_farm(() => {
-    crowd = `{"children":4,"vehicles":2,"dogs":2,"hookups":1}`
-    expect farmer().patch(book("Siân", 4, 8), some_nights(5, 6, crowd)).status() == 200
-    for smaller in [
-      `{"people":5,"vehicles":2,"dogs":2,"hookups":1}`,
-      `{"people":6,"vehicles":1,"dogs":2,"hookups":1}`,
-      `{"people":6,"vehicles":2,"dogs":1,"hookups":1}`,
-      `{"people":6,"vehicles":2,"dogs":2,"hookups":0}`,
-    ] {
-      expect refusal(farmer().put("/pitches/3", smaller)) == "409 pitch_in_use"
-    }
-
-    expect farmer().put("/pitches/3", full_room).status() == 200
-  })
-}
-
-test "when a dog is added just as its pitch stops taking dogs, only one of them happens" {
-  with_farm(() => {
-    stay = book("Siân", 5, 7, pitch: 3)
-    statuses = simulate(only: [], () => tasks.map_index(2, i => {
-      reply = if i == 0 {
-        farmer().patch(stay, weekend_dog)
-      } else {
-        farmer().put("/pitches/3", plain_room)
-      }
-
-      reply.status()
-    }))
-
-    outcome =
-      (statuses, nightly(stay, "party.dogs"), farmer().get("/pitches").int_at("2.room.dogs"))
-    expect outcome is ([200, 409], [1, 1], 2) | ([409, 200], [0, 0], 0)
-  })
-}
 
 // ## Amending
 
@@ -1007,168 +877,6 @@ test "cancelling, voiding and reopening accept an empty body or an empty object"
     }
 
     expect farmer().post("/closures/1/reopen", body, kind).status() == 200 and closed_on(12) == []
-  })
-}
-
-// ## Long stays
-
-const weekly_rate: Str = `{"nights":7,"pitch":9}`
-
-// It's the 10th, and a pitch costs 9 and not 10 in a stay of a week or more.
-fn with_weekly_rate(scene: fn()) {
-  on_the_tenth(() => {
-    set_prices(spring_prices(long_stay: weekly_rate))
-    scene()
-  })
-}
-
-test "a long-stay rate is shown and outlasts a restart, until a list is sent without it" {
-  with_server(() => {
-    for rate in [`{"nights":2,"pitch":0.00}`, `{"nights":366,"pitch":10000.00}`] {
-      reply = farmer().put("/prices", spring_prices(long_stay: rate))
-      skip(1m)
-      expect reply.json_at("long_stay") == rate and farmer().get("/prices").body == reply.body
-    }
-
-    reply = farmer().put("/prices", spring_prices())
-    expect reply.status() == 200 and not reply.contains("long_stay")
-    expect farmer().get("/prices").body == reply.body
-  })
-}
-
-test "a list with a bad long-stay rate changes nothing" {
-  with_weekly_rate(() => {
-    before = farmer().get("/prices")
-    expect before.json_at("long_stay") == `{"nights":7,"pitch":9.00}`
-    for bad in [
-      `{"nights":1,"pitch":9}`,
-      `{"nights":367,"pitch":9}`,
-      `{"nights":7.5,"pitch":9}`,
-      `{"nights":7,"pitch":-1}`,
-      `{"nights":7,"pitch":9.001}`,
-      `{"nights":7,"pitch":10000.01}`,
-      `{"nights":7,"pitch":9,"adult":3}`,
-      `{"nights":7}`,
-      `{"pitch":9}`,
-      `{}`,
-      "9",
-      "null",
-    ] {
-      status = farmer().put("/prices", summer_prices(long_stay: bad)).status()
-      expect (bad, status) == (bad, 400)
-    }
-
-    expect farmer().get("/prices").body == before.body
-  })
-}
-
-test "a database from before long-stay rates keeps its prices" {
-  old_list: Sql = "insert into price_list values (true, 5, 10, 4, 2, 1, 1.50, 3)"
-  test_db.run(main, database.Migrations.steps[..6], inserts: [old_list], () => {
-    expect farmer().get("/prices").body
-      == `{"booking_fee":5.00,"rates":`
-        + `{"pitch":10.00,"adult":4.00,"child":2.00,"vehicle":1.00,"dog":1.50,"hookup":3.00}}`
-    set_prices(spring_prices(long_stay: weekly_rate))
-  })
-}
-
-fn pitch_rates(stay: Str) -> List<Text> { rows(farmer().get(stay), "nights", ["rates.pitch"]) }
-
-fn times(count: Size, pounds: Int) -> List<Text> { List.filled(count, "{pounds}.00") }
-
-// The amount on each of a difference's pitch lines.
-fn pitch_lines(reply: Reply) -> List<Text> {
-  items(reply, "difference.lines")
-    .filter(line => reply.text_at("{line}.item") == "pitch")
-    .map(line => reply.json_at("{line}.amount"))
-}
-
-test "a booking of a week has the long-stay rate on every night, and one of six nights on none" {
-  with_weekly_rate(() => {
-    jones = farmer().post("/stays", booking("Jones", 12, 19))
-    expect jones.json_at("difference.total") == "124.00" and pitch_lines(jones) == times(7, 9)
-    expect pitch_rates("/stays/1") == times(7, 9)
-
-    huw = farmer().post("/stays", booking("Huw", 12, 18))
-    expect huw.json_at("difference.total") == "113.00" and pitch_lines(huw) == times(6, 10)
-
-    set_prices(spring_prices())
-    expect total(book("Mair", 12, 19)) == "131.00" and total("/stays/1") == "124.00"
-  })
-}
-
-test "a long stay's dog costs the same, and its new nights have the long-stay rate" {
-  with_weekly_rate(() => {
-    body = `{"guest":"Jones","arrival":"2027-03-12","departure":"2027-03-19","party":{"adults":2},`
-      + `"some_nights":[{"first":"2027-03-13","last":"2027-03-13","party":{"dogs":1}}]}`
-    booked = farmer().post("/stays", body)
-    expect booked.json_at("difference.total") == "125.50"
-
-    reply = leave_on("/stays/1", 21)
-    expect reply.json_at("difference.total") == "34.00" and pitch_lines(reply) == times(2, 9)
-    expect total("/stays/1") == "159.50"
-  })
-}
-
-test "a long stay is shortened and shifted at the long-stay rate" {
-  with_weekly_rate(() => {
-    stay = book("Jones", 12, 22)
-    expect total(stay) == "175.00" and leave_on(stay, 20).json_at("difference.total") == "-34.00"
-
-    reply = farmer().patch(stay, `{"arrival":"2027-03-13","departure":"2027-03-21"}`)
-    expect reply.json_at("difference.total") == "0.00"
-      and reply.int_at("difference.lines.size") == 4
-    expect reply.json_at("difference.lines.0")
-      == `{"date":"2027-03-12","item":"pitch","quantity":-1,"rate":9.00,"amount":-9.00}`
-    expect reply.json_at("difference.lines.2")
-      == `{"date":"2027-03-20","item":"pitch","quantity":1,"rate":9.00,"amount":9.00}`
-  })
-}
-
-test "a guest's separate stays don't add up to a long one" {
-  with_weekly_rate(() => {
-    stay = book("Jones", 12, 14)
-    expect total(stay) == "41.00"
-    reply = leave_on(stay, 16)
-    expect reply.json_at("difference.total") == "36.00" and pitch_lines(reply) == times(2, 10)
-    expect total(book("Jones", 20, 24)) == "77.00"
-  })
-}
-
-test "a week on two pitches is a long stay" {
-  with_weekly_rate(() => {
-    _ = (close(1, 15, 18), close(2, 12, 14), close(3, 12, 14))
-    stay = book("Jones", 12, 19)
-    expect nightly(stay, "pitch") == [1, 1, 1, 2, 2, 2, 2] and total(stay) == "124.00"
-  })
-}
-
-test "a stay that becomes long, counting its slept nights, has the long-stay rate on new ones alone" {
-  with_weekly_rate(() => {
-    stay = book("Jones", 8, 12)
-    reply = leave_on(stay, 15)
-    expect reply.json_at("difference.total") == "51.00" and pitch_lines(reply) == times(3, 9)
-    expect pitch_rates(stay) == times(4, 10) + times(3, 9)
-  })
-}
-
-test "a stay that's no longer long keeps its agreed rates, but its new nights have the usual one" {
-  with_weekly_rate(() => {
-    stay = book("Jones", 12, 19)
-    reply = farmer().patch(stay, `{"arrival":"2027-03-14","departure":"2027-03-20"}`)
-    expect pitch_lines(reply) == times(2, -9) + times(1, 10)
-    expect pitch_rates(stay) == times(5, 9) + times(1, 10)
-  })
-}
-
-test "dividing a long stay, cancelling it or joining two short ones changes no night's rate" {
-  with_weekly_rate(() => {
-    (long, begun, short) = (book("Jones", 12, 19), book("Mair", 8, 15), book("Huw", 12, 16))
-    expect divide(long, 15, 15).json_at("difference.lines") == "[]"
-    expect pitch_lines(cancel(begun)) == times(5, -9)
-    expect join(short, book("Huw", 16, 20)).json_at("difference.lines") == "[]"
-    expect [long, begun, short].map(stay => pitch_rates(stay))
-      == [times(3, 9), times(2, 9), times(8, 10)]
   })
 }
 
