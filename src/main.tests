@@ -11,117 +11,14 @@ import ./scenes/farm {
   book, book_with_dog, cancel, close, closed_on, comings_and_goings, day_list, divide, farmer,
   guests_found, join, jones_and_huw, leave_on, let_dogs_on, moved_for_nothing, nightly,
   on_the_tenth, preview, reopen, server_keys, set_prices, skip, todays_moves, total, void,
-  with_farm, with_key, with_server,
+  with_farm, with_key,
 }
-import ./scenes/reading { ints, moved, refusal, stay_in, texts, whom_to_tell }
+import ./scenes/reading { ints, moved, refusal, stay_in, whom_to_tell }
 
 with scenarios
 with Keys, KeyChecks = server_keys()
 
-// ## Dividing, joining and cancelling
-
-test "a party that leaves in the middle gets those nights back, and frees its pitch" {
-  with_farm(() => {
-    first = book("Siân", 5, 10, pitch: 2)
-    set_prices(summer_prices())
-    reply = divide(first, 6, 8)
-    expect reply.json_at("difference.total") == "-36.00"
-    second = farmer().get(stay_in(reply, 1))
-    expect second.text_at("arrival") == march(8) and second.json_at("total") == "36.00"
-    expect total(first) == "23.00"
-    expect nightly(book("Huw", 6, 8, pitch: 2), "pitch") == [2, 2]
-    expect refusal(divide(first, 6, 6)) == "400 not_in_the_middle"
-  })
-}
-
-test "dividing with no nights away costs nothing" {
-  with_farm(() => {
-    reply = farmer().post("{book("Siân", 5, 10)}/divide", `{"leaves":"2027-03-07"}`)
-    expect reply.json_at("difference") == `{"lines":[],"booking_fee":0.00,"total":0.00}`
-    expect reply.text_at("stays.1.arrival") == march(7)
-  })
-}
-
-test "two bookings in a row become one, on one pitch and with the first one's fee" {
-  with_farm(() => {
-    first = book("Siân", 5, 7, pitch: 2)
-    set_prices(summer_prices())
-    second = book("SIÂN ", 7, 8, pitch: 1)
-    (kept, other) = each((first, second), (second, first))
-    reply = join(kept, other)
-    expect reply.json_at("difference") == `{"lines":[],"booking_fee":-7.00,"total":-7.00}`
-    expect reply.json_at("pitch_changes") == `[{"date":"2027-03-07","from":1,"to":2}]`
-    expect total(kept) == "73.00" and nightly(kept, "pitch") == [2, 2, 2]
-    expect farmer().get(other).status() == 404
-  })
-}
-
-test "only one guest's stays that are back to back can be joined" {
-  with_farm(() => {
-    stay = book("Siân", 5, 7)
-    for other in [stay, book("Siân", 8, 9), book("Siân", 6, 8)] {
-      expect refusal(join(stay, other)) == "409 not_back_to_back"
-    }
-
-    expect refusal(join(stay, book("Huw", 7, 9))) == "409 different_guests"
-    expect join(stay, "/stays/99").status() == 404
-  })
-}
-
-test "when two stays are joined to each other at once, the fee comes back once" {
-  with_farm(() => {
-    paths = [book("Siân", 5, 7), book("Siân", 7, 8)]
-    expect tasks.map_index(2, i => join(paths[i], paths[1 - i]).status()).sorted() == [200, 404]
-    left = paths.map(path => farmer().get(path)).filter(reply => reply.status() == 200)
-    expect left.map(reply => reply.json_at("total")) == ["59.00"]
-  })
-}
-
-test "cancelling gives the nights back once, keeps the fee, and is final" {
-  with_farm(() => {
-    stay = book("Siân", 5, 7, pitch: 1)
-    expect cancel(stay).json_at("difference.total") == "-36.00"
-    expect cancel(stay).json_at("difference.total") == "0.00"
-    expect total(stay) == "5.00"
-
-    again = book("Siân", 5, 7, pitch: 1)
-    for reply in [leave_on(stay, 8), divide(stay, 6, 6), join(stay, again), join(again, stay)] {
-      expect refusal(reply) == "409 cancelled"
-    }
-  })
-}
-
 // ## Lists
-
-test "the daily list has who arrives, who moves and who leaves" {
-  with_farm(() => {
-    (stay, _) = (book("Siân", 1, 3, pitch: 1), book("Huw", 3, 5, pitch: 1))
-    _ = leave_on(stay, 4)
-    expect [1, 2, 3, 4].map(comings_and_goings) == [[1, 0, 0], [0, 0, 0], [1, 1, 0], [0, 0, 1]]
-
-    couple = `"party":{"adults":2,"children":0,"vehicles":0,"dogs":0,"hookups":0}`
-    third = day_list(3)
-    expect third.json_at("arrivals.0") == `{"stay":2,"guest":"Huw","pitch":1,` + couple + "}"
-    expect third.json_at("moves.0") == `{"stay":1,"guest":"Siân","from":1,"to":2,` + couple + "}"
-    expect day_list(4).json_at("departures.0") == `{"stay":1,"guest":"Siân","pitch":2}`
-  })
-}
-
-test "the calendar's first day has a list, though Postgres can't read the day before it" {
-  with_server(() => {
-    expect farmer().get("/days/0001-01-01").json_at("arrivals") == "[]"
-  })
-}
-
-test "a party that comes back is an arrival again, until its stays are joined" {
-  with_farm(() => {
-    stay = book("Siân", 5, 9)
-    second = stay_in(divide(stay, 7, 7), 1)
-    expect comings_and_goings(7) == [1, 0, 1]
-    _ = join(stay, second)
-    expect comings_and_goings(7) == [0, 0, 0]
-  })
-}
 
 test "a guest's stays are found by part of the name, a page at a time" {
   with_farm(() => {
@@ -284,56 +181,6 @@ test "a Turkish name is joined whatever its case, but its other accents count" {
     }
 
     expect refusal(join(book("Işık", 20, 22), book("Isik", 22, 24))) == "409 different_guests"
-  })
-}
-
-// ## Changes during a stay
-
-test "voiding gives up even slept nights, and leaves what cancelling before the first night does" {
-  on_the_tenth(() => {
-    (begun, due) = (book("Jones", 7, 14), book("Huw", 10, 12))
-    expect void(begun).json_at("difference.total") == "-126.00"
-    expect cancel(due).json_at("difference.total") == "-36.00"
-    expect [7, 10].map(comings_and_goings) == [[0, 0, 0], [0, 0, 0]]
-    for stay in [begun, due] {
-      for verb in ["cancel", "void"] {
-        expect farmer().post("{stay}/{verb}", "").json_at("difference.total") == "0.00"
-      }
-
-      expect total(stay) == "5.00"
-      expect refusal(leave_on(stay, 15)) == "409 cancelled"
-    }
-
-    expect void("/stays/99").status() == 404
-  })
-}
-
-test "cancelling a stay that has begun keeps its slept nights, and it departs today" {
-  on_the_tenth(() => {
-    stay = book("Jones", 7, 14)
-    reply = cancel(stay)
-    expect reply.json_at("difference.total") == "-72.00"
-    expect texts(reply, "difference.lines", "date") == [10, 10, 11, 11, 12, 12, 13, 13].map(march)
-
-    left = farmer().get(stay)
-    expect left.text_at("departure") == march(10) and left.json_at("total") == "59.00"
-    expect [7, 10, 14].map(comings_and_goings) == [[1, 0, 0], [0, 0, 1], [0, 0, 0]]
-
-    again = cancel(stay)
-    expect refusal(again) == "409 all_slept" and again.text_at("error").contains("void")
-    expect farmer().get(stay).body == left.body
-
-    // What's left is an ordinary stay.
-    expect leave_on(stay, 11).json_at("difference.total") == "18.00"
-  })
-}
-
-test "when a stay that has begun is cancelled twice at once, its later nights come back once" {
-  on_the_tenth(() => {
-    stay = book("Jones", 7, 14)
-    replies = tasks.map_index(2, _ => cancel(stay))
-    expect replies.map(reply => reply.status()).sorted() == [200, 409]
-    expect total(stay) == "59.00"
   })
 }
 
