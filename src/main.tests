@@ -1,4 +1,5 @@
-// Tests of the whole server.
+// What holds across the routes: the token, bodies, retries and failures. src/scenes has a file for
+// each other subject, and the helpers.
 import keys { KeyChecks }
 import server/scenarios { anonymous, as_user }
 import server/test_db
@@ -12,39 +13,65 @@ import ./scenes/reading { moved, refusal, stay_in, whom_to_tell }
 with scenarios
 with Keys, KeyChecks = server_keys()
 
-// ## Closures
+// Every route, with a body that it accepts once stays 1 and 2 are in a row and there's a closure.
+fn routes() -> List<(Text, Text, Text)> {
+  [
+    ("GET", "/pitches", ""),
+    ("PUT", "/pitches/1", full_room),
+    ("GET", "/prices", ""),
+    ("PUT", "/prices", summer_prices()),
+    ("GET", "/stays", ""),
+    ("POST", "/stays", booking("Huw", 5, 7)),
+    ("GET", "/stays/1", ""),
+    ("PATCH", "/stays/1", `{"guest":"Huw"}`),
+    ("POST", "/stays/1/divide", `{"leaves":"2027-03-06"}`),
+    ("POST", "/stays/1/join", `{"stay":2}`),
+    ("POST", "/stays/1/cancel", `{}`),
+    ("POST", "/stays/1/void", `{}`),
+    ("GET", "/closures", ""),
+    ("POST", "/closures", closure(1, 5, 5)),
+    ("POST", "/closures/preview", closure(1, 5, 5)),
+    ("POST", "/closures/1/reopen", `{}`),
+    ("GET", "/days/2027-03-05", ""),
+  ]
+}
 
-test "a closure or a reopening that's sent again gets its first reply" {
-  on_the_tenth(() => {
-    _ = book("Jones", 8, 15, pitch: 1)
-    client = with_key("close")
-    expect preview(1, 12, 13, client).status() == 200
-    closed = close(1, 12, 13, client)
-    expect moved(closed) == [1] and close(1, 12, 13, client).body == closed.body
-    expect closed_on(12) == [1]
+// ## Strangers
 
-    reopener = with_key("reopen")
-    reopened = reopen(1, reopener)
-    expect moved(reopened) == [1] and reopen(1, reopener).body == reopened.body
-    expect close(1, 12, 13, client).body == closed.body and closed_on(12) == []
+test "every route needs the farmer's token" {
+  with_farm(() => {
+    _ = book("Siân", 5, 7)
+    guesser = as_user("guesser").with_header("authorization", "Bearer not the farmer's token")
+    for (method, path, _) in routes() {
+      for stranger in [anonymous(), guesser] {
+        expect stranger.call(method, path, "").status() == 401
+      }
+    }
   })
 }
 
-test "a booking that's sent again gets its first reply, until a join takes in its stay" {
-  on_the_tenth(() => {
-    (first, client) = (book("Jones", 12, 14), with_key("k"))
-    booked = client.post("/stays", booking("Jones", 14, 16))
-    again = client.post("/stays", booking("Jones", 14, 16))
-    expect again.status() == 201 and again.body == booked.body
-    expect refusal(client.post("/stays", booking("Huw", 14, 16))) == "409 key_reused"
+// ## Bodies
 
-    expect join(first, stay_in(booked)).status() == 200
-    expect refusal(client.post("/stays", booking("Jones", 14, 16))) == "409 already_done"
-    expect guests_found("") == ["Jones"]
-  })
+fn all_that_is_shown() -> List<Text> {
+  routes().filter(route => route.0 == "GET").map(route => copy farmer().get(route.1).body)
 }
 
-// ## Requests that take no body
+test "no route acts on a body of which it would ignore some or all" {
+  with_farm(() => {
+    _ = (book("Siân", 5, 7), book("Siân", 7, 8), close(3, 5, 5))
+    writes = routes().filter(route => route.0 != "GET")
+    (method, path, good) = writes[each(0..writes.size)]
+    with_more = if good == `{}` { `{"more":1}` } else { `{"more":1,` + good[1..] }
+
+    before = all_that_is_shown()
+    for body in [with_more, "[{good}]", "{good}{good}", copy good[..good.size - 1]] {
+      expect (path, body, farmer().call(method, path, body).status()) == (path, body, 400)
+    }
+
+    expect all_that_is_shown() == before
+    expect farmer().call(method, path, good).status() is 200 | 201
+  })
+}
 
 test "cancelling, voiding and reopening refuse a body that says anything, and change nothing" {
   on_the_tenth(() => {
@@ -73,63 +100,39 @@ test "cancelling, voiding and reopening accept an empty body or an empty object"
   })
 }
 
-// ## Strangers and failures
+// ## Retries
 
-// Every route, with a body that it accepts once stays 1 and 2 are in a row and there's a closure.
-fn routes() -> List<(Text, Text, Text)> {
-  [
-    ("GET", "/pitches", ""),
-    ("PUT", "/pitches/1", full_room),
-    ("GET", "/prices", ""),
-    ("PUT", "/prices", summer_prices()),
-    ("GET", "/stays", ""),
-    ("POST", "/stays", booking("Huw", 5, 7)),
-    ("GET", "/stays/1", ""),
-    ("PATCH", "/stays/1", `{"guest":"Huw"}`),
-    ("POST", "/stays/1/divide", `{"leaves":"2027-03-06"}`),
-    ("POST", "/stays/1/join", `{"stay":2}`),
-    ("POST", "/stays/1/cancel", `{}`),
-    ("POST", "/stays/1/void", `{}`),
-    ("GET", "/closures", ""),
-    ("POST", "/closures", closure(1, 5, 5)),
-    ("POST", "/closures/preview", closure(1, 5, 5)),
-    ("POST", "/closures/1/reopen", `{}`),
-    ("GET", "/days/2027-03-05", ""),
-  ]
-}
+test "a booking that's sent again gets its first reply, until a join takes in its stay" {
+  on_the_tenth(() => {
+    (first, client) = (book("Jones", 12, 14), with_key("k"))
+    booked = client.post("/stays", booking("Jones", 14, 16))
+    again = client.post("/stays", booking("Jones", 14, 16))
+    expect again.status() == 201 and again.body == booked.body
+    expect refusal(client.post("/stays", booking("Huw", 14, 16))) == "409 key_reused"
 
-test "every route needs the farmer's token" {
-  with_farm(() => {
-    _ = book("Siân", 5, 7)
-    guesser = as_user("guesser").with_header("authorization", "Bearer not the farmer's token")
-    for (method, path, _) in routes() {
-      for stranger in [anonymous(), guesser] {
-        expect stranger.call(method, path, "").status() == 401
-      }
-    }
+    expect join(first, stay_in(booked)).status() == 200
+    expect refusal(client.post("/stays", booking("Jones", 14, 16))) == "409 already_done"
+    expect guests_found("") == ["Jones"]
   })
 }
 
-fn all_that_is_shown() -> List<Text> {
-  routes().filter(route => route.0 == "GET").map(route => copy farmer().get(route.1).body)
-}
+test "a closure or a reopening that's sent again gets its first reply" {
+  on_the_tenth(() => {
+    _ = book("Jones", 8, 15, pitch: 1)
+    client = with_key("close")
+    expect preview(1, 12, 13, client).status() == 200
+    closed = close(1, 12, 13, client)
+    expect moved(closed) == [1] and close(1, 12, 13, client).body == closed.body
+    expect closed_on(12) == [1]
 
-test "no route acts on a body of which it would ignore some or all" {
-  with_farm(() => {
-    _ = (book("Siân", 5, 7), book("Siân", 7, 8), close(3, 5, 5))
-    writes = routes().filter(route => route.0 != "GET")
-    (method, path, good) = writes[each(0..writes.size)]
-    with_more = if good == `{}` { `{"more":1}` } else { `{"more":1,` + good[1..] }
-
-    before = all_that_is_shown()
-    for body in [with_more, "[{good}]", "{good}{good}", copy good[..good.size - 1]] {
-      expect (path, body, farmer().call(method, path, body).status()) == (path, body, 400)
-    }
-
-    expect all_that_is_shown() == before
-    expect farmer().call(method, path, good).status() is 200 | 201
+    reopener = with_key("reopen")
+    reopened = reopen(1, reopener)
+    expect moved(reopened) == [1] and reopen(1, reopener).body == reopened.body
+    expect close(1, 12, 13, client).body == closed.body and closed_on(12) == []
   })
 }
+
+// ## Failures
 
 // These run many times, with a different failure inside `simulate` each time.
 test "whatever fails, a division that's sent again happens once and reports its refund" {
