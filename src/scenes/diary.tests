@@ -7,6 +7,8 @@ import server/scenarios { Reply, TestClient }
 import ./bodies { march }
 import ./reading { rows }
 
+const all_pitches: List<Int> = [1, 2, 3]
+
 // At a price level of n, each thing costs n times its rate, the booking fee 3n and the pitch 10n,
 // or 8n in a long stay. No two rates are equal, so a mix-up shows. Requests have counts from
 // `least` to `most`.
@@ -77,15 +79,13 @@ pub type Diary {
   long_from: Int? = none,  // How many nights make a stay long, if the list has such a rate.
   pages: List<Page> = [],
   closures: List<Shut> = [],
-  // The pitches and days that are left for a party yet to be rehoused.
-  spared: List<(Int, Int)> = [],
   pub readonly seen: Set<Text> = Set(),           // The kinds of thing that have happened.
   pub readonly dropped_after: Set<Text> = Set(),  // The kinds of request that have dropped a move.
 }
 
 pub fn Diary.new(farmer: TestClient, seed: u64) -> Diary {
   pitches = farmer.get("/pitches")
-  spaces = List.filled_by(3, i => json.decode<Space>(pitches.json_at("{i}.room")))
+  spaces = all_pitches.map(pitch => json.decode<Space>(pitches.json_at("{pitch - 1}.room")))
   var diary = Diary { farmer, rng: random.new(seed), spaces }
   diary.raise_prices()
   diary
@@ -185,7 +185,7 @@ fn Diary.raise_prices(edit self) {
 
 // Changes one thing that a pitch has room for, which can't be less than a party to come needs.
 fn Diary.refit(edit self) {
-  pitch = 1 + @rng.below(3)
+  pitch = @draw_pitch()
   var space = @spaces[pitch - 1]
   match @rng.below(4) {
     0 => space.people = @rng.below(7)
@@ -209,6 +209,8 @@ fn Diary.refit(edit self) {
 
   expect @farmer.get("/pitches").json_at("{pitch - 1}.room") == json.encode(@spaces[pitch - 1])
 }
+
+fn Diary.draw_pitch(edit self) -> Int { all_pitches[@rng.below(all_pitches.size)] }
 
 fn Diary.draw_counts(edit self) -> Tally {
   var drawn = Tally {}
@@ -365,7 +367,7 @@ fn Diary.strike_out(edit self, reply: Reply, page: Page) {
 
 fn Diary.close(edit self) {
   first = @today + @rng.below(6)
-  shut = Shut { pitch: 1 + @rng.below(3), first, last: first + @rng.below(8) }
+  shut = Shut { pitch: @draw_pitch(), first, last: first + @rng.below(8) }
   body = json.object()
     .put("pitch", shut.pitch)
     .put("first", march(first))
@@ -376,7 +378,7 @@ fn Diary.close(edit self) {
   var stuck = List<Text>()
   for page in @pages {
     for night in page.nights {
-      if shut.covers(night.pitch, night.day) and not [1, 2, 3].any(other => @serves(other, night)) {
+      if shut.covers(night.pitch, night.day) and @pitches_for(night).is_empty() {
         stuck.push("{march(night.day)} {page.id} {page.guest}")
       }
     }
@@ -426,13 +428,8 @@ fn Diary.rehouse(edit self, kind: Str, reply: Reply, pages: [Page]) {
   in_turn = pages.sorted_by(page => page.id)
   for at, page in in_turn {
     @pages.retain(other => other != page)
-    for night in in_turn[at + 1..].flat_map(later => later.nights) {
-      left = [1, 2, 3].filter(pitch => @serves(pitch, night))
-      if @is_closed(night.pitch, night.day) and left is [last] { @spared.push((last, night.day)) }
-    }
-
-    placed = @place(page, page.nights[0].pitch, may_call_off_move: false)
-    @spared.clear()
+    spared = @last_pitches(in_turn[at + 1..])
+    placed = @place(page, page.nights[0].pitch, may_call_off_move: false, spared)
     @pages.push(placed)
   }
 
@@ -441,6 +438,15 @@ fn Diary.rehouse(edit self, kind: Str, reply: Reply, pages: [Page]) {
   if moved > 1 { @seen.add("{kind}_moves_several") }
   @conclude(kind, reply, before)
   for page in in_turn { @check_stored(@page(page.id)) }
+}
+
+// Each pitch and day that's the last one left for one of these pages' closed nights.
+fn Diary.last_pitches(self, waiting: [Page]) -> List<(Int, Int)> {
+  waiting.flat_map(page => page.nights).filter_map(night => {
+    if not @is_closed(night.pitch, night.day) { return none }
+    [last] = @pitches_for(night) else return none
+    (last, night.day)
+  })
 }
 
 fn Diary.has_needless_move(self, page: Page) -> Bool {
@@ -483,9 +489,7 @@ fn Diary.page(self, id: Int) -> Page {
 // Checks the reply to a request that would turn the pages `before` into `after`, and records it.
 fn Diary.settle(edit self, kind: Str, reply: Reply, before: [Page], after: [Page]) {
   @pages.retain(page => not before.has(page))
-  if not after.all(
-    page => page.nights.all(night => [1, 2, 3].any(pitch => @serves(pitch, night)))
-  ) {
+  if after.any(page => page.nights.any(night => @pitches_for(night).is_empty())) {
     expect reply.text_at("code") == "no_pitch"
     @pages.extend(before)
     @seen.add("full")
@@ -572,11 +576,15 @@ fn Diary.is_closed(self, pitch: Int, day: Int) -> Bool {
 }
 
 fn Diary.serves(self, pitch: Int, night: Entry) -> Bool {
-  if @is_closed(pitch, night.day) or @spared.has((pitch, night.day)) { return false }
+  if @is_closed(pitch, night.day) { return false }
   if @is_slept(night) { return pitch == night.pitch }
   is_free =
     @pages.all(page => page.nights.all(held => (held.day, held.pitch) != (night.day, pitch)))
   is_free and @spaces[pitch - 1].takes(night.party)
+}
+
+fn Diary.pitches_for(self, night: Entry) -> List<Int> {
+  all_pitches.filter(pitch => @serves(pitch, night))
 }
 
 fn Diary.check_stored(self, page: Page) {
@@ -595,33 +603,53 @@ fn Diary.check_stored(self, page: Page) {
   }
 }
 
-// Gives a page that's out of the diary its pitches, as NOTES.md says. `own` is 0 for a new one.
-fn Diary.place(edit self, wanted: Page, own: Int, may_call_off_move: Bool) -> Page {
+// The pitches that one night could have.
+type Options = List<Int>
+
+fn serving_throughout(options: [Options]) -> List<Int> {
+  all_pitches.filter(pitch => options.all(each => each.has(pitch)))
+}
+
+// Gives a page that's out of the diary its pitches, as NOTES.md says. `own` is 0 for a new one, and
+// `spared` has the pitches and days that it has to leave for someone else.
+fn Diary.place(
+  edit self,
+  wanted: Page,
+  own: Int,
+  may_call_off_move: Bool,
+  spared: [(Int, Int)] = [],
+) -> Page {
+  options = wanted.nights.map(night => {
+    @pitches_for(night).filter(pitch => not spared.has((pitch, night.day)))
+  })
+
   has_begun = wanted.nights.any(night => night.pitch != 0 and night.day <= @today)
-  throughout = [1, 2, 3].filter(pitch => wanted.nights.all(night => @serves(pitch, night)))
+  throughout = serving_throughout(options)
   goes_whole = not has_begun and not throughout.is_empty() and not throughout.has(own)
 
-  var placed = copy wanted, pitch = if goes_whole { @best_pitch(wanted.nights) } else { own }
+  var placed = copy wanted
+  var pitch = if goes_whole { @best_pitch(wanted.nights, options) } else { own }
   for at, night in wanted.nights {
-    can_stay = pitch != 0 and @serves(pitch, night)
-    has_tonight = night.day == @today and night.pitch != 0 and @serves(night.pitch, night)
+    can_stay = options[at].has(pitch)
+    has_tonight = night.day == @today and options[at].has(night.pitch)
     if has_tonight and not (can_stay and may_call_off_move) {
       pitch = night.pitch
     } else if not can_stay {
-      pitch = @best_pitch(wanted.nights[at..])
+      pitch = @best_pitch(wanted.nights[at..], options[at..])
     }
 
     placed.nights[at].pitch = pitch
   }
 
-  @check_pitches(wanted, placed, may_call_off_move)
+  chosen = placed.nights.map(night => night.pitch)
+  @check_own_choice(wanted, options, chosen, may_call_off_move)
   placed
 }
 
 // The one that can keep a party longest, then one that it's booked on, and then the plainest.
-fn Diary.best_pitch(self, nights: [Entry]) -> Int {
-  [1, 2, 3].sorted_by(pitch => {
-    lasts = nights.find_where(night => not @serves(pitch, night)) else nights.size
+fn Diary.best_pitch(self, nights: [Entry], options: [Options]) -> Int {
+  all_pitches.sorted_by(pitch => {
+    lasts = options.find_where(each => not each.has(pitch)) else nights.size
     booked = nights[..lasts].count(night => night.pitch == pitch)
     Space { hookups, dogs, people, vehicles } = @spaces[pitch - 1]
     (-lasts, -booked, (hookups, dogs, people, vehicles))
@@ -639,33 +667,33 @@ fn Diary.may_call_off_move(self, before: [Page], wanted: Page) -> Bool {
 
 fn Page.party_on(self, day: Int) -> Text? { @nights.get(day - @arrival())?.party.shown() }
 
-fn Diary.check_pitches(edit self, wanted: Page, stored: Page, may_call_off_move: Bool) {
-  pitches = stored.nights.map(night => night.pitch)
-  settled = wanted.nights.filter(night => {
-    not may_call_off_move
-      and night.day == @today
-      and night.pitch != 0
-      and @serves(night.pitch, night)
-  })
-
+// Judges the pitches that the diary has chosen by the rules that must always hold. The server has
+// to choose the same ones, so this stops the two from agreeing on a wrong answer.
+fn Diary.check_own_choice(
+  edit self,
+  wanted: Page,
+  options: [Options],
+  chosen: [Int],
+  may_call_off_move: Bool,
+) {
+  var tonights: Int? = none  // The pitch that the party has to keep for tonight.
   for at, night in wanted.nights {
-    expect @serves(pitches[at], night)
-    if settled.has(night) {
-      expect pitches[at] == night.pitch
-    } else if at > 0 and pitches[at] != pitches[at - 1] {
-      expect not @serves(pitches[at - 1], night)
+    expect options[at].has(chosen[at])
+    if not may_call_off_move and night.day == @today and options[at].has(night.pitch) {
+      expect chosen[at] == night.pitch
+      tonights = night.pitch
+    } else if at > 0 and chosen[at] != chosen[at - 1] {
+      expect not options[at].has(chosen[at - 1])
       @seen.add("move")
     }
   }
 
   kept = wanted.nights.filter(night => night.pitch != 0)
-  throughout = [1, 2, 3].filter(pitch => wanted.nights.all(night => @serves(pitch, night)))
-  if kept.first() is some(own)
-      and throughout.has(own.pitch)
-      and settled.all(night => night.pitch == own.pitch) {
-    expect pitches.all(pitch => pitch == own.pitch)
+  throughout = serving_throughout(options)
+  if kept.first()?.pitch is some(own) and throughout.has(own) and (tonights else own) == own {
+    expect chosen.all(pitch => pitch == own)
   } else if not throughout.is_empty() and kept.all(night => night.day > @today) {
-    expect pitches.all(pitch => pitch == pitches[0])
+    expect chosen.all(pitch => pitch == chosen[0])
   }
 }
 
