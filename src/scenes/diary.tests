@@ -5,7 +5,7 @@ import json
 import random
 import server/scenarios { Reply, TestClient }
 import ./bodies { march }
-import ./reading { rows }
+import ./reading { ints, rows }
 
 const all_pitches: List<Int> = [1, 2, 3]
 
@@ -136,7 +136,7 @@ pub fn Diary.overstay(edit self) {
   }
 
   body = json.object().put("departure", march(longer.departure())).finish()
-  @settle("redate", @farmer.patch("/stays/{page.id}", body), [page], [longer])
+  @place_and_record("redate", @farmer.patch("/stays/{page.id}", body), [page], longer)
 }
 
 // Changes a stay that has a pitch on the day that another party has to leave it, if there is one.
@@ -258,7 +258,7 @@ fn Diary.book(edit self) {
     .put("departure", march(page.departure()))
     .put("party", party.named())
     .put("some_nights", some_nights)
-  @settle("book", @farmer.post("/stays", body.finish()), [], [page])
+  @place_and_record("book", @farmer.post("/stays", body.finish()), [], page)
 }
 
 type Edit = redate | party | some_nights | everything
@@ -293,7 +293,7 @@ fn Diary.amend(edit self, page: Page, kind: Edit) {
     expect reply.text_at("code") == "all_slept"
     @seen.add("party_too_late")
   } else {
-    @settle(kind.name, reply, [page], [changed])
+    @place_and_record(kind.name, reply, [page], changed)
   }
 }
 
@@ -325,7 +325,7 @@ fn Diary.divide(edit self, page: Page) {
     nights: page.nights.filter(night => night.day >= back),
   }
 
-  @settle("divide", reply, [page], [first, second])
+  @record("divide", reply, [page], [first, second])
 }
 
 fn Diary.join_next(edit self, page: Page) {
@@ -338,7 +338,7 @@ fn Diary.join_next(edit self, page: Page) {
 
   (kept, other) = if @rng.below(2) == 0 { (page.id, next.id) } else { (next.id, page.id) }
   reply = @farmer.post("/stays/{kept}/join", json.object().put("stay", other).finish())
-  @settle("join", reply, [page, next], [joined])
+  @place_and_record("join", reply, [page, next], joined)
 }
 
 fn Diary.cancel(edit self, page: Page) {
@@ -350,7 +350,7 @@ fn Diary.cancel(edit self, page: Page) {
   } else if slept.nights.is_empty() {
     @strike_out(reply, page)
   } else {
-    @settle("cut_short", reply, [page], [slept])
+    @record("cut_short", reply, [page], [slept])
   }
 }
 
@@ -457,9 +457,14 @@ fn Diary.has_needless_move(self, page: Page) -> Bool {
   )
 }
 
-// Ends an accepted request by dropping needless moves, until there are none. `others` are the pages
-// that the reply's `moved` has to list if they've changed, as they were before the request.
+// Ends an accepted request. `others` are the pages that the reply's `moved` has to list if they've
+// changed, as they were before the request.
 fn Diary.conclude(edit self, kind: Str, reply: Reply, others: [Page]) {
+  @drop_needless_moves(kind)
+  @check_moved(reply, others)
+}
+
+fn Diary.drop_needless_moves(edit self, kind: Str) {
   loop {
     id = @pages.filter(page => @has_needless_move(page)).map(page => page.id).min() else break
     at = @pages.find_where(page => page.id == id) else panic("that page was just found")
@@ -472,13 +477,15 @@ fn Diary.conclude(edit self, kind: Str, reply: Reply, others: [Page]) {
     expect placed.total() == page.total()
     expect page.nights.all(night => night.day > @today or placed.nights.has(night))
   }
+}
 
+fn Diary.check_moved(self, reply: Reply, others: [Page]) {
   moved = others.filter(page => not @pages.has(page)).sorted_by(page => page.id)
   for page in moved { @check_stored(@page(page.id)) }
   expect rows(reply, "moved", ["stay", "guest"]) == moved.map(page => "{page.id} {page.guest}")
   for at, page in moved {
     expect rows(reply, "moved.{at}.pitch_changes", ["date", "from", "to"])
-      == pitch_changes(page, @page(page.id))
+      == pitch_changes([page], [@page(page.id)])
   }
 }
 
@@ -486,57 +493,61 @@ fn Diary.page(self, id: Int) -> Page {
   @pages.first_where(page => page.id == id) else panic("the diary has that page")
 }
 
-// Checks the reply to a request that would turn the pages `before` into `after`, and records it.
-fn Diary.settle(edit self, kind: Str, reply: Reply, before: [Page], after: [Page]) {
+// For a booking, an amendment or a join, which turns the pages `before` into the one that's
+// `wanted` if each of its nights can have a pitch.
+fn Diary.place_and_record(edit self, kind: Str, reply: Reply, before: [Page], wanted: Page) {
   @pages.retain(page => not before.has(page))
-  if after.any(page => page.nights.any(night => @pitches_for(night).is_empty())) {
+  if wanted.nights.any(night => @pitches_for(night).is_empty()) {
     expect reply.text_at("code") == "no_pitch"
     @pages.extend(before)
     @seen.add("full")
     return
   }
 
-  check_difference(reply, before, after)
-  others = copy @pages
-  for at, wanted in after {
-    var placed = Page { ..wanted, id: reply.int_at("stays.{at}.id") }
-    if kind is not "divide" | "cut_short" {
-      own = if before.is_empty() { 0 } else { before[0].nearest(wanted.arrival()).pitch }
-      placed = @place(placed, own, @may_call_off_move(before, wanted))
-    }
-
-    @pages.push(placed)
-  }
-
-  @conclude(kind, reply, others)
-  var changes = List<Text>()
-  for at, wanted in after {
-    stored = @page(reply.int_at("stays.{at}.id"))
-    @check_stored(stored)
-    expect rows(reply, "stays.{at}.nights", ["pitch"])
-      == stored.nights.map(night => "{night.pitch}")
-
-    long_nights = stored.nights.count(night => night.pitch_rate == 8 * night.level)
-    if long_nights > 0 {
-      @seen.add(if long_nights == stored.nights.size { "long_{kind}" } else { "part_long_{kind}" })
-    }
-
-    changes.append(pitch_changes(wanted, stored))
-  }
-
-  expect rows(reply, "pitch_changes", ["date", "from", "to"]) == changes
-  @seen.add(kind)
+  own = if before.is_empty() { 0 } else { before[0].nearest(wanted.arrival()).pitch }
+  placed = @place(wanted, own, @may_call_off_move(before, wanted))
+  @record(kind, reply, before, [placed])
 }
 
-fn pitch_changes(wanted: Page, stored: Page) -> List<Text> {
-  var changes = List<Text>()
-  for i, night in wanted.nights {
-    to = stored.nights[i].pitch
-    if night.pitch == 0 or night.pitch == to { continue }
-    changes.push("{march(night.day)} {night.pitch} {to}")
+// Writes down a request that has turned the pages `before` into `after`, and checks its reply.
+fn Diary.record(edit self, kind: Str, reply: Reply, before: [Page], after: [Page]) {
+  check_difference(reply, before, after)
+  ids = ints(reply, "stays", "id")
+  expect ids.size == after.size
+
+  others = @pages.filter(page => not before.has(page))
+  @pages = others + List.filled_by(after.size, i => Page { ..after[i], id: ids[i] })
+  @conclude(kind, reply, others)
+
+  final = ids.map(id => @page(id))
+  @check_own_stays(reply, before, final)
+  @seen.add(kind)
+  for page in final { @note_long_stay(kind, page) }
+}
+
+fn Diary.note_long_stay(edit self, kind: Str, page: Page) {
+  long_nights = page.nights.count(night => night.pitch_rate == 8 * night.level)
+  if long_nights > 0 {
+    @seen.add(if long_nights == page.nights.size { "long_{kind}" } else { "part_long_{kind}" })
+  }
+}
+
+// The reply shows the request's own stays on their `final` pitches, and says which have changed.
+fn Diary.check_own_stays(self, reply: Reply, before: [Page], final: [Page]) {
+  for at, page in final {
+    @check_stored(page)
+    expect ints(reply, "stays.{at}.nights", "pitch") == page.nights.map(night => night.pitch)
   }
 
-  changes
+  expect rows(reply, "pitch_changes", ["date", "from", "to"]) == pitch_changes(before, final)
+}
+
+fn pitch_changes(before: [Page], after: [Page]) -> List<Text> {
+  old_nights = before.flat_map(page => page.nights)
+  after.flat_map(page => page.nights).filter_map(night => {
+    from = try old_nights.first_where(was => was.day == night.day)?.pitch
+    if from == night.pitch { none } else { "{march(night.day)} {from} {night.pitch}" }
+  })
 }
 
 // There's one line for each thing whose count changed on a night, and no other.
