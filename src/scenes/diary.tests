@@ -359,12 +359,6 @@ fn Diary.void(edit self, page: Page) {
   if @is_slept(page.nights[0]) { @seen.add("void_slept") }
 }
 
-fn Diary.strike_out(edit self, reply: Reply, page: Page) {
-  check_difference(reply, [page], [Page { ..page, nights: [] }])
-  @pages.retain(other => other != page)
-  @conclude("strike_out", reply, copy @pages)
-}
-
 fn Diary.close(edit self) {
   first = @today + @rng.below(6)
   shut = Shut { pitch: @draw_pitch(), first, last: first + @rng.below(8) }
@@ -408,90 +402,9 @@ fn Diary.reopen(edit self) {
   @rehouse("reopen", @farmer.post("/closures/{shut.id}/reopen", ""), due_to_move)
 }
 
-// ## Rules
-
-// A night at today's prices, for a stay that will have `length` nights.
-fn Diary.new_night(self, day: Int, party: Tally, length: Int) -> Entry {
-  is_long = @long_from is some(least) and length >= least
-  Entry {
-    day,
-    level: @level,
-    pitch_rate: @level * if is_long { 8 } else { 10 },
-    party,
-    usual: party,
-  }
-}
-
-// Places these pages again in turn, and checks the reply.
-fn Diary.rehouse(edit self, kind: Str, reply: Reply, pages: [Page]) {
-  before = copy @pages
-  in_turn = pages.sorted_by(page => page.id)
-  for at, page in in_turn {
-    @pages.retain(other => other != page)
-    spared = @last_pitches(in_turn[at + 1..])
-    placed = @place(page, page.nights[0].pitch, may_call_off_move: false, spared)
-    @pages.push(placed)
-  }
-
-  moved = in_turn.count(page => not @pages.has(page))
-  if moved > 0 { @seen.add("{kind}_moves") }
-  if moved > 1 { @seen.add("{kind}_moves_several") }
-  @conclude(kind, reply, before)
-  for page in in_turn { @check_stored(@page(page.id)) }
-}
-
-// Each pitch and day that's the last one left for one of these pages' closed nights.
-fn Diary.last_pitches(self, waiting: [Page]) -> List<(Int, Int)> {
-  waiting.flat_map(page => page.nights).filter_map(night => {
-    if not @is_closed(night.pitch, night.day) { return none }
-    [last] = @pitches_for(night) else return none
-    (last, night.day)
-  })
-}
-
-fn Diary.has_needless_move(self, page: Page) -> Bool {
-  page.nights.any(
-    night => night.day > @today and page.nights.any(eve => {
-      eve.day == night.day - 1 and eve.pitch != night.pitch and @serves(eve.pitch, night)
-    })
-  )
-}
-
-// Ends an accepted request. `others` are the pages that the reply's `moved` has to list if they've
-// changed, as they were before the request.
-fn Diary.conclude(edit self, kind: Str, reply: Reply, others: [Page]) {
-  @drop_needless_moves(kind)
-  @check_moved(reply, others)
-}
-
-fn Diary.drop_needless_moves(edit self, kind: Str) {
-  loop {
-    id = @pages.filter(page => @has_needless_move(page)).map(page => page.id).min() else break
-    at = @pages.find_where(page => page.id == id) else panic("that page was just found")
-    page = @pages.remove(at)
-    placed = @place(page, page.nights[0].pitch, may_call_off_move: false)
-    @pages.insert(at, placed)
-    @dropped_after.add(kind)
-
-    // The harm: a party's bill changes, or where it is today.
-    expect placed.total() == page.total()
-    expect page.nights.all(night => night.day > @today or placed.nights.has(night))
-  }
-}
-
-fn Diary.check_moved(self, reply: Reply, others: [Page]) {
-  moved = others.filter(page => not @pages.has(page)).sorted_by(page => page.id)
-  for page in moved { @check_stored(@page(page.id)) }
-  expect rows(reply, "moved", ["stay", "guest"]) == moved.map(page => "{page.id} {page.guest}")
-  for at, page in moved {
-    expect rows(reply, "moved.{at}.pitch_changes", ["date", "from", "to"])
-      == pitch_changes([page], [@page(page.id)])
-  }
-}
-
-fn Diary.page(self, id: Int) -> Page {
-  @pages.first_where(page => page.id == id) else panic("the diary has that page")
-}
+// ## Writing down what a request did
+//
+// `kind` names the request in `seen` and `dropped_after`, and decides nothing.
 
 // For a booking, an amendment or a join, which turns the pages `before` into the one that's
 // `wanted` if each of its nights can have a pitch.
@@ -532,51 +445,67 @@ fn Diary.note_long_stay(edit self, kind: Str, page: Page) {
   }
 }
 
-// The reply shows the request's own stays on their `final` pitches, and says which have changed.
-fn Diary.check_own_stays(self, reply: Reply, before: [Page], final: [Page]) {
-  for at, page in final {
-    @check_stored(page)
-    expect ints(reply, "stays.{at}.nights", "pitch") == page.nights.map(night => night.pitch)
+fn Diary.strike_out(edit self, reply: Reply, page: Page) {
+  check_difference(reply, [page], [Page { ..page, nights: [] }])
+  @pages.retain(other => other != page)
+  @conclude("strike_out", reply, copy @pages)
+}
+
+// Places these pages again in turn, and checks the reply.
+fn Diary.rehouse(edit self, kind: Str, reply: Reply, pages: [Page]) {
+  before = copy @pages
+  in_turn = pages.sorted_by(page => page.id)
+  for at, page in in_turn {
+    @pages.retain(other => other != page)
+    spared = @last_pitches(in_turn[at + 1..])
+    placed = @place(page, page.nights[0].pitch, may_call_off_move: false, spared)
+    @pages.push(placed)
   }
 
-  expect rows(reply, "pitch_changes", ["date", "from", "to"]) == pitch_changes(before, final)
+  moved = in_turn.count(page => not @pages.has(page))
+  if moved > 0 { @seen.add("{kind}_moves") }
+  if moved > 1 { @seen.add("{kind}_moves_several") }
+  @conclude(kind, reply, before)
+  for page in in_turn { @check_stored(@page(page.id)) }
 }
 
-fn pitch_changes(before: [Page], after: [Page]) -> List<Text> {
-  old_nights = before.flat_map(page => page.nights)
-  after.flat_map(page => page.nights).filter_map(night => {
-    from = try old_nights.first_where(was => was.day == night.day)?.pitch
-    if from == night.pitch { none } else { "{march(night.day)} {from} {night.pitch}" }
-  })
+// Ends an accepted request. `others` are the pages that the reply's `moved` has to list if they've
+// changed, as they were before the request.
+fn Diary.conclude(edit self, kind: Str, reply: Reply, others: [Page]) {
+  @drop_needless_moves(kind)
+  @check_moved(reply, others)
 }
 
-// There's one line for each thing whose count changed on a night, and no other.
-fn check_difference(reply: Reply, before: [Page], after: [Page]) {
-  expect reply.json_at("difference.total") == "{after.sum(Page.total) - before.sum(Page.total)}.00"
-  fee = after.sum(page => page.fee) - before.sum(page => page.fee)
-  expect reply.json_at("difference.booking_fee") == "{fee}.00"
+fn Diary.drop_needless_moves(edit self, kind: Str) {
+  loop {
+    id = @pages.filter(page => @has_needless_move(page)).map(page => page.id).min() else break
+    at = @pages.find_where(page => page.id == id) else panic("that page was just found")
+    page = @pages.remove(at)
+    placed = @place(page, page.nights[0].pitch, may_call_off_move: false)
+    @pages.insert(at, placed)
+    @dropped_after.add(kind)
 
-  var changes = Map<(Int, Text, Int), Int>()
-  for page in before { page.count_into(edit changes, -1) }
-  for page in after { page.count_into(edit changes, 1) }
-  var lines = List<Text>()
-  for (day, item, rate), quantity in changes {
-    if quantity != 0 {
-      lines.push("{march(day)} {item} {quantity} {rate}.00 {quantity * rate}.00")
-    }
+    // The harm: a party's bill changes, or where it is today.
+    expect placed.total() == page.total()
+    expect page.nights.all(night => night.day > @today or placed.nights.has(night))
   }
-
-  listed = rows(reply, "difference.lines", ["date", "item", "quantity", "rate", "amount"])
-  expect listed.sorted() == lines.sorted()
 }
 
-// Adds or subtracts all that's on this page, by its day, item and rate.
-fn Page.count_into(self, edit counts: Map<(Int, Text, Int), Int>, sign: Int) {
-  for Entry { day, level, pitch_rate, party, .. } in @nights {
-    counts.get_or_insert((day, "pitch", pitch_rate), 0) += sign
-    for thing, count in party.counts {
-      counts.get_or_insert((day, thing.item, thing.rate * level), 0) += sign * count
-    }
+fn Diary.page(self, id: Int) -> Page {
+  @pages.first_where(page => page.id == id) else panic("the diary has that page")
+}
+
+// ## Rules
+
+// A night at today's prices, for a stay that will have `length` nights.
+fn Diary.new_night(self, day: Int, party: Tally, length: Int) -> Entry {
+  is_long = @long_from is some(least) and length >= least
+  Entry {
+    day,
+    level: @level,
+    pitch_rate: @level * if is_long { 8 } else { 10 },
+    party,
+    usual: party,
   }
 }
 
@@ -598,21 +527,35 @@ fn Diary.pitches_for(self, night: Entry) -> List<Int> {
   all_pitches.filter(pitch => @serves(pitch, night))
 }
 
-fn Diary.check_stored(self, page: Page) {
-  reply = @farmer.get("/stays/{page.id}")
-  expect reply.json_at("total") == "{page.total()}.00"
-  expect reply.int_at("nights.size") == page.nights.size
+// Each pitch and day that's the last one left for one of these pages' closed nights.
+fn Diary.last_pitches(self, waiting: [Page]) -> List<(Int, Int)> {
+  waiting.flat_map(page => page.nights).filter_map(night => {
+    if not @is_closed(night.pitch, night.day) { return none }
+    [last] = @pitches_for(night) else return none
+    (last, night.day)
+  })
+}
 
-  for at, night in page.nights {
-    expect reply.text_at("nights.{at}.date") == march(night.day)
-    expect reply.int_at("nights.{at}.pitch") == night.pitch
-    expect reply.json_at("nights.{at}.rates.pitch") == "{night.pitch_rate}.00"
-    for thing in Thing.all {
-      expect reply.json_at("nights.{at}.rates.{thing.item}") == "{thing.rate * night.level}.00"
-      expect reply.int_at("nights.{at}.party.{thing}") == night.party.count(thing)
-    }
+fn Diary.has_needless_move(self, page: Page) -> Bool {
+  page.nights.any(
+    night => night.day > @today and page.nights.any(eve => {
+      eve.day == night.day - 1 and eve.pitch != night.pitch and @serves(eve.pitch, night)
+    })
+  )
+}
+
+// Two stays that meet today are joined, or tonight's party differs from before.
+fn Diary.may_call_off_move(self, before: [Page], wanted: Page) -> Bool {
+  match before {
+    [_, second] => second.arrival() == @today
+    [page] => page.party_on(@today) != wanted.party_on(@today)
+    else => false
   }
 }
+
+fn Page.party_on(self, day: Int) -> Text? { @nights.get(day - @arrival())?.party.shown() }
+
+// ## Choosing pitches
 
 // The pitches that one night could have.
 type Options = List<Int>
@@ -667,17 +610,6 @@ fn Diary.best_pitch(self, nights: [Entry], options: [Options]) -> Int {
   })[0]
 }
 
-// Two stays that meet today are joined, or tonight's party differs from before.
-fn Diary.may_call_off_move(self, before: [Page], wanted: Page) -> Bool {
-  match before {
-    [_, second] => second.arrival() == @today
-    [page] => page.party_on(@today) != wanted.party_on(@today)
-    else => false
-  }
-}
-
-fn Page.party_on(self, day: Int) -> Text? { @nights.get(day - @arrival())?.party.shown() }
-
 // Judges the pitches that the diary has chosen by the rules that must always hold. The server has
 // to choose the same ones, so this stops the two from agreeing on a wrong answer.
 fn Diary.check_own_choice(
@@ -707,6 +639,8 @@ fn Diary.check_own_choice(
     expect chosen.all(pitch => pitch == chosen[0])
   }
 }
+
+// ## Checking the server
 
 // Checks that no stay was changed by a request about another, and that the lists are right from
 // yesterday to a week ahead.
@@ -738,4 +672,78 @@ fn Diary.check_list(edit self, day: Int) {
     .sorted_by(shut => (shut.pitch, shut.id))
   expect rows(reply, "closed", ["id"]) == closed.map(shut => "{shut.id}")
   if not moves.is_empty() { @seen.add("listed_move") }
+}
+
+fn Diary.check_stored(self, page: Page) {
+  reply = @farmer.get("/stays/{page.id}")
+  expect reply.json_at("total") == "{page.total()}.00"
+  expect reply.int_at("nights.size") == page.nights.size
+
+  for at, night in page.nights {
+    expect reply.text_at("nights.{at}.date") == march(night.day)
+    expect reply.int_at("nights.{at}.pitch") == night.pitch
+    expect reply.json_at("nights.{at}.rates.pitch") == "{night.pitch_rate}.00"
+    for thing in Thing.all {
+      expect reply.json_at("nights.{at}.rates.{thing.item}") == "{thing.rate * night.level}.00"
+      expect reply.int_at("nights.{at}.party.{thing}") == night.party.count(thing)
+    }
+  }
+}
+
+// The reply shows the request's own stays on their `final` pitches, and says which have changed.
+fn Diary.check_own_stays(self, reply: Reply, before: [Page], final: [Page]) {
+  for at, page in final {
+    @check_stored(page)
+    expect ints(reply, "stays.{at}.nights", "pitch") == page.nights.map(night => night.pitch)
+  }
+
+  expect rows(reply, "pitch_changes", ["date", "from", "to"]) == pitch_changes(before, final)
+}
+
+fn Diary.check_moved(self, reply: Reply, others: [Page]) {
+  moved = others.filter(page => not @pages.has(page)).sorted_by(page => page.id)
+  for page in moved { @check_stored(@page(page.id)) }
+  expect rows(reply, "moved", ["stay", "guest"]) == moved.map(page => "{page.id} {page.guest}")
+  for at, page in moved {
+    expect rows(reply, "moved.{at}.pitch_changes", ["date", "from", "to"])
+      == pitch_changes([page], [@page(page.id)])
+  }
+}
+
+fn pitch_changes(before: [Page], after: [Page]) -> List<Text> {
+  old_nights = before.flat_map(page => page.nights)
+  after.flat_map(page => page.nights).filter_map(night => {
+    from = try old_nights.first_where(was => was.day == night.day)?.pitch
+    if from == night.pitch { none } else { "{march(night.day)} {from} {night.pitch}" }
+  })
+}
+
+// There's one line for each thing whose count changed on a night, and no other.
+fn check_difference(reply: Reply, before: [Page], after: [Page]) {
+  expect reply.json_at("difference.total") == "{after.sum(Page.total) - before.sum(Page.total)}.00"
+  fee = after.sum(page => page.fee) - before.sum(page => page.fee)
+  expect reply.json_at("difference.booking_fee") == "{fee}.00"
+
+  var changes = Map<(Int, Text, Int), Int>()
+  for page in before { page.count_into(edit changes, -1) }
+  for page in after { page.count_into(edit changes, 1) }
+  var lines = List<Text>()
+  for (day, item, rate), quantity in changes {
+    if quantity != 0 {
+      lines.push("{march(day)} {item} {quantity} {rate}.00 {quantity * rate}.00")
+    }
+  }
+
+  listed = rows(reply, "difference.lines", ["date", "item", "quantity", "rate", "amount"])
+  expect listed.sorted() == lines.sorted()
+}
+
+// Adds or subtracts all that's on this page, by its day, item and rate.
+fn Page.count_into(self, edit counts: Map<(Int, Text, Int), Int>, sign: Int) {
+  for Entry { day, level, pitch_rate, party, .. } in @nights {
+    counts.get_or_insert((day, "pitch", pitch_rate), 0) += sign
+    for thing, count in party.counts {
+      counts.get_or_insert((day, thing.item, thing.rate * level), 0) += sign * count
+    }
+  }
 }
