@@ -29,7 +29,7 @@
 - A party that moves gets the pitch that can keep it longest. Ties go to one that it's already booked on, and then to the one with the least room for hookups, dogs, people and vehicles, in that order, and then to the lowest number.
 - Another party is never moved to make room. The change is refused instead.
 - Each amendment or join places the stay again, which drops those of its moves on later days that are no longer needed. If today's is still needed after one of the two changes in rule 4, it keeps its destination while that can serve tonight.
-- To drop needless moves, the stay with the lowest id that has one is placed again, as an amendment that changes nothing would place it. That's repeated until no stay has one.
+- To drop needless moves, the stay with the lowest id that has one is placed again, as an amendment that changes nothing would place it. That's repeated until no stay has one. A stay is placed again for no other reason, unless it's amended or joined, or a closing or a reopening affects it.
 - A pitch can't be made too small for a party that's booked on it tonight or later. To close one for every date, give it room for no people.
 
 ### Parties
