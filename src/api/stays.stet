@@ -106,6 +106,8 @@ fn amend(farmer: Farmer, edit tx: Tx, id: StayId, asked: StayChanges) -> Outcome
   prices = current_prices(farmer, edit tx)
   site = storage.site(farmer, edit tx, dates, calendar.today(), without: [id])
   var after = reshape.amend(before, amendment, prices, site) catch e { fail refuse(e) }
+
+  // `conclude` requires this, and it's much easier to prove before the stay is renamed and saved.
   prove terms.is_reshaping(before.nights, after.nights)
   if asked.guest is some(name) { after.guest = name }
   saved = storage.save_stay(farmer, edit tx, id, after)
