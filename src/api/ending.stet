@@ -52,8 +52,8 @@ pub fn before_saving(
 ) -> Ending {
   (saved, saved_site) = load_stays_with_a_move(farmer, edit tx, also: placed.map(each => each.id))
   stays = without_ids(stay_ids.updated(saved, placed))
-  moved = rehousing.with_stays_moved(saved_site, without_ids(saved), stays)
-  site = if new_closure is some(closure) { closing.with_closure(moved, closure) } else { moved }
+  open = rehousing.with_stays_moved(saved_site, without_ids(saved), stays)
+  site = if new_closure is some(closure) { closing.with_closure(open, closure) } else { open }
   Ending.between(saved, drop_needless_moves(edit tx, stays, site))
 }
 
